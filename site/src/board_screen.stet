@@ -1,0 +1,22 @@
+// The first screen.
+import ../../share/wording { day_text }
+import ../../src/account
+import ../../src/board
+import ./layout { Shell }
+import ./setup_form { SetupForm }
+
+view BoardScreen() at "/" in Shell {
+  live current = await Server.board.current()
+  live is_planner = await Server.account.is_planner()
+
+  if @current is some(shown) {
+    <header>
+      <hgroup><h1>{shown.plant_name}</h1><p>{day_text(shown.today)}</p></hgroup>
+    </header>
+  } else if @is_planner {
+    <SetupForm/>
+  } else {
+    <h1>"Nothing to haul yet"</h1>
+    <p class="empty">"You can offer loads here once a planner has set up the plant's tank."</p>
+  }
+}

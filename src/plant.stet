@@ -1,0 +1,34 @@
+// What's saved about the plant and its tank.
+import time { Date }
+import tzdata
+import ../share/units { Liters, Volume }
+
+pub type PlantName = Text
+  where not it.is_blank() and it.char_count() <= 60, "Enter a name of up to 60 characters."
+
+pub type Currency = Text
+  where it.size == 3 and it.bytes.all(letter => letter is 'A'..='Z'),
+    "Enter three capital letters, such as USD."
+
+// What the gauge showed on `day`.
+pub data Reading { day: Date, liters: Liters, is_after_washing: Bool }
+
+pub data Plant {
+  name: PlantName,
+  capacity: Volume,
+  zone: Text,
+  currency: Currency,
+  reading: Reading,
+} where reading.liters <= capacity
+
+// The water that washing takes on each day of an ordinary week, from Monday on.
+pub type Week = List<Liters> where it.size == 7, "Enter an amount for each day of the week."
+
+pub fn local_date(zone: Str, now: Moment) -> Date? { tzdata.load(zone)?.to_local(now).date }
+
+// A change of time zone can set the calendar back, but the plant's day never goes back past its
+// last reading, since nothing is known of the level before that.
+pub fn Plant.today(self, now: Moment) -> Date {
+  local = local_date(@zone, now) else panic("a zone is checked before it's saved")
+  if local < @reading.day { @reading.day } else { local }
+}

@@ -4,10 +4,10 @@ import server/http
 import ./account
 import ./account_mail
 import ./board
-import ./tank
 import ./people
 import ./reset
 import ./state { database }
+import ./tank
 
 pub fn config() -> http.Config {
   http.Config {

@@ -2,9 +2,9 @@
 // import that file here.
 import calls { CallError }
 import site
-import ./layout { Porch }
 import ./account_screen
 import ./board_screen
+import ./layout { Porch }
 import ./people_screen
 import ./reset_screens
 import ./sign_in { SignInForm }

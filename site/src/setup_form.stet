@@ -14,6 +14,8 @@ pub view SetupForm() {
       <p>"Haulers can offer loads as soon as this is saved."</p>
     </hgroup>
   </header>
+
+  // allow(unchecked-edit): The zone and the currency are only suggestions, and nothing is saved yet.
   <form class="card short-form" on.submit={await Server.tank.set_up(form)}>
     <Field label="Plant's name" name="name" required autocomplete="off"/>
     <LitersField label="Tank size" name="capacity"/>

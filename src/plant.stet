@@ -1,6 +1,7 @@
 // What's saved about the plant and its tank.
 import time { Date }
 import tzdata
+import ../share/outlook { PlanningDays }
 import ../share/units { Liters, Volume }
 
 pub type PlantName = Text
@@ -18,6 +19,7 @@ pub data Plant {
   capacity: Volume,
   zone: Text,
   currency: Currency,
+  planning_days: PlanningDays = 14,
   reading: Reading,
 } where reading.liters <= capacity
 

@@ -59,8 +59,8 @@ test "the plant is set up once, by a planner, in a real time zone" {
 test "the day is the plant's own, and not the server's" {
   play(() => {
     planner = open_plant(Setup { ..sample_setup, zone: "Pacific/Honolulu" })
-    expect planner.send(Server.board.current())?.today == Date.of(2027, 2, 28)
+    expect planner.send(Server.board.current())?.outlook.today == Date.of(2027, 2, 28)
     wait(1h)
-    expect planner.send(Server.board.current())?.today == march(1)
+    expect planner.send(Server.board.current())?.outlook.today == march(1)
   })
 }

@@ -4,6 +4,7 @@ import ../../src/account
 import ../../src/board
 import ./layout { Shell }
 import ./setup_form { SetupForm }
+import ./tank_summary { TankSummary }
 
 view BoardScreen() at "/" in Shell {
   live current = await Server.board.current()
@@ -11,8 +12,9 @@ view BoardScreen() at "/" in Shell {
 
   if @current is some(shown) {
     <header>
-      <hgroup><h1>{shown.plant_name}</h1><p>{day_text(shown.today)}</p></hgroup>
+      <hgroup><h1>{shown.plant_name}</h1><p>{day_text(shown.outlook.today)}</p></hgroup>
     </header>
+    <TankSummary board={shown}/>
   } else if @is_planner {
     <SetupForm/>
   } else {

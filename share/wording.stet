@@ -7,9 +7,11 @@ const weekdays: [Str; 7] = [
 
 pub fn liters_text(liters: Int) -> Text { "{liters.with_commas()} L" }
 
+pub fn weekday_text(day: Date) -> Text { weekdays[day.weekday() - 1].first_bytes(3) }
+
 pub fn day_text(day: Date) -> Text {
   month = time.month_names[day.month - 1]
-  "{weekdays[day.weekday() - 1].first_bytes(3)} {day.day} {month.first_bytes(3)}"
+  "{weekday_text(day)} {day.day} {month.first_bytes(3)}"
 }
 
 expect liters_text(24_000) == "24,000 L"

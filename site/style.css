@@ -3,6 +3,8 @@
 /* Water is blue, and everything around it is the warm gray of sand. */
 @palette { color: #0b6fa4; gray: warm }
 
+:root { --water: light-dark(#1580bd, #4fb3ea); --drought: #e8a02c }
+
 .brand svg { color: var(--primary-text) }
 .short-form { max-width: 30rem }
 

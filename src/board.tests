@@ -36,3 +36,26 @@ test "a plant that washes nothing never runs short" {
     expect figures(tab)[2..5] == ["Not in sight", "Six weeks are covered", "0 L"]
   })
 }
+
+// What the chart says of its nth day.
+pub fn charted(tab: BrowserTab, nth: Int) -> Text? {
+  tab.attribute(css(".plot li:nth-child({nth})"), "aria-label")
+}
+
+pub fn drawn(tab: BrowserTab, nth: Int, shape: Str) -> Text? {
+  tab.attribute(css(".plot li:nth-child({nth}) .{shape}"), "points")
+}
+
+test "the chart draws each day's level to scale, and a shortage below empty" {
+  play(() => {
+    // The scale runs from 90,000 L down to 10,000 L short, so each unit is 1,000 L.
+    tab = open_plant(Setup { ..sample_setup, capacity: 90_000 }).open_tab("/")
+    expect charted(tab, 1) == "Mon 1 Mar: 10,000 L for washing, 35,000 L left"
+    expect charted(tab, 5) == "Fri 5 Mar: 10,000 L for washing, 5,000 L short"
+    expect drawn(tab, 1, "water") == "0,45 0,45 10,55 10,90 0,90"
+    expect drawn(tab, 5, "short") == "0,90 0,95 9,95 9,90"
+    expect tab.count(css(".plot li")) == 14 and tab.count(css(".plot .short")) == 10
+    tab.click("6 weeks")
+    expect tab.count(css(".plot li")) == 42
+  })
+}

@@ -3,6 +3,7 @@ import ../../share/wording { day_text }
 import ../../src/account
 import ../../src/board
 import ./layout { Shell }
+import ./level_chart { LevelChart }
 import ./setup_form { SetupForm }
 import ./tank_summary { TankSummary }
 
@@ -15,6 +16,7 @@ view BoardScreen() at "/" in Shell {
       <hgroup><h1>{shown.plant_name}</h1><p>{day_text(shown.outlook.today)}</p></hgroup>
     </header>
     <TankSummary board={shown}/>
+    <LevelChart outlook={shown.outlook}/>
   } else if @is_planner {
     <SetupForm/>
   } else {

@@ -1,7 +1,7 @@
 // A hauler's offer of one load, and what may still happen to it.
 import time { Date }
 import ../share/stages { Action, Stage }
-import ../share/units { Volume }
+import ../share/units { Price, Volume }
 
 pub type Status = open | accepted | delivered | declined | withdrawn | canceled
 
@@ -13,6 +13,11 @@ pub data Offer {
   status: Status = :open,
   proposed_day: Date? = none,
 }
+
+pub type Note = Text where it.char_count() <= 200, "Keep the note to 200 characters."
+
+// What only the offer's hauler and the planners may see. `price` is for the whole load.
+pub data Quote { price: Price, note: Note }
 
 pub fn Offer.fills_tank(self) -> Bool { @status is :accepted | :delivered }
 

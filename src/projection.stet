@@ -6,11 +6,12 @@ import ../share/units { Liters }
 import ./plant { Plant }
 import ./state { State }
 
-// The days since the last reading are played through first, to find today's level.
-pub fn outlook(db: State, plant: Plant, now: Moment) -> Outlook {
+// The days since the last reading are played through first, to find today's level. To test a load
+// that may already be booked, leave it out by passing its id as `without`.
+pub fn outlook(db: State, plant: Plant, now: Moment, without: Str = "") -> Outlook {
   today = plant.today(now)
-  last_day = today.plus_days(booking_days - 1) else panic("the year is over 9999")
-  flows = plant.reading.day.through(last_day).map(day => flow_on(db, plant, day))
+  days = plant.reading.day.through(last_day(db, today))
+  flows = days.map(day => flow_on(db, plant, day, without))
   since_reading = Plan { capacity: plant.capacity, opening: plant.reading.liters, flows }
 
   days_past = time.days_between(plant.reading.day, today)
@@ -23,10 +24,22 @@ pub fn outlook(db: State, plant: Plant, now: Moment) -> Outlook {
   Outlook { today, plan, window: plant.planning_days }
 }
 
-// This leaves out whatever the gauge had already shown when it was read.
-fn flow_on(db: State, plant: Plant, day: Date) -> Flow {
-  is_washed = day == plant.reading.day and plant.reading.is_after_washing
-  Flow { delivered: 0, needed: if is_washed { 0 } else { usual_need(db, day) } }
+// A booked load can be beyond the booking days if a change of time zone has set the date back.
+fn last_day(db: State, today: Date) -> Date {
+  last_bookable = today.plus_days(booking_days - 1) else panic("the year is over 9999")
+  beyond = db.offers.all_by(it => it.fills_on).from(last_bookable).values()
+  beyond.last()?.day else last_bookable
+}
+
+// This leaves out whatever the gauge already showed when it was read.
+fn flow_on(db: State, plant: Plant, day: Date, without: Str) -> Flow {
+  var flow = Flow { delivered: 0, needed: usual_need(db, day) }
+  for row in db.offers.all_with_key(it => it.fills_on, day) {
+    if row.key() != without { flow.delivered += row.value().liters }
+  }
+
+  if day == plant.reading.day and plant.reading.is_after_washing { flow.needed = 0 }
+  flow
 }
 
 pub fn usual_need(db: State, day: Date) -> Liters {

@@ -2,8 +2,11 @@
 // and each change is synced to a log on disk before the reply is sent.
 import time { Date }
 import server/members
+import server/private_rows { Private }
 import server/saved_state
 import server/store
+import ./offer { Offer, Quote }
+import ./offer_rules
 import ./plant { Plant, Week }
 import ./roles { Role }
 
@@ -19,9 +22,27 @@ pub type State {
   // By the first day that each applies to. Older ones are kept, so that a new routine doesn't
   // change the water that was used between the last reading and today.
   pub routines: store.Table<Date, Week> = store.Table(),
+
+  // Both of these are by the offer's id. A quote's owner is its hauler.
+  pub offers: store.Table<Text, Offer, store.InMemory, OfferIndexes> = store.Table(),
+  pub quotes: store.Table<Text, Private<Quote>> = store.Table(),
 }
 
 pub State is store.Tables
+
+pub data OfferIndexes {
+  fills_on: store.Index<Date>,    // accepted and delivered loads
+  due_on: store.Index<Date>,      // accepted loads
+  open_until: store.Index<Date>,  // undecided offers, by the last day before they expire
+}
+
+pub OfferIndexes is store.Indexes<Text, Offer> {
+  fn add_keys(edit self, _id: Text, offer: Offer) {
+    if offer.fills_tank() { @fills_on.add(offer.day) }
+    if offer.status is :accepted { @due_on.add(offer.day) }
+    if offer.status is :open { @open_until.add(offer.proposal(offer.day) else offer.day) }
+  }
+}
 
 pub const database = saved_state.Database<State>.new()
 
@@ -42,7 +63,7 @@ pub State is saved_state.Stored {
   // This runs after every change, whichever mutation, job or sign-up made it. If a rule is broken,
   // nothing is saved. state.tests breaks each one on purpose.
   fn rules(before: State, after: State, edit tx: saved_state.Tx) {
-    State { names, plant: _, routines } = after
+    State { names, plant: _, routines, offers, quotes } = after
     is_planner = tx.role >= Role.planner.rank()
 
     only_own_name = names.all_changes(before.names, (member_id, _, _) => member_id == tx.user_id)
@@ -51,5 +72,42 @@ pub State is saved_state.Stored {
     is_same_plan =
       after.plant == before.plant and routines.all_changes(before.routines, (_, _, _) => false)
     tx.guard_rule("only a planner changes the tank or the washing", is_same_plan or is_planner)
+
+    only_own_part = offers.all_changes(before.offers, (_, old_offer, new_offer) => {
+      offer_rules.is_theirs_to_make(old_offer, new_offer, tx.user_id, is_planner)
+    })
+
+    tx.guard_rule("haulers offer and withdraw, and planners decide", only_own_part)
+
+    is_agreed = offers.all_changes(before.offers, (_, old_offer, new_offer) => {
+      offer_rules.moves_by_agreement(old_offer, new_offer, tx.user_id)
+    })
+
+    tx.guard_rule("a date only moves when the hauler agrees to it", is_agreed)
+
+    same_terms = quotes.all_old_rows(before.quotes, _ => false)
+      and offers.all_changes(before.offers, (_, old_offer, new_offer) => {
+        offer_rules.keeps_terms(old_offer, new_offer)
+      })
+
+    tx.guard_rule("a load's size, price and hauler never change", same_terms)
+
+    were_open = offers.all_old_rows(before.offers, offer => offer.status is :open | :accepted)
+    tx.guard_rule("a load that's closed stays that way", were_open)
+
+    own_quotes = quotes.all_changes(before.quotes, (id, _, quote) => {
+      quote?.owner == offers.get(id)?.hauler_id
+    })
+
+    tx.guard_rule("a price belongs to its offer's hauler", own_quotes)
+
+    same_currency = before.offers.size() == 0 or after.plant?.currency == before.plant?.currency
+    tx.guard_rule("the currency doesn't change once there's an offer", same_currency)
+
+    all_fit = offers.all_changes(before.offers, (id, old_offer, new_offer) => {
+      offer_rules.fits_if_booked(after, id, old_offer, new_offer, tx.now)
+    })
+
+    tx.guard_rule("no load is accepted if it would overflow the tank", all_fit)
   }
 }

@@ -1,0 +1,45 @@
+// The tests that `State.rules` puts each changed offer through. `before` is none for a new offer.
+import time { Date }
+import ./offer { Offer }
+import ./projection
+import ./state { State }
+
+pub fn keeps_terms(before: Offer?, after: Offer?) -> Bool {
+  previous = before else return true
+  after is some(offer) and offer.hauler_id == previous.hauler_id and offer.liters == previous.liters
+}
+
+pub fn moves_by_agreement(before: Offer?, after: Offer?, user_id: Str) -> Bool {
+  (some(previous), some(offer)) = (before, after) else return true
+  offer.day == previous.day
+    or (user_id == previous.hauler_id and previous.proposed_day == offer.day)
+}
+
+// Whether this change was the user's to make.
+pub fn is_theirs_to_make(before: Offer?, after: Offer?, user_id: Str, is_planner: Bool) -> Bool {
+  offer = after else return false
+  previous = before else {
+    is_fresh = offer.status is :open and offer.proposed_day is none
+    return is_fresh and offer.hauler_id == user_id and not is_planner
+  }
+
+  if user_id != previous.hauler_id { return is_planner and offer.status is not :withdrawn }
+
+  // A hauler only books a load by taking the date that a planner proposed.
+  is_agreement = offer.status is :accepted and previous.proposed_day == offer.day
+  offer.proposed_day is none
+    and (offer.status == previous.status or offer.status is :withdrawn or is_agreement)
+}
+
+// A load that's newly booked or moved has to fit beside all the others.
+pub fn fits_if_booked(db: State, id: Str, before: Offer?, after: Offer?, now: Moment) -> Bool {
+  offer = after else return true
+  if not offer.fills_tank() or booked_day(before) == offer.day { return true }
+  plant = db.plant else return false
+  others = projection.outlook(db, plant, now, without: id)
+  others.verdict(offer.day, offer.liters) is some(verdict) and verdict.mark() != :overflows
+}
+
+fn booked_day(saved: Offer?) -> Date? {
+  if saved is some(offer) and offer.fills_tank() { offer.day } else { none }
+}

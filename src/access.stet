@@ -1,6 +1,38 @@
-// Who may see and do what. Queries and mutations get their rows from these functions, and don't
+// Who may see and do what. Queries and mutations get their offers from these functions, and don't
 // test the user themselves.
+import calls
 import server/backend { User }
+import server/private_rows
+import ../share/stages { Party }
+import ./offer { Offer, Quote }
 import ./roles { Role }
+import ./state { State }
 
 pub fn is_planner(user: User) -> Bool { user.role >= Role.planner.rank() }
+
+pub fn check_may_offer(user: User) {
+  if is_planner(user) {
+    fail calls.forbidden("A planner can't offer loads to their own plant.")
+  }
+}
+
+// An offer that the user may see, and which side of it they're on.
+pub data Visible { id: Text, offer: Offer, quote: Quote, party: Party }
+
+// This is the only way to a price. A hauler who has become a planner is still the hauler of their
+// old offers, so they can't accept those.
+pub fn find(db: State, user: User, id: Str) -> Visible? {
+  claim if result is not none {
+    user.role >= Role.planner.rank() or db.quotes.row(id)?.owner == user.id
+  }
+
+  (offer, stored) = (try db.offers.get(id), try db.quotes.get(id))
+  party: Party = if offer.hauler_id == user.id { :hauler } else { :planner }
+  if party is :planner and not is_planner(user) { return none }
+  quote = try stored.read(private_rows.read_as(offer.hauler_id))
+  Visible { id, offer, quote, party }
+}
+
+pub fn among(db: State, user: User, ids: [Text]) -> List<Visible> {
+  ids.filter_map(id => find(db, user, id))
+}

@@ -2,17 +2,18 @@ import server/access_test { Customer }
 import server/scenarios { anonymous }
 import server/two_worlds
 import ./account { joined, signed_in }
+import ./hauling { offering }
 import ./main { play }
 import ./people { invited }
+import ./tank { open_plant }
 
 // This fails if a user can see or change what's another's, or use what's only for planners. It
 // finds each export by itself. What the app is meant to share is listed here.
 test "each route keeps users apart" with scenarios {
   set_time_limit(5m)
-  access_test.run(play, set_up_users, [
+  access_test.run(play_with_plant, set_up_users, [
     :shared("/_calls/account/join"),
     :shared("/_calls/reset/*"),
-    :shared("/_calls/board/current"),
   ])
 }
 
@@ -31,6 +32,28 @@ test "only planners can tell what a hauler's email address is" with scenarios {
   })
 }
 
+test "nothing that a hauler reads or does tells them another's price or note" with scenarios {
+  set_time_limit(5m)
+  two_worlds.run(play, worlds => {
+    (_, ann, bo) = (open_plant(), joined("ann"), joined("bo"))
+    _ = worlds.secretly_either(
+      owner: ann,
+      outsiders: [bo, anonymous()],
+      () => ann.post_call(offering(4, 20_000, 50, "Cash only")),
+      () => ann.post_call(offering(4, 20_000, 900, "Any time")),
+    )
+
+    bo.send(offering(4, 20_000))
+  })
+}
+
+fn play_with_plant(scene: fn()) {
+  play(() => {
+    _ = open_plant()
+    scene()
+  })
+}
+
 // List what a lower role may use after `except`, so that a route that's added later is refused too.
 const only_for_admins = """
   /_calls/people/* except /_calls/people/list /_calls/people/invite /_calls/people/withdraw
@@ -44,6 +67,7 @@ fn set_up_users(name: Str) -> Customer {
   expect signed_out.post("/_calls/sign_out", "").status() == 204
   ((clerk, _), (leaver, leaver_id)) =
     (invited("clerk-{name}", :planner), invited("left-{name}", :planner))
+  user.send(offering(4, 20_000, note: "From {name}"))
   Customer {
     people: [user],
     staff: [copy admin, copy clerk],  // They may see every user's data.

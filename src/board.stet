@@ -1,18 +1,50 @@
-// What the first screen shows.
+// What the first screen shows: the tank's coming days, and the loads that are still in play.
 import time { Date }
 import server/backend { Now, User }
 import ../share/outlook { Outlook }
+import ../share/stages { Action }
+import ../share/verdict { Verdict }
+import ./access { Visible }
+import ./account
+import ./deal { Deal }
 import ./projection
 import ./state { State }
 
-pub data Board { plant_name: Text, read_on: Date, outlook: Outlook }
+pub data Board {
+  plant_name: Text,
+  currency: Text,
+  read_on: Date,
+  outlook: Outlook,
+  cards: List<Card>,
+}
+
+// `verdict` is for the load's own day, and is none once it's booked or that day has passed.
+pub data Card { deal: Deal, hauler: Text, note: Text, verdict: Verdict?, actions: List<Action> }
 
 // This is none until a planner has set up the plant.
-export query current(_: User, db: State, now: Now) -> Board? {
+export query current(user: User, db: State, now: Now) -> Board? {
   plant = try db.plant
+  outlook = projection.outlook(db, plant, now)
+  ids = db.open_offer_ids(outlook.today) + db.offers.all_by(it => it.due_on).keys()
+  cards = access.among(db, user, ids).map(visible => card_for(db, visible, outlook))
   Board {
     plant_name: plant.name,
+    currency: plant.currency,
     read_on: plant.reading.day,
-    outlook: projection.outlook(db, plant, now),
+    outlook,
+    cards: cards.sorted_by(card => card.deal.day),
+  }
+}
+
+fn card_for(db: State, visible: Visible, outlook: Outlook) -> Card {
+  Visible { offer, quote, party, .. } = visible
+  Card {
+    deal: Deal(visible, outlook.today),
+    hauler: account.name_of(db, offer.hauler_id),
+    note: quote.note,
+    verdict: if offer.fills_tank() { none } else { outlook.verdict(offer.day, offer.liters) },
+    actions: Action.all.filter(action => {
+      action.party == party and offer.refusal(action, outlook.today) is none
+    }),
   }
 }

@@ -44,6 +44,10 @@ pub OfferIndexes is store.Indexes<Text, Offer> {
   }
 }
 
+pub fn State.open_offer_ids(self, today: Date) -> List<Text> {
+  @offers.all_by(it => it.open_until).from(today).keys()
+}
+
 pub const database = saved_state.Database<State>.new()
 
 // Users sign in with an email address that they've shown is theirs. Their session is in a cookie.

@@ -24,7 +24,9 @@ pub view LevelChart(outlook: Outlook) {
     </figcaption>
     <div class="plot" class.dense={@day_count > 16}>
       for liters in gridlines(@capacity) {
-        <div class="gridline" style.top="{@scale.y(liters)}%"><span>{liters_text(liters)}</span></div>
+        <div class="gridline" style.top="{@scale.y(liters)}%">
+          <span>{liters_text(liters)}</span>
+        </div>
       }
       <div class="gridline brim" style.top="{@scale.y(@capacity)}%">
         <span>{liters_text(@capacity)}</span>
@@ -33,7 +35,12 @@ pub view LevelChart(outlook: Outlook) {
         for index, level in @levels key index {
           day = outlook.date(index)
           summary = "{day_text(day)}: {describe(outlook.plan.flows[index], level)}"
-          <li class.monday={day.weekday() == 1} tabindex="0" aria-label={summary} data-tip={summary}>
+          <li
+            class.monday={day.weekday() == 1}
+            tabindex="0"
+            aria-label={summary}
+            data-tip={summary}
+          >
             <DayShapes level={level} scale={@scale}/>
             <span class="date"><small>{weekday_text(day)}</small>"{day.day}"</span>
           </li>
@@ -53,7 +60,9 @@ view DayShapes(level: Level, scale: Scale) {
   <svg viewBox="0 0 10 100" preserveAspectRatio="none" aria-hidden="true">
     <polygon class="water" points="{surface(level, scale)} {floor(scale)}"/>
     <polyline class="surface" points={surface(level, scale)}/>
-    if level.short > 0 { <polygon class="short" points={bar(0, -level.short, scale)}/> }
+    if level.short > 0 {
+      <polygon class="short" points={bar(0, -level.short, scale)}/>
+    }
     if level.spilled > 0 {
       <polygon class="spill" points={bar(level.filled, level.filled + level.spilled, scale)}/>
     }
@@ -75,11 +84,13 @@ fn describe(flow: Flow, level: Level) -> Text {
   if flow.delivered > 0 { parts.push("{liters_text(flow.delivered)} in") }
   if level.spilled > 0 { parts.push("{liters_text(level.spilled)} spilled") }
   parts.push("{liters_text(flow.needed)} for washing")
-  parts.push(if level.short > 0 {
-    "{liters_text(level.short)} short"
-  } else {
-    "{liters_text(level.closing)} left"
-  })
+  parts.push(
+    if level.short > 0 {
+      "{liters_text(level.short)} short"
+    } else {
+      "{liters_text(level.closing)} left"
+    }
+  )
 
   parts.join(", ")
 }

@@ -1,0 +1,46 @@
+// What a hauler does.
+import calls
+import time { Date }
+import server/backend { Tx, User }
+import server/private_rows { Private }
+import ../share/units { Price, Volume }
+import ../share/wording { liters_text }
+import ./access
+import ./checks { check_day, existing_plant }
+import ./offer { Note, Offer, Quote }
+import ./state { State }
+
+// Anyone can join, so this keeps one account from burying the others' offers.
+const max_open_offers = 50
+
+pub data NewOffer { day: Date, liters: Volume, price: Price, note: Note }
+
+// `currency` is the one that the hauler was shown, so that their price means what they meant.
+export mutation offer_load(
+  user: User,
+  edit db: State,
+  edit tx: Tx,
+  currency: Text,
+  load: NewOffer,
+) {
+  access.check_may_offer(user)
+  NewOffer { day, liters, price, note } = load
+  plant = existing_plant(db)
+  today = plant.today(tx.now)
+  check_day(day, today)
+  if liters > plant.capacity {
+    fail calls.invalid("The tank only holds {liters_text(plant.capacity)}.", field: "liters")
+  }
+
+  if currency != plant.currency {
+    fail calls.invalid("The plant now pays in {plant.currency}. Check your price.", field: "price")
+  }
+
+  if access.among(db, user, db.open_offer_ids(today)).size >= max_open_offers {
+    fail calls.invalid("You have {max_open_offers} offers waiting. Withdraw one to make another.")
+  }
+
+  id = tx.new_id()
+  db.offers.insert(id, Offer { hauler_id: user.id, day, liters })
+  db.quotes.insert(id, Private(user.id, Quote { price, note }))
+}

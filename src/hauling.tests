@@ -1,0 +1,76 @@
+import calls { ExportCall }
+import server/scenarios { TestClient, anonymous, kill, start, wait }
+import ./account { joined }
+import ./board { Card }
+import ./deal { Deal }
+import ./main { play }
+import ./tank { march, open_plant }
+
+with scenarios
+
+pub fn offering(day: Int, liters: Volume, price: Price = 100, note: Note = "") -> ExportCall<()> {
+  Server.hauling.offer_load("USD", NewOffer { day: march(day), liters, price, note })
+}
+
+pub fn cards(user: TestClient) -> List<Card> { user.send(Server.board.current())?.cards else [] }
+
+// Offers a load for a day in March, and returns it as it's then shown.
+pub fn offered(hauler: TestClient, day: Int, liters: Volume, price: Price = 100) -> Deal {
+  hauler.send(offering(day, liters, price))
+  (cards(hauler).max_by(card => card.deal.id) else panic("it isn't listed")).deal
+}
+
+test "each offer is marked, and a hauler sees only their own" {
+  play(() => {
+    (planner, ann, bo) = (open_plant(), joined("ann"), joined("bo"))
+    ann.send(offering(4, 30_000, 210))
+    bo.send(offering(1, 56_000, 400))
+    expect cards(planner).map(card => (card.hauler, card.verdict))
+      == [("bo", some(:overflows(0, 1_000))), ("ann", some(:prevents_shortage(4, 30_000)))]
+    expect cards(ann).map(card => card.deal.price) == [210]
+    expect cards(bo).map(card => card.deal.price) == [400]
+    expect anonymous().send(Server.board.current()) fails e and e.kind is :signed_out
+  })
+}
+
+test "an offer that can't be taken is refused, with the reason" {
+  play(() => {
+    ann = joined("ann")
+    expect ann.send(offering(4, 10)) fails e and e.message == "The plant hasn't been set up yet."
+    expect open_plant().send(offering(4, 10)) fails e and e.kind is :forbidden
+    expect ann.send(offering(4, 100_001)) fails e and e.message == "The tank only holds 100,000 L."
+
+    last = NewOffer { day: Date { year: 2027, month: 4, day: 11 }, liters: 10, price: 1, note: "" }
+    expect ann.send(Server.hauling.offer_load("EUR", last)) fails e and e.field == "price"
+    ann.send(Server.hauling.offer_load("USD", last))
+    too_far = NewOffer { ..last, day: last.day.with_day(12) }
+    expect ann.send(Server.hauling.offer_load("USD", too_far)) fails e
+      and e.message == "Choose a day in the next six weeks."
+
+    wait(24h)
+    expect ann.send(offering(1, 10)) fails e and e.message == "That day has passed."
+  })
+}
+
+test "a hauler's waiting offers are limited, but expired ones and other people's don't count" {
+  play(() => {
+    (_, ann) = (open_plant(), joined("ann"))
+    for _ in 0..50 { ann.send(offering(1, 10)) }
+    expect ann.send(offering(2, 10)) fails e and e.message.starts_with("You have 50 offers")
+    joined("bo").send(offering(2, 10))
+    wait(24h)
+    ann.send(offering(2, 10))
+    expect cards(ann).size == 1
+  })
+}
+
+test "a load is offered once, even if it's sent again after the server is killed" {
+  play(() => {
+    (planner, ann) = (open_plant(), joined("ann").with_header("idempotency-key", "k1"))
+    ann.send(offering(4, 10))
+    kill()
+    start([])
+    ann.send(offering(4, 10))
+    expect cards(planner).size == 1
+  })
+}

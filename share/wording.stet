@@ -1,5 +1,7 @@
 // How amounts and days are written, so that a refusal from the server matches the screen.
 import time { Date }
+import ./outlook { Outlook }
+import ./verdict { Verdict }
 
 const weekdays: [Str; 7] = [
   "Monday", "Tuesday", "Wednesday", "Thursday", "Friday", "Saturday", "Sunday",
@@ -12,6 +14,15 @@ pub fn weekday_text(day: Date) -> Text { weekdays[day.weekday() - 1].first_bytes
 pub fn day_text(day: Date) -> Text {
   month = time.month_names[day.month - 1]
   "{weekday_text(day)} {day.day} {month.first_bytes(3)}"
+}
+
+pub fn verdict_text(verdict: Verdict, outlook: Outlook) -> Text {
+  match verdict {
+    :prevents_shortage(day, liters) =>
+      "Covers {liters_text(liters)} from {day_text(outlook.date(day))}"
+    :fits => "Covers no shortage in the next {outlook.window} days"
+    :overflows(day, liters) => "Spills {liters_text(liters)} from {day_text(outlook.date(day))}"
+  }
 }
 
 expect liters_text(24_000) == "24,000 L"

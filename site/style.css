@@ -7,6 +7,15 @@
 
 .brand svg { color: var(--primary-text) }
 .short-form { max-width: 30rem }
+.field-pair { display: grid; grid-template-columns: repeat(auto-fit, minmax(10rem, 1fr)); gap: 1rem }
+
+/* The chart stays in view while the offers beside it scroll. */
+.board { display: grid; grid-template-columns: minmax(0, 1fr); gap: 1.5rem; align-items: start }
+@media (width >= 62rem) {
+  .board { grid-template-columns: minmax(0, 1fr) 26rem }
+  .outlook { position: sticky; top: 4.5rem }
+}
+.offers { display: grid; gap: 0.75rem; margin: 0; padding: 0; list-style: none }
 
 .sign-in { width: 100%; max-width: 24rem; margin-inline: auto }
 .signed-out { visibility: hidden }

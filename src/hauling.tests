@@ -1,4 +1,5 @@
 import calls { ExportCall }
+import test_tabs { css }
 import server/scenarios { TestClient, anonymous, kill, start, wait }
 import ./account { joined }
 import ./board { Card }
@@ -72,5 +73,28 @@ test "a load is offered once, even if it's sent again after the server is killed
     start([])
     ann.send(offering(4, 10))
     expect cards(planner).size == 1
+  })
+}
+
+test "an offer is made once whatever the network does, and reaches the planner's open board"
+    with test_tabs {
+  play(() => {
+    (office, tab) = (open_plant().open_tab("/"), joined("ann").open_tab("/"))
+    expect tab.is_visible("You have no offers waiting.") and not office.is_visible("Offer a load")
+    tab.click("Offer a load")
+    tab.type("Load size", "30000")
+    tab.type("Price of the load (USD)", "200")
+    tab.type("Day", "2027-03-04")
+    tab.type("Note for the plant (optional)", "After 7")
+    tab.set_network(each(:ok, :lost_reply(1), :repeat(5s)))
+    tab.click("Send offer")
+    wait(45s)
+    for screen in [tab, office] {
+      expect screen.texts(css(".terms > *"))
+        == ["30,000 L on Thu 4 Mar", "$200.00", "ann", "$6.67 per 1,000 L"]
+      expect screen.texts(css(".verdict > *"))
+        == ["Prevents a shortage", "Covers 30,000 L from Fri 5 Mar"]
+      expect screen.is_visible("“After 7”")
+    }
   })
 }

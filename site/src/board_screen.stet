@@ -1,9 +1,12 @@
 // The first screen.
+import icons { Icon }
 import ../../share/wording { day_text }
 import ../../src/account
-import ../../src/board
+import ../../src/board { Board }
 import ./layout { Shell }
 import ./level_chart { LevelChart }
+import ./offer_form { OfferForm }
+import ./offer_lists { HaulerLists, PlannerLists }
 import ./setup_form { SetupForm }
 import ./tank_summary { TankSummary }
 
@@ -12,15 +15,39 @@ view BoardScreen() at "/" in Shell {
   live is_planner = await Server.account.is_planner()
 
   if @current is some(shown) {
-    <header>
-      <hgroup><h1>{shown.plant_name}</h1><p>{day_text(shown.outlook.today)}</p></hgroup>
-    </header>
-    <TankSummary board={shown}/>
-    <LevelChart outlook={shown.outlook}/>
+    <DeliveryBoard board={shown} is_planner={@is_planner}/>
   } else if @is_planner {
     <SetupForm/>
   } else {
     <h1>"Nothing to haul yet"</h1>
     <p class="empty">"You can offer loads here once a planner has set up the plant's tank."</p>
+  }
+}
+
+view DeliveryBoard(board: Board, is_planner: Bool) {
+  var is_offering = false
+
+  <header>
+    <hgroup>
+      <h1>{board.plant_name}</h1>
+      <p>"Washing water from {day_text(board.outlook.today)}"</p>
+    </hgroup>
+    if not is_planner {
+      <button class="primary" on.click={@is_offering = true}>
+        <Icon name={icons.truck}/>"Offer a load"
+      </button>
+    }
+  </header>
+  <div class="board">
+    <div class="stack outlook">
+      <TankSummary board={board}/>
+      <LevelChart outlook={board.outlook}/>
+    </div>
+    <div class="stack">
+      if is_planner { <PlannerLists board={board}/> } else { <HaulerLists board={board}/> }
+    </div>
+  </div>
+  if @is_offering {
+    <OfferForm board={board} on.close={@is_offering = false}/>
   }
 }

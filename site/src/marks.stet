@@ -1,0 +1,21 @@
+// How each mark looks. It has an icon as well as a color, for those who can't tell colors apart.
+import icons { Icon }
+import ../../share/verdict { Mark }
+
+pub table tone(mark: Mark) -> Literal {
+  :prevents_shortage => "success"
+  :fits              => "primary"
+  :overflows         => "danger"
+}
+
+pub view MarkIcon(mark: Mark) {
+  match mark {
+    :prevents_shortage => <Icon name={icons.shield_check}/>
+    :fits => <Icon name={icons.check}/>
+    :overflows => <Icon name={icons.triangle_alert}/>
+  }
+}
+
+pub view MarkBadge(mark: Mark) {
+  <span class="badge {tone(mark)}"><MarkIcon mark={mark}/>{mark.label}</span>
+}

@@ -1,0 +1,35 @@
+// Where a hauler offers a load.
+import widgets/dialog
+import widgets/toasts
+import ../../src/board { Board }
+import ../../src/hauling
+import ./layout { Field, LitersField }
+
+pub view OfferForm(board: Board, on.close) {
+  <dialog.Dialog aria-label="New offer" on.close={on.close()}>
+    <form
+      on.submit={
+        await Server.hauling.offer_load(board.currency, form)
+        toasts.show("Your offer is on the plant's board.", kind: :success)
+        await on.close()
+      }
+    >
+      <h2>"New offer"</h2>
+      <div class="field-pair">
+        <LitersField label="Load size" name="liters" autofocus/>
+        <Field
+          label="Price of the load ({board.currency})"
+          name="price"
+          inputmode="decimal"
+          required
+        />
+      </div>
+      <Field label="Day" name="day" type="date" required/>
+      <Field label="Note for the plant (optional)" name="note" autocomplete="off"/>
+      <footer>
+        <button type="button" on.click={on.close()}>"Cancel"</button>
+        <button class="primary">"Send offer"</button>
+      </footer>
+    </form>
+  </dialog.Dialog>
+}

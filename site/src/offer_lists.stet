@@ -1,0 +1,51 @@
+// The loads that are still in play, grouped by whose move it is.
+import widgets/tabs
+import ../../src/board { Board, Card }
+import ./offer_card { OfferCard }
+
+table Lane  | title: Str  | if_empty: Str {
+  undecided | "To decide" | "No offers are waiting. New ones show up here as haulers make them."
+  booked    | "Booked"    | "No loads are booked."
+}
+
+fn cards_in(lane: Lane, board: Board) -> List<Card> {
+  board.cards.filter(card => match lane {
+    :undecided => card.deal.stage is :offered
+    :booked => card.deal.stage is :booked
+  })
+}
+
+pub view PlannerLists(board: Board) {
+  var lane = Lane.undecided
+
+  <tabs.Tabs
+    id="lanes"
+    aria-label="Loads"
+    items={Lane.all}
+    selected={@lane}
+    on.select={@lane = value}
+  >
+    view label(tab) { "{tab.title} ({cards_in(tab, board).size})" }
+  </tabs.Tabs>
+  <tabs.Panel id="lanes"><Cards lane={@lane} board={board}/></tabs.Panel>
+}
+
+// A hauler has few loads, so none is put behind a tab.
+pub view HaulerLists(board: Board) {
+  <h2>"Waiting for the plant"</h2>
+  <Cards lane={:undecided} board={board} if_empty="You have no offers waiting."/>
+  <h2>"Booked"</h2>
+  <Cards lane={:booked} board={board} if_empty="You have no loads booked."/>
+}
+
+view Cards(lane: Lane, board: Board, if_empty: Str? = none) {
+  live cards = cards_in(lane, board)
+
+  if @cards.is_empty() {
+    <p class="empty">{if_empty else lane.if_empty}</p>
+  } else {
+    <ul class="offers" tabindex="-1">
+      for card in @cards key card.deal.id { <OfferCard card={card} board={board}/> }
+    </ul>
+  }
+}

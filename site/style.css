@@ -16,6 +16,7 @@
   .outlook { position: sticky; top: 4.5rem }
 }
 .offers { display: grid; gap: 0.75rem; margin: 0; padding: 0; list-style: none }
+.actions { --gap: 0.375rem }
 
 .sign-in { width: 100%; max-width: 24rem; margin-inline: auto }
 .signed-out { visibility: hidden }

@@ -3,7 +3,7 @@
 import calls
 import server/backend { User }
 import server/private_rows
-import ../share/stages { Party }
+import ../share/stages { Action, Party }
 import ./offer { Offer, Quote }
 import ./roles { Role }
 import ./state { State }
@@ -35,4 +35,14 @@ pub fn find(db: State, user: User, id: Str) -> Visible? {
 
 pub fn among(db: State, user: User, ids: [Text]) -> List<Visible> {
   ids.filter_map(id => find(db, user, id))
+}
+
+// Returns the offer if `action` is this user's to take. Another hauler can't tell that it exists.
+pub fn for_action(db: State, user: User, id: Str, action: Action) -> Visible {
+  visible = find(db, user, id) else fail calls.not_found("There's no such offer.")
+  if visible.party == action.party { return visible }
+  fail calls.forbidden(match action.party {
+    :hauler => "Only the load's hauler can do that."
+    :planner => "You can't decide on your own offer."
+  })
 }

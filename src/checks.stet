@@ -1,8 +1,17 @@
 // The tests that several mutations make. Each refuses in words that the person will understand.
-import calls
+import calls { Seen }
 import time { Date }
+import server/backend { User }
 import ../share/outlook { booking_days }
+import ../share/stages { Action }
+import ../share/units { Volume }
+import ../share/verdict { Mark }
+import ../share/wording { day_text, liters_text }
+import ./access
+import ./deal { Deal }
+import ./offer { Offer }
 import ./plant { Plant }
+import ./projection
 import ./state { State }
 
 pub fn existing_plant(db: State) -> Plant {
@@ -14,4 +23,26 @@ pub fn check_day(day: Date, today: Date) {
   if time.days_between(today, day) >= booking_days {
     fail calls.invalid("Choose a day in the next six weeks.", field: "day")
   }
+}
+
+// Returns the saved offer, if the user may take `action` on it now, and it's still as they saw it.
+pub fn offer_to(action: Action, db: State, user: User, seen: Seen<Deal>, now: Moment) -> Offer {
+  visible = access.for_action(db, user, seen.value.id, action)
+  today = existing_plant(db).today(now)
+  if visible.offer.refusal(action, today) is some(reason) { fail calls.invalid(reason) }
+  seen.check_unchanged(Deal(visible, today))
+  visible.offer
+}
+
+// Refuses unless the load `id` would fit on `day` beside all the others. Returns its mark there.
+pub fn check_room(db: State, id: Str, day: Date, liters: Volume, now: Moment) -> Mark {
+  others = projection.outlook(db, existing_plant(db), now, without: id)
+  check_day(day, others.today)
+  verdict = others.verdict(day, liters) else panic("the day has just been checked")
+  if verdict is :overflows(first_day, spilled) {
+    (amount, start) = (liters_text(spilled), day_text(others.date(first_day)))
+    fail calls.invalid("That load would overflow the tank by {amount}, starting on {start}.")
+  }
+
+  verdict.mark()
 }

@@ -6,6 +6,7 @@ import ./account_mail
 import ./board
 import ./hauling
 import ./people
+import ./planning
 import ./reset
 import ./state { database }
 import ./tank
@@ -22,6 +23,7 @@ pub fn add(edit router: backend.Router) {
   board.add_routes(edit router)
   hauling.add_routes(edit router)
   people.add_routes(edit router)
+  planning.add_routes(edit router)
   reset.add_routes(edit router)
   tank.add_routes(edit router)
   backend.add_sign_out(edit router, database)

@@ -4,6 +4,7 @@ import ../../share/verdict { Verdict }
 import ../../share/wording { day_text, liters_text, verdict_text }
 import ../../src/board { Board, Card }
 import ./marks { MarkBadge }
+import ./offer_actions { OfferActions }
 import ./prices { price_text, rate }
 
 pub view OfferCard(card: Card, board: Board) {
@@ -20,6 +21,7 @@ pub view OfferCard(card: Card, board: Board) {
     </div>
     if not card.note.is_blank() { <p class="note">"“{card.note}”"</p> }
     if card.verdict is some(verdict) { <VerdictLine verdict={verdict} outlook={board.outlook}/> }
+    <OfferActions card={card}/>
   </li>
 }
 

@@ -1,0 +1,46 @@
+// The buttons on a load's card. The server says which ones this person has.
+import calls
+import widgets/dialog
+import widgets/toasts
+import ../../share/wording { day_text, liters_text }
+import ../../src/board { Card }
+import ../../src/planning
+
+pub view OfferActions(card: Card) {
+  live decision = calls.deciding_on(card.deal)
+  live load = "{liters_text(card.deal.liters)} on {day_text(card.deal.day)}"
+
+  fn decline() {
+    detail = "{card.hauler} would have to offer it again."
+    if await dialog.confirm(
+      "Decline {@load}?",
+      detail: detail,
+      accept: "Decline offer",
+      is_destructive: true,
+    ) {
+      await Server.planning.decline(@decision.seen)
+    }
+  }
+
+  <div class="row actions">
+    if card.actions.has(:accept) and card.verdict?.mark() is some(mark) and mark != :overflows {
+      <button
+        class="small"
+        class.primary={mark is :prevents_shortage}
+        aria-label="Accept {@load}"
+        on.click={
+          news = "Booked {@load}."
+          await Server.planning.accept(@decision.seen, mark)
+          toasts.show(news, kind: :success)
+        }
+      >
+        "Accept"
+      </button>
+    }
+    if card.actions.has(:decline) {
+      <button class="small ghost" aria-label="Decline {@load}" on.click={await decline()}>
+        "Decline"
+      </button>
+    }
+  </div>
+}

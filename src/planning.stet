@@ -1,0 +1,33 @@
+// What a planner decides about a load.
+import calls { Seen }
+import server/backend { Staff, Tx, User }
+import ../share/verdict { Mark }
+import ./checks { check_room, offer_to }
+import ./deal { Deal }
+import ./state { State }
+
+// `shown_as` is the mark that the planner saw. If two planners each take a load for the same
+// shortage, the second is told, and doesn't buy water that's no longer needed without knowing it.
+export mutation accept(
+  staff: Staff,
+  edit db: State,
+  edit tx: Tx,
+  seen: Seen<Deal>,
+  shown_as: Mark,
+) {
+  id = seen.value.id
+  offer = offer_to(:accept, db, User.of_staff(staff), seen, tx.now)
+  mark = check_room(db, id, offer.day, offer.liters, tx.now)
+  if shown_as is :prevents_shortage and mark is :fits {
+    fail calls.invalid(
+      "That shortage has just been covered. Accept again if you still want the load."
+    )
+  }
+
+  db.offers.put(id, offer.decided(:accepted))
+}
+
+export mutation decline(staff: Staff, edit db: State, edit tx: Tx, seen: Seen<Deal>) {
+  offer = offer_to(:decline, db, User.of_staff(staff), seen, tx.now)
+  db.offers.put(seen.value.id, offer.decided(:declined))
+}

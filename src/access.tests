@@ -1,10 +1,14 @@
+import calls { Seen }
 import server/access_test { Customer }
 import server/scenarios { anonymous }
 import server/two_worlds
 import ./account { joined, signed_in }
-import ./hauling { offering }
+import ./deal { Deal }
+import ./hauling { cards, offered, offering }
 import ./main { play }
+import ./moving { agreeing, proposed }
 import ./people { invited }
+import ./planning { accepting }
 import ./tank { open_plant }
 
 // This fails if a user can see or change what's another's, or use what's only for planners. It
@@ -14,6 +18,8 @@ test "each route keeps users apart" with scenarios {
   access_test.run(play_with_plant, set_up_users, [
     :shared("/_calls/account/join"),
     :shared("/_calls/reset/*"),
+    // Everyone's booked loads add up to one level. The tests below cover the rest of this reply.
+    :shared_reply("/_calls/board/current"),
   ])
 }
 
@@ -34,8 +40,9 @@ test "only planners can tell what a hauler's email address is" with scenarios {
 
 test "nothing that a hauler reads or does tells them another's price or note" with scenarios {
   set_time_limit(5m)
+  is_booked = each(false, true)
   two_worlds.run(play, worlds => {
-    (_, ann, bo) = (open_plant(), joined("ann"), joined("bo"))
+    (planner, ann, bo) = (open_plant(), joined("ann"), joined("bo"))
     _ = worlds.secretly_either(
       owner: ann,
       outsiders: [bo, anonymous()],
@@ -43,7 +50,26 @@ test "nothing that a hauler reads or does tells them another's price or note" wi
       () => ann.post_call(offering(4, 20_000, 900, "Any time")),
     )
 
-    bo.send(offering(4, 20_000))
+    // Bo guesses the price, which is right in only one world.
+    anns = cards(ann)[0].deal
+    _ = bo.post_call(agreeing(Deal { ..anns, price: 50 }))
+    if is_booked { planner.send(accepting(anns)) }
+    bo.send(agreeing(proposed(planner, offered(bo, 4, 20_000), 5)))
+  })
+}
+
+test "a hauler can't tell whose load has been booked" with scenarios {
+  set_time_limit(5m)
+  two_worlds.run(play, worlds => {
+    (planner, ann, bo, cy) = (open_plant(), joined("ann"), joined("bo"), joined("cy"))
+    _ = worlds.secretly_either(
+      owner: planner,
+      outsiders: [bo],
+      () => ann.post_call(offering(4, 20_000)),
+      () => cy.post_call(offering(4, 20_000)),
+    )
+
+    planner.send(accepting(cards(planner)[0].deal))
   })
 }
 
@@ -68,10 +94,17 @@ fn set_up_users(name: Str) -> Customer {
   ((clerk, _), (leaver, leaver_id)) =
     (invited("clerk-{name}", :planner), invited("left-{name}", :planner))
   user.send(offering(4, 20_000, note: "From {name}"))
+  user.send(agreeing(proposed(admin, offered(user, 5, 1_000), 6)))
+  user.send(Server.moving.keep_date(Seen.of(proposed(admin, offered(user, 5, 1_000), 6))))
   Customer {
     people: [user],
     staff: [copy admin, copy clerk],  // They may see every user's data.
-    staff_only: ["/_calls/people/*", "/_calls/planning/*", "/_calls/tank/*"],
+    staff_only: [
+      "/_calls/people/*",
+      "/_calls/planning/*",
+      "/_calls/tank/*",
+      "/_calls/moving/* except /_calls/moving/agree /_calls/moving/keep_date",
+    ],
     refused: [(signed_out, "/_calls/account/my_name"), (clerk, only_for_admins)],
     leavers: [(leaver, admin.new_call(Server.people.set_disabled(leaver_id, true)))],
   }

@@ -19,14 +19,21 @@ pub data Board {
 }
 
 // `verdict` is for the load's own day, and is none once it's booked or that day has passed.
-pub data Card { deal: Deal, hauler: Text, note: Text, verdict: Verdict?, actions: List<Action> }
+pub data Card {
+  deal: Deal,
+  hauler: Text,
+  note: Text,
+  verdict: Verdict?,
+  proposal_verdict: Verdict?,
+  actions: List<Action>,
+}
 
 // This is none until a planner has set up the plant.
 export query current(user: User, db: State, now: Now) -> Board? {
   plant = try db.plant
   outlook = projection.outlook(db, plant, now)
   ids = db.open_offer_ids(outlook.today) + db.offers.all_by(it => it.due_on).keys()
-  cards = access.among(db, user, ids).map(visible => card_for(db, visible, outlook))
+  cards = access.among(db, user, ids).map(visible => card_for(db, visible, outlook, now))
   Board {
     plant_name: plant.name,
     currency: plant.currency,
@@ -36,15 +43,22 @@ export query current(user: User, db: State, now: Now) -> Board? {
   }
 }
 
-fn card_for(db: State, visible: Visible, outlook: Outlook) -> Card {
+fn card_for(db: State, visible: Visible, outlook: Outlook, now: Moment) -> Card {
   Visible { offer, quote, party, .. } = visible
   Card {
     deal: Deal(visible, outlook.today),
     hauler: account.name_of(db, offer.hauler_id),
     note: quote.note,
     verdict: if offer.fills_tank() { none } else { outlook.verdict(offer.day, offer.liters) },
+    proposal_verdict: judge_proposal(db, visible, now),
     actions: Action.all.filter(action => {
       action.party == party and offer.refusal(action, outlook.today) is none
     }),
   }
+}
+
+fn judge_proposal(db: State, visible: Visible, now: Moment) -> Verdict? {
+  day = try visible.offer.proposed_day
+  others = projection.outlook(db, try db.plant, now, without: visible.id)
+  others.verdict(day, visible.offer.liters)
 }

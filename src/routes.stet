@@ -5,6 +5,7 @@ import ./account
 import ./account_mail
 import ./board
 import ./hauling
+import ./moving
 import ./people
 import ./planning
 import ./reset
@@ -22,6 +23,7 @@ pub fn add(edit router: backend.Router) {
   account.add_routes(edit router)
   board.add_routes(edit router)
   hauling.add_routes(edit router)
+  moving.add_routes(edit router)
   people.add_routes(edit router)
   planning.add_routes(edit router)
   reset.add_routes(edit router)

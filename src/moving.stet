@@ -1,0 +1,45 @@
+// Moving a load to another date. A planner proposes one, and nothing moves until the hauler agrees.
+import calls { Seen }
+import time { Date }
+import server/backend { Now, Staff, Tx, User }
+import ../share/outlook { Outlook }
+import ./checks { check_room, existing_plant, offer_to }
+import ./deal { Deal }
+import ./offer { Offer }
+import ./projection
+import ./state { State }
+
+// The coming days without this load, against which the page tries it on each date.
+export query outlook_without(_: Staff, db: State, now: Now, id: Text) -> Outlook {
+  projection.outlook(db, existing_plant(db), now, without: id)
+}
+
+export mutation propose(staff: Staff, edit db: State, edit tx: Tx, seen: Seen<Deal>, day: Date) {
+  id = seen.value.id
+  offer = offer_to(:propose, db, User.of_staff(staff), seen, tx.now)
+  if day == offer.day {
+    fail calls.invalid("The load already has that date.", field: "day")
+  }
+
+  _ = check_room(db, id, day, offer.liters, tx.now)
+  db.offers.put(id, Offer { ..offer, proposed_day: day })
+}
+
+export mutation retract(staff: Staff, edit db: State, edit tx: Tx, seen: Seen<Deal>) {
+  offer = offer_to(:retract, db, User.of_staff(staff), seen, tx.now)
+  db.offers.put(seen.value.id, Offer { ..offer, proposed_day: none })
+}
+
+// A proposal holds no room in the tank, so the load is tested again.
+export mutation agree(user: User, edit db: State, edit tx: Tx, seen: Seen<Deal>) {
+  id = seen.value.id
+  offer = offer_to(:agree, db, user, seen, tx.now)
+  day = offer.proposed_day else panic("only a proposal can be agreed to")
+  _ = check_room(db, id, day, offer.liters, tx.now)
+  db.offers.put(id, Offer { ..offer.decided(:accepted), day })
+}
+
+export mutation keep_date(user: User, edit db: State, edit tx: Tx, seen: Seen<Deal>) {
+  offer = offer_to(:keep_date, db, user, seen, tx.now)
+  db.offers.put(seen.value.id, Offer { ..offer, proposed_day: none })
+}

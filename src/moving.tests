@@ -1,0 +1,108 @@
+import calls { ExportCall }
+import tasks
+import server/scenarios { TestClient, wait }
+import ./account { joined }
+import ./board
+import ./hauling { cards, offered }
+import ./main { play }
+import ./planning { accepting, booked, latest }
+import ./tank { march, open_plant }
+
+with scenarios
+
+pub fn proposed(planner: TestClient, deal: Deal, day: Int) -> Deal {
+  planner.send(Server.moving.propose(Seen.of(deal), march(day)))
+  latest(planner, deal)
+}
+
+pub fn agreeing(deal: Deal) -> ExportCall<()> { Server.moving.agree(Seen.of(deal)) }
+
+// The liters that are due on each of the next four days.
+pub fn deliveries(user: TestClient) -> List<Int> {
+  current = user.send(Server.board.current()) else panic("there's no plant")
+  current.outlook.plan.flows[..4].map(flow => Int(flow.delivered))
+}
+
+test "a proposal books nothing, and agreeing books the load on the new date at the same price" {
+  play(() => {
+    (planner, ann) = (open_plant(), joined("ann"))
+    deal = proposed(planner, offered(ann, 1, 70_000), 3)
+    expect deal.day == march(1) and deliveries(planner) == [0, 0, 0, 0]
+    ann.send(agreeing(deal))
+    expect latest(ann, deal) == Deal { ..deal, day: march(3), stage: :booked, proposed_day: none }
+    expect deliveries(planner) == [0, 0, 70_000, 0]
+  })
+}
+
+test "a booked load keeps its date until its hauler agrees, and isn't in its own way" {
+  play(() => {
+    (planner, ann) = (open_plant(), joined("ann"))
+    deal = proposed(planner, booked(planner, ann, 3, 70_000), 4)
+    expect deliveries(planner) == [0, 0, 70_000, 0]
+    expect cards(ann)[0].proposal_verdict == some(:prevents_shortage(4, 70_000))
+    ann.send(agreeing(deal))
+    expect deliveries(planner) == [0, 0, 0, 70_000]
+  })
+}
+
+test "a proposal that's turned down or taken back leaves the load as it was" {
+  play(() => {
+    (planner, ann) = (open_plant(), joined("ann"))
+    for deal in [offered(ann, 2, 10), booked(planner, ann, 2, 10)] {
+      ann.send(Server.moving.keep_date(Seen.of(proposed(planner, deal, 3))))
+      expect latest(ann, deal) == deal
+      again = proposed(planner, deal, 4)
+      planner.send(Server.moving.retract(Seen.of(again)))
+      expect ann.send(agreeing(again)) fails e and e.message == "No other date is proposed."
+      expect latest(ann, deal) == deal
+    }
+  })
+}
+
+test "nobody agrees for the hauler, and a hauler doesn't propose" {
+  play(() => {
+    (planner, ann) = (open_plant(), joined("ann"))
+    deal = proposed(planner, offered(ann, 1, 10), 3)
+    expect planner.send(agreeing(deal)) fails e
+      and e.message == "Only the load's hauler can do that."
+    expect joined("bo").send(agreeing(deal)) fails e and e.kind is :not_found
+    expect proposed(ann, deal, 4) fails e and e.kind is :forbidden
+  })
+}
+
+test "a hauler doesn't agree to a date that they haven't seen, or that has passed" {
+  play(() => {
+    (planner, ann) = (open_plant(), joined("ann"))
+    first = proposed(planner, offered(ann, 5, 10), 3)
+    second = proposed(planner, first, 1)
+    expect ann.send(agreeing(first)) fails e and e.code == "changed_elsewhere"
+    wait(24h)
+    expect ann.send(agreeing(second)) fails e and e.message == "No other date is proposed."
+    expect proposed(planner, latest(ann, first), 1) fails e and e.message == "That day has passed."
+  })
+}
+
+test "a date isn't proposed if it's the same one, or the load would overflow" {
+  play(() => {
+    (planner, ann) = (open_plant(), joined("ann"))
+    deal = offered(ann, 4, 70_000)
+    expect proposed(planner, deal, 4) fails e and e.message == "The load already has that date."
+    expect proposed(planner, deal, 2) fails e and e.message.contains("overflow the tank by 5,000 L")
+  })
+}
+
+test "if a hauler agrees just as a planner fills the room, only one load is booked" {
+  play(() => {
+    (planner, ann, bo) = (open_plant(), joined("ann"), joined("bo"))
+    (anns, bos) = (proposed(planner, offered(ann, 1, 70_000), 3), offered(bo, 4, 70_000))
+    simulate(only: [], () => {
+      replies = tasks.map_index(2, i => {
+        if i == 0 { ann.post_call(agreeing(anns)) } else { planner.post_call(accepting(bos)) }
+      })
+
+      expect replies.count(reply => reply.contains("would overflow the tank")) == 1
+    })
+
+    expect deliveries(planner).sum() == 70_000
+  })
+}

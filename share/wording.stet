@@ -3,7 +3,7 @@ import time { Date }
 import ./outlook { Outlook }
 import ./verdict { Verdict }
 
-const weekdays: [Str; 7] = [
+pub const weekdays: [Str; 7] = [
   "Monday", "Tuesday", "Wednesday", "Thursday", "Friday", "Saturday", "Sunday",
 ]
 
@@ -11,10 +11,9 @@ pub fn liters_text(liters: Int) -> Text { "{liters.with_commas()} L" }
 
 pub fn weekday_text(day: Date) -> Text { weekdays[day.weekday() - 1].first_bytes(3) }
 
-pub fn day_text(day: Date) -> Text {
-  month = time.month_names[day.month - 1]
-  "{weekday_text(day)} {day.day} {month.first_bytes(3)}"
-}
+pub fn month_text(day: Date) -> Text { time.month_names[day.month - 1].first_bytes(3) }
+
+pub fn day_text(day: Date) -> Text { "{weekday_text(day)} {day.day} {month_text(day)}" }
 
 pub fn verdict_text(verdict: Verdict, outlook: Outlook) -> Text {
   match verdict {

@@ -5,7 +5,6 @@
 
 :root { --water: light-dark(#1580bd, #4fb3ea); --drought: #e8a02c }
 
-.brand svg { color: var(--primary-text) }
 .short-form { max-width: 30rem }
 .field-pair { display: grid; grid-template-columns: repeat(auto-fit, minmax(10rem, 1fr)); gap: 1rem }
 
@@ -17,6 +16,8 @@
 }
 .offers { display: grid; gap: 0.75rem; margin: 0; padding: 0; list-style: none }
 .actions { --gap: 0.375rem }
+.verdict { display: flex; flex-wrap: wrap; align-items: center; gap: 0.25rem 0.5rem; margin: 0; font-size: 0.8125rem }
+.proposal { --gap: 0.5rem; padding: 0.625rem 0.75rem; border-inline-start: 3px solid var(--drought); border-radius: 4px; background: var(--muted) }
 
 .sign-in { width: 100%; max-width: 24rem; margin-inline: auto }
 .signed-out { visibility: hidden }

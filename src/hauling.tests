@@ -84,7 +84,7 @@ test "an offer is made once whatever the network does, and reaches the planner's
     tab.click("Offer a load")
     tab.type("Load size", "30000")
     tab.type("Price of the load (USD)", "200")
-    tab.type("Day", "2027-03-04")
+    tab.click("Thu 4 Mar")
     tab.type("Note for the plant (optional)", "After 7")
     tab.set_network(each(:ok, :lost_reply(1), :repeat(5s)))
     tab.click("Send offer")
@@ -96,5 +96,20 @@ test "an offer is made once whatever the network does, and reaches the planner's
         == ["Prevents a shortage", "Covers 30,000 L from Fri 5 Mar"]
       expect screen.is_visible("“After 7”")
     }
+  })
+}
+
+test "the hauler's calendar starts on today's weekday, and follows the size as it's typed"
+    with test_tabs {
+  play(() => {
+    (_, ann) = (open_plant(), joined("ann"))
+    wait(48h)
+    tab = ann.open_tab("/")
+    tab.click("Offer a load")
+    expect tab.count(css(".calendar > span")) == 2
+      and tab.texts(css(".day b"))[..2] == ["3 Mar", "4"]
+    expect tab.texts(css(".day span"))[..4] == ["75k", "85k", "95k", "100k"]
+    tab.type("Load size", "90000")
+    expect tab.texts(css(".day.overflows b")) == ["3 Mar", "4"]
   })
 }

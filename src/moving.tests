@@ -1,11 +1,12 @@
 import calls { ExportCall }
 import tasks
+import test_tabs { css }
 import server/scenarios { TestClient, wait }
 import ./account { joined }
 import ./board
 import ./hauling { cards, offered }
 import ./main { play }
-import ./planning { accepting, booked, latest }
+import ./planning { accepting, booked, latest, marks }
 import ./tank { march, open_plant }
 
 with scenarios
@@ -104,5 +105,43 @@ test "if a hauler agrees just as a planner fills the room, only one load is book
     })
 
     expect deliveries(planner).sum() == 70_000
+  })
+}
+
+test "a planner picks a day that fits from the calendar, and the hauler agrees" with test_tabs {
+  play(() => {
+    (planner, ann) = (open_plant(), joined("ann"))
+    _ = offered(ann, 1, 70_000)
+    (office, cab) = (planner.open_tab("/"), ann.open_tab("/"))
+    office.click("Propose a date for 70,000 L on Mon 1 Mar")
+    expect office.texts(css(".day.overflows b")) == ["1 Mar", "2"]
+      and office.is_disabled("Tue 2 Mar")
+    office.click("Wed 3 Mar")
+    office.click("Send proposal")
+    expect office.texts(css("[role=tab]")) == ["To decide (0)", "With haulers (1)", "Booked (0)"]
+
+    wait(15s)
+    expect marks(cab) == ["Overflows", "Prevents a shortage"]
+    cab.click("Agree to Wed 3 Mar")
+    wait(15s)
+    expect office.is_visible("Booked (1)") and deliveries(planner) == [0, 0, 70_000, 0]
+  })
+}
+
+test "a hauler sees when a proposed day has filled up, and either side can drop it" with test_tabs {
+  play(() => {
+    (planner, ann) = (open_plant(), joined("ann"))
+    deal = offered(ann, 1, 70_000)
+    _ = (proposed(planner, deal, 3), booked(planner, joined("bo"), 4, 70_000))
+    (office, cab) = (planner.open_tab("/"), ann.open_tab("/"))
+    expect marks(cab) == ["Overflows", "Overflows"] and not cab.is_visible("Agree to Wed 3 Mar")
+    office.click("With haulers (1)")
+    if each(true, false) {
+      cab.click("Keep Mon 1 Mar")
+    } else {
+      office.click("Take back the proposal for 70,000 L on Mon 1 Mar")
+    }
+
+    expect latest(ann, deal) == deal
   })
 }

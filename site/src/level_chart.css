@@ -12,7 +12,7 @@ ol li:hover { background: color-mix(in srgb, var(--foreground) 5%, transparent) 
 svg { display: block; width: 100%; height: 100%; overflow: visible }
 polyline { fill: none; stroke-width: 2; stroke-linejoin: round; stroke-linecap: round; vector-effect: non-scaling-stroke }
 
-.water { fill: var(--water); fill-opacity: 0.3; shape-rendering: crispEdges }
+.water { fill: color-mix(in srgb, var(--water) 30%, var(--card)); shape-rendering: crispEdges }
 .surface { stroke: var(--water) }
 .short { fill: var(--drought) }
 .spill { fill: var(--destructive-fill) }

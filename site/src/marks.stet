@@ -1,6 +1,8 @@
 // How each mark looks. It has an icon as well as a color, for those who can't tell colors apart.
 import icons { Icon }
-import ../../share/verdict { Mark }
+import ../../share/outlook { Outlook }
+import ../../share/verdict { Mark, Verdict }
+import ../../share/wording { verdict_text }
 
 pub table tone(mark: Mark) -> Literal {
   :prevents_shortage => "success"
@@ -18,4 +20,11 @@ pub view MarkIcon(mark: Mark) {
 
 pub view MarkBadge(mark: Mark) {
   <span class="badge {tone(mark)}"><MarkIcon mark={mark}/>{mark.label}</span>
+}
+
+pub view VerdictLine(verdict: Verdict, outlook: Outlook) {
+  <p class="verdict">
+    <MarkBadge mark={verdict.mark()}/>
+    <span class="reason muted">{verdict_text(verdict, outlook)}</span>
+  </p>
 }

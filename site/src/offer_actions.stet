@@ -2,13 +2,14 @@
 import calls
 import widgets/dialog
 import widgets/toasts
-import ../../share/wording { day_text, liters_text }
 import ../../src/board { Card }
 import ../../src/planning
+import ./offer_card { load_text }
+import ./proposals { ProposeButton }
 
 pub view OfferActions(card: Card) {
   live decision = calls.deciding_on(card.deal)
-  live load = "{liters_text(card.deal.liters)} on {day_text(card.deal.day)}"
+  live load = load_text(card.deal)
 
   fn decline() {
     detail = "{card.hauler} would have to offer it again."
@@ -37,6 +38,7 @@ pub view OfferActions(card: Card) {
         "Accept"
       </button>
     }
+    if card.actions.has(:propose) { <ProposeButton card={card}/> }
     if card.actions.has(:decline) {
       <button class="small ghost" aria-label="Decline {@load}" on.click={await decline()}>
         "Decline"

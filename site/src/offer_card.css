@@ -2,8 +2,7 @@
 .terms { display: grid; grid-template-columns: 1fr auto; gap: 0 0.75rem; align-items: baseline }
 h3, p { margin: 0 }
 h3, .price { font-size: 1rem }
-small, .note, .reason { color: var(--muted-foreground) }
+small, .note { color: var(--muted-foreground) }
 .price, .rate { text-align: end; font-variant-numeric: tabular-nums }
 .hauler, .note { overflow-wrap: anywhere }
-.note, .verdict { font-size: 0.8125rem }
-.verdict { display: flex; flex-wrap: wrap; align-items: center; gap: 0.25rem 0.5rem }
+.note { font-size: 0.8125rem }

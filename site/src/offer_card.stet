@@ -1,18 +1,18 @@
 // One load on the board.
-import ../../share/outlook { Outlook }
-import ../../share/verdict { Verdict }
-import ../../share/wording { day_text, liters_text, verdict_text }
+import ../../share/wording { day_text, liters_text }
 import ../../src/board { Board, Card }
-import ./marks { MarkBadge }
+import ../../src/deal { Deal }
+import ./marks { VerdictLine }
 import ./offer_actions { OfferActions }
 import ./prices { price_text, rate }
+import ./proposals { Proposal }
 
 pub view OfferCard(card: Card, board: Board) {
   live deal = card.deal
 
   <li class="offer card" tabindex="-1">
     <div class="terms">
-      <h3>"{liters_text(@deal.liters)} on {day_text(@deal.day)}"</h3>
+      <h3>{load_text(@deal)}</h3>
       <strong class="price">{price_text(@deal.price, board.currency)}</strong>
       <small class="hauler">{card.hauler}</small>
       <small class="rate">
@@ -21,13 +21,9 @@ pub view OfferCard(card: Card, board: Board) {
     </div>
     if not card.note.is_blank() { <p class="note">"“{card.note}”"</p> }
     if card.verdict is some(verdict) { <VerdictLine verdict={verdict} outlook={board.outlook}/> }
+    <Proposal card={card} outlook={board.outlook}/>
     <OfferActions card={card}/>
   </li>
 }
 
-view VerdictLine(verdict: Verdict, outlook: Outlook) {
-  <p class="verdict">
-    <MarkBadge mark={verdict.mark()}/>
-    <span class="reason">{verdict_text(verdict, outlook)}</span>
-  </p>
-}
+pub fn load_text(deal: Deal) -> Text { "{liters_text(deal.liters)} on {day_text(deal.day)}" }

@@ -1,18 +1,22 @@
 // The loads that are still in play, grouped by whose move it is.
 import widgets/tabs
 import ../../src/board { Board, Card }
+import ../../src/deal { Deal }
 import ./offer_card { OfferCard }
 
-table Lane  | title: Str  | if_empty: Str {
-  undecided | "To decide" | "No offers are waiting. New ones show up here as haulers make them."
-  booked    | "Booked"    | "No loads are booked."
+table Lane  | title: Str     | if_empty: Str {
+  undecided | "To decide"    | "No offers are waiting. New ones show up here as haulers make them."
+  proposed  | "With haulers" | "No proposed dates are waiting for an answer."
+  booked    | "Booked"       | "No settled deliveries are coming up."
+}
+
+fn lane_of(deal: Deal) -> Lane {
+  if deal.proposed_day is not none { return :proposed }
+  if deal.stage is :booked { :booked } else { :undecided }
 }
 
 fn cards_in(lane: Lane, board: Board) -> List<Card> {
-  board.cards.filter(card => match lane {
-    :undecided => card.deal.stage is :offered
-    :booked => card.deal.stage is :booked
-  })
+  board.cards.filter(card => lane_of(card.deal) == lane)
 }
 
 pub view PlannerLists(board: Board) {
@@ -32,10 +36,14 @@ pub view PlannerLists(board: Board) {
 
 // A hauler has few loads, so none is put behind a tab.
 pub view HaulerLists(board: Board) {
+  if not cards_in(:proposed, board).is_empty() {
+    <h2>"Needs your answer"</h2>
+    <Cards lane={:proposed} board={board}/>
+  }
   <h2>"Waiting for the plant"</h2>
   <Cards lane={:undecided} board={board} if_empty="You have no offers waiting."/>
   <h2>"Booked"</h2>
-  <Cards lane={:booked} board={board} if_empty="You have no loads booked."/>
+  <Cards lane={:booked} board={board} if_empty="You have no settled deliveries coming up."/>
 }
 
 view Cards(lane: Lane, board: Board, if_empty: Str? = none) {

@@ -96,6 +96,7 @@ fn set_up_users(name: Str) -> Customer {
   user.send(offering(4, 20_000, note: "From {name}"))
   user.send(agreeing(proposed(admin, offered(user, 5, 1_000), 6)))
   user.send(Server.moving.keep_date(Seen.of(proposed(admin, offered(user, 5, 1_000), 6))))
+  admin.send(Server.moving.retract(Seen.of(proposed(admin, offered(user, 5, 1_000), 6))))
   Customer {
     people: [user],
     staff: [copy admin, copy clerk],  // They may see every user's data.

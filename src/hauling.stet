@@ -1,12 +1,13 @@
 // What a hauler does.
-import calls
+import calls { Seen }
 import time { Date }
 import server/backend { Tx, User }
 import server/private_rows { Private }
 import ../share/units { Price, Volume }
 import ../share/wording { liters_text }
 import ./access
-import ./checks { check_day, existing_plant }
+import ./checks { check_day, existing_plant, offer_to }
+import ./deal { Deal }
 import ./offer { Note, Offer, Quote }
 import ./state { State }
 
@@ -43,4 +44,9 @@ export mutation offer_load(
   id = tx.new_id()
   db.offers.insert(id, Offer { hauler_id: user.id, day, liters })
   db.quotes.insert(id, Private(user.id, Quote { price, note }))
+}
+
+export mutation withdraw(user: User, edit db: State, edit tx: Tx, seen: Seen<Deal>) {
+  offer = offer_to(:withdraw, db, user, seen, tx.now)
+  db.offers.put(seen.value.id, offer.decided(:withdrawn))
 }

@@ -3,7 +3,6 @@ import test_tabs { css }
 import server/scenarios { TestClient, anonymous, kill, start, wait }
 import ./account { joined }
 import ./board { Card }
-import ./deal { Deal }
 import ./main { play }
 import ./tank { march, open_plant }
 

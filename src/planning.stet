@@ -31,3 +31,23 @@ export mutation decline(staff: Staff, edit db: State, edit tx: Tx, seen: Seen<De
   offer = offer_to(:decline, db, User.of_staff(staff), seen, tx.now)
   db.offers.put(seen.value.id, offer.decided(:declined))
 }
+
+export mutation confirm_delivery(staff: Staff, edit db: State, edit tx: Tx, seen: Seen<Deal>) {
+  offer = offer_to(:confirm_delivery, db, User.of_staff(staff), seen, tx.now)
+  db.offers.put(seen.value.id, offer.decided(:delivered))
+}
+
+export mutation cancel(staff: Staff, edit db: State, edit tx: Tx, seen: Seen<Deal>) {
+  offer = offer_to(:cancel, db, User.of_staff(staff), seen, tx.now)
+  db.offers.put(seen.value.id, offer.decided(:canceled))
+}
+
+// A hauler who can't sign in would never learn that one of their offers had been accepted.
+pub fn decline_all_from(edit db: State, edit tx: Tx, hauler_id: Str) {
+  plant = db.plant else return
+  for id in db.open_offer_ids(plant.today(tx.now)) {
+    if db.offers.get(id) is some(offer) and offer.hauler_id == hauler_id {
+      db.offers.put(id, offer.decided(:declined))
+    }
+  }
+}

@@ -50,7 +50,7 @@ test "accepting a load raises the level, and marks the other offers afresh" with
     expect not tab.is_visible("Accept 20,000 L on Tue 2 Mar")
 
     tab.click("Decline 20,000 L on Tue 2 Mar")
-    tab.click("Decline offer")
+    tab.click("Decline load")
     expect tab.is_visible("To decide (1)")
     tab.click("Booked (1)")
     expect tab.texts(css(".offer h3")) == ["95,000 L on Fri 5 Mar"]

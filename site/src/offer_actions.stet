@@ -1,48 +1,98 @@
 // The buttons on a load's card. The server says which ones this person has.
-import calls
+import calls { Seen }
 import widgets/dialog
 import widgets/toasts
 import ../../src/board { Card }
+import ../../src/deal { Deal }
+import ../../src/hauling
 import ../../src/planning
 import ./offer_card { load_text }
 import ./proposals { ProposeButton }
 
 pub view OfferActions(card: Card) {
-  live decision = calls.deciding_on(card.deal)
-  live load = load_text(card.deal)
-
-  fn decline() {
-    detail = "{card.hauler} would have to offer it again."
-    if await dialog.confirm(
-      "Decline {@load}?",
-      detail: detail,
-      accept: "Decline offer",
-      is_destructive: true,
-    ) {
-      await Server.planning.decline(@decision.seen)
-    }
-  }
-
   <div class="row actions">
-    if card.actions.has(:accept) and card.verdict?.mark() is some(mark) and mark != :overflows {
-      <button
-        class="small"
-        class.primary={mark is :prevents_shortage}
-        aria-label="Accept {@load}"
-        on.click={
-          news = "Booked {@load}."
-          await Server.planning.accept(@decision.seen, mark)
-          toasts.show(news, kind: :success)
-        }
-      >
-        "Accept"
-      </button>
+    if card.actions.has(:accept) { <AcceptButton card={card}/> }
+    if card.actions.has(:confirm_delivery) {
+      <AskingButton
+        deal={card.deal}
+        verb="Sign for"
+        detail="This records that the water has arrived."
+        is_destructive={false}
+        on.yes={await Server.planning.confirm_delivery(value)}
+      />
     }
     if card.actions.has(:propose) { <ProposeButton card={card}/> }
     if card.actions.has(:decline) {
-      <button class="small ghost" aria-label="Decline {@load}" on.click={await decline()}>
-        "Decline"
-      </button>
+      <AskingButton
+        deal={card.deal}
+        verb="Decline"
+        detail="{card.hauler} would have to offer it again."
+        on.yes={await Server.planning.decline(value)}
+      />
+    }
+    if card.actions.has(:cancel) {
+      <AskingButton
+        deal={card.deal}
+        verb="Cancel"
+        detail="It will no longer count toward the level, and {card.hauler} will see that it's off."
+        on.yes={await Server.planning.cancel(value)}
+      />
+    }
+    if card.actions.has(:withdraw) {
+      <AskingButton
+        deal={card.deal}
+        verb="Withdraw"
+        detail="The plant will no longer be able to count on it."
+        on.yes={await Server.hauling.withdraw(value)}
+      />
     }
   </div>
+}
+
+view AcceptButton(card: Card) {
+  live decision = calls.deciding_on(card.deal)
+
+  if card.verdict?.mark() is some(mark) and mark != :overflows {
+    <button
+      class="small"
+      class.primary={mark is :prevents_shortage}
+      aria-label="Accept {load_text(card.deal)}"
+      on.click={
+        news = "Booked {load_text(card.deal)}."
+        await Server.planning.accept(@decision.seen, mark)
+        toasts.show(news, kind: :success)
+      }
+    >
+      "Accept"
+    </button>
+  }
+}
+
+// For a step that can't be undone.
+view AskingButton(
+  deal: Deal,
+  verb: Str,
+  detail: Str,
+  is_destructive: Bool = true,
+  on.yes: Seen<Deal>,
+) {
+  live decision = calls.deciding_on(deal)
+  live label = "{verb} {load_text(deal)}"
+
+  <button
+    class="small {if is_destructive { "ghost" } else { "primary" }}"
+    aria-label={@label}
+    on.click={
+      is_sure = await dialog.confirm(
+        "{@label}?",
+        detail: detail,
+        accept: "{verb} load",
+        decline: "Go back",
+        is_destructive: is_destructive,
+      )
+      if is_sure { await on.yes(@decision.seen) }
+    }
+  >
+    {verb}
+  </button>
 }

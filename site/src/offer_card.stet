@@ -1,4 +1,5 @@
 // One load on the board.
+import time { Date }
 import ../../share/wording { day_text, liters_text }
 import ../../src/board { Board, Card }
 import ../../src/deal { Deal }
@@ -21,9 +22,22 @@ pub view OfferCard(card: Card, board: Board) {
     </div>
     if not card.note.is_blank() { <p class="note">"“{card.note}”"</p> }
     if card.verdict is some(verdict) { <VerdictLine verdict={verdict} outlook={board.outlook}/> }
+    if @deal.stage is :booked {
+      <p><BookedBadge day={@deal.day} today={board.outlook.today}/></p>
+    }
     <Proposal card={card} outlook={board.outlook}/>
     <OfferActions card={card}/>
   </li>
+}
+
+view BookedBadge(day: Date, today: Date) {
+  if day < today {
+    <span class="badge warning">"Not signed for yet"</span>
+  } else {
+    <span class="badge primary">
+      if day == today { "Due today" } else { "Booked" }
+    </span>
+  }
 }
 
 pub fn load_text(deal: Deal) -> Text { "{liters_text(deal.liters)} on {day_text(deal.day)}" }

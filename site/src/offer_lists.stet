@@ -21,7 +21,16 @@ fn cards_in(lane: Lane, board: Board) -> List<Card> {
 
 pub view PlannerLists(board: Board) {
   var lane = Lane.undecided
+  live overdue = cards_in(:booked, board).count(card => card.deal.day < board.outlook.today)
 
+  if @overdue > 0 {
+    <div class="alert warning">
+      <span>
+        "Nobody has signed for {@overdue.with_noun("load", "loads")} from earlier days. "
+        <button class="link" on.click={@lane = :booked}>"Review"</button>
+      </span>
+    </div>
+  }
   <tabs.Tabs
     id="lanes"
     aria-label="Loads"

@@ -3,7 +3,7 @@
 /* Water is blue, and everything around it is the warm gray of sand. */
 @palette { color: #0b6fa4; gray: warm }
 
-:root { --water: light-dark(#1580bd, #4fb3ea); --drought: #e8a02c }
+:root { --water: light-dark(#1580bd, #4fb3ea); --drought: #e8a02c; --trial: light-dark(#7a4fd0, #b79bf5) }
 
 .short-form { max-width: 30rem }
 .field-pair { display: grid; grid-template-columns: repeat(auto-fit, minmax(10rem, 1fr)); gap: 1rem }

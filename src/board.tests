@@ -1,5 +1,7 @@
 import test_tabs { BrowserTab, css }
 import server/scenarios { wait }
+import ./account { joined }
+import ./hauling { offered }
 import ./main { play }
 import ./tank { Setup, open_plant, sample_setup }
 
@@ -57,5 +59,26 @@ test "the chart draws each day's level to scale, and a shortage below empty" {
     expect tab.count(css(".plot li")) == 14 and tab.count(css(".plot .short")) == 10
     tab.click("6 weeks")
     expect tab.count(css(".plot li")) == 42
+  })
+}
+
+test "an offer is tried on the chart, and isn't counted twice once it's accepted" {
+  play(() => {
+    (planner, ann) = (open_plant(Setup { ..sample_setup, capacity: 80_000 }), joined("ann"))
+    _ = (offered(ann, 2, 55_000), offered(ann, 20, 30_000))
+    tab = planner.open_tab("/")
+    tab.click("Try 55,000 L on Tue 2 Mar")
+    expect charted(tab, 2)
+      == "Tue 2 Mar: 55,000 L in, 10,000 L spilled, 10,000 L for washing, 70,000 L left"
+    expect drawn(tab, 2, "surface") == "0,55 0,55 10,65"
+    expect drawn(tab, 2, "trial-surface") == "0,55 0,10 10,20"
+    expect drawn(tab, 2, "spill") == "0,10 0,0 9,0 9,10"
+
+    tab.click("Try 30,000 L on Sat 20 Mar")
+    with_load = "Sat 20 Mar: 30,000 L in, 10,000 L for washing, 20,000 L left"
+    expect charted(tab, 20) == with_load and tab.count(css(".spill")) == 0
+    tab.click("Accept 30,000 L on Sat 20 Mar")
+    tab.click("6 weeks")
+    expect charted(tab, 20) == with_load and tab.count(css(".trial")) == 0
   })
 }

@@ -9,6 +9,7 @@ import ./offer_form { OfferForm }
 import ./offer_lists { HaulerLists, PlannerLists }
 import ./setup_form { SetupForm }
 import ./tank_summary { TankSummary }
+import ./trial { tried_deal }
 
 view BoardScreen() at "/" in Shell {
   live current = await Server.board.current()
@@ -41,7 +42,7 @@ view DeliveryBoard(board: Board, is_planner: Bool) {
   <div class="board">
     <div class="stack outlook">
       <TankSummary board={board}/>
-      <LevelChart outlook={board.outlook}/>
+      <LevelChart outlook={board.outlook} trial={tried_deal(board)}/>
     </div>
     <div class="stack">
       if is_planner { <PlannerLists board={board}/> } else { <HaulerLists board={board}/> }

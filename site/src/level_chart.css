@@ -14,6 +14,9 @@ polyline { fill: none; stroke-width: 2; stroke-linejoin: round; stroke-linecap: 
 
 .water { fill: color-mix(in srgb, var(--water) 30%, var(--card)); shape-rendering: crispEdges }
 .surface { stroke: var(--water) }
+.trial { fill: color-mix(in srgb, var(--trial) 16%, var(--card)); shape-rendering: crispEdges }
+.trial-surface { stroke: var(--trial); stroke-dasharray: 3 4 }
+.covered { fill: var(--drought); fill-opacity: 0.2 }
 .short { fill: var(--drought) }
 .spill { fill: var(--destructive-fill) }
 
@@ -25,6 +28,7 @@ polyline { fill: none; stroke-width: 2; stroke-linejoin: round; stroke-linecap: 
 .legend li { display: flex; align-items: center; gap: 0.375rem; margin: 0 }
 .legend li::before { content: ""; width: 0.75rem; height: 0.75rem; border-radius: 2px; background: var(--key) }
 .key-water { --key: var(--water) }
+.key-trial { --key: var(--trial); color: var(--foreground); font-weight: 600 }
 .key-short { --key: var(--drought) }
 .key-spill { --key: var(--destructive-fill) }
 .legend .key-brim::before { width: 1rem; height: 0; border-top: 2px dashed var(--input); border-radius: 0 }

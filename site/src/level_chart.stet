@@ -1,16 +1,18 @@
 // The level, day by day. It jumps up with each morning's deliveries, and slopes down with the
 // washing.
-import ../../share/forecast { Flow, Level }
+import ../../share/forecast { Level, Load, no_load }
 import ../../share/outlook { Outlook, booking_days }
+import ../../share/verdict { judge }
 import ../../share/wording { day_text, liters_text, weekday_text }
+import ../../src/deal { Deal }
 import ./chart_scale { Scale, gridlines }
+import ./offer_card { load_text }
 
-pub view LevelChart(outlook: Outlook) {
+// `trial` is an offer to draw on top of the booked loads.
+pub view LevelChart(outlook: Outlook, trial: Deal? = none) {
   var shows_all = false
-  live day_count = if @shows_all { booking_days } else { outlook.window }
-  live capacity = outlook.plan.capacity
-  live levels: List<Level> = outlook.plan.levels()[..@day_count]
-  live scale = Scale.around(@capacity, @levels)
+  live load = if trial is some(deal) { outlook.load(deal.day, deal.liters) } else { no_load }
+  live day_count = if @shows_all { booking_days } else { days_to_show(outlook, @load) }
 
   <figure id="chart" class="card stack">
     <figcaption class="row">
@@ -22,49 +24,69 @@ pub view LevelChart(outlook: Outlook) {
         <button aria-pressed={@shows_all} on.click={@shows_all = true}>"6 weeks"</button>
       </div>
     </figcaption>
-    <div class="plot" class.dense={@day_count > 16}>
-      for liters in gridlines(@capacity) {
-        <div class="gridline" style.top="{@scale.y(liters)}%">
-          <span>{liters_text(liters)}</span>
-        </div>
-      }
-      <div class="gridline brim" style.top="{@scale.y(@capacity)}%">
-        <span>{liters_text(@capacity)}</span>
-      </div>
-      <ol>
-        for index, level in @levels key index {
-          day = outlook.date(index)
-          summary = "{day_text(day)}: {describe(outlook.plan.flows[index], level)}"
-          <li
-            class.monday={day.weekday() == 1}
-            tabindex="0"
-            aria-label={summary}
-            data-tip={summary}
-          >
-            <DayShapes level={level} scale={@scale}/>
-            <span class="date"><small>{weekday_text(day)}</small>"{day.day}"</span>
-          </li>
-        }
-      </ol>
-    </div>
+    <Plot outlook={outlook} load={@load} day_count={@day_count}/>
     <ul class="legend">
       <li class="key-water">"In the tank"</li>
       <li class="key-brim">"Full"</li>
       <li class="key-short">"Shortage"</li>
       <li class="key-spill">"Overflow"</li>
+      if trial is some(deal) { <li class="key-trial">"With {load_text(deal)}"</li> }
     </ul>
   </figure>
 }
 
-view DayShapes(level: Level, scale: Scale) {
-  <svg viewBox="0 0 10 100" preserveAspectRatio="none" aria-hidden="true">
-    <polygon class="water" points="{surface(level, scale)} {floor(scale)}"/>
-    <polyline class="surface" points={surface(level, scale)}/>
-    if level.short > 0 {
-      <polygon class="short" points={bar(0, -level.short, scale)}/>
+// The planning window, stretched to show the load and the first day that it spills on.
+fn days_to_show(outlook: Outlook, load: Load) -> Int {
+  last = if judge(outlook.plan, load, outlook.window) is :overflows(day, _) {
+    day
+  } else {
+    load.day
+  }
+
+  max(outlook.window, last + 1)
+}
+
+view Plot(outlook: Outlook, load: Load, day_count: Int) {
+  live capacity = outlook.plan.capacity
+  live booked: List<Level> = outlook.plan.levels()[..day_count]
+  live tried: List<Level> = outlook.plan.levels(load)[..day_count]
+  live scale = Scale.around(@capacity, @booked + @tried)
+
+  <div class="plot" class.dense={day_count > 16}>
+    for liters in gridlines(@capacity) + [Int(@capacity)] {
+      <div class="gridline" class.brim={liters == @capacity} style.top="{@scale.y(liters)}%">
+        <span>{liters_text(liters)}</span>
+      </div>
     }
-    if level.spilled > 0 {
-      <polygon class="spill" points={bar(level.filled, level.filled + level.spilled, scale)}/>
+    <ol>
+      for index, level in @tried key index {
+        day = outlook.date(index)
+        summary = "{day_text(day)}: {describe(level, outlook.plan.flows[index].needed)}"
+        <li class.monday={day.weekday() == 1} tabindex="0" aria-label={summary} data-tip={summary}>
+          <DayShapes booked={@booked[index]} tried={level} scale={@scale}/>
+          <span class="date"><small>{weekday_text(day)}</small>"{day.day}"</span>
+        </li>
+      }
+    </ol>
+  </div>
+}
+
+view DayShapes(booked: Level, tried: Level, scale: Scale) {
+  <svg viewBox="0 0 10 100" preserveAspectRatio="none" aria-hidden="true">
+    if tried.filled != booked.filled or tried.opening != booked.opening {
+      <polygon class="trial" points="{surface(tried, scale)} {floor(scale)}"/>
+      <polyline class="trial-surface" points={surface(tried, scale)}/>
+    }
+    <polygon class="water" points="{surface(booked, scale)} {floor(scale)}"/>
+    <polyline class="surface" points={surface(booked, scale)}/>
+    if booked.short > tried.short {
+      <polygon class="covered" points={bar(0, -booked.short, scale)}/>
+    }
+    if tried.short > 0 {
+      <polygon class="short" points={bar(0, -tried.short, scale)}/>
+    }
+    if tried.spilled > 0 {
+      <polygon class="spill" points={bar(tried.filled, tried.filled + tried.spilled, scale)}/>
     }
   </svg>
 }
@@ -79,11 +101,12 @@ fn bar(from: Int, to: Int, scale: Scale) -> Text {
   "0,{scale.y(from)} 0,{scale.y(to)} 9,{scale.y(to)} 9,{scale.y(from)}"
 }
 
-fn describe(flow: Flow, level: Level) -> Text {
+fn describe(level: Level, needed: Int) -> Text {
+  delivered = level.filled + level.spilled - level.opening
   var parts = List<Text>()
-  if flow.delivered > 0 { parts.push("{liters_text(flow.delivered)} in") }
+  if delivered > 0 { parts.push("{liters_text(delivered)} in") }
   if level.spilled > 0 { parts.push("{liters_text(level.spilled)} spilled") }
-  parts.push("{liters_text(flow.needed)} for washing")
+  parts.push("{liters_text(needed)} for washing")
   parts.push(
     if level.short > 0 {
       "{liters_text(level.short)} short"

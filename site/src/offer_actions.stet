@@ -8,6 +8,7 @@ import ../../src/hauling
 import ../../src/planning
 import ./offer_card { load_text }
 import ./proposals { ProposeButton }
+import ./trial { TryButton }
 
 pub view OfferActions(card: Card) {
   <div class="row actions">
@@ -46,6 +47,7 @@ pub view OfferActions(card: Card) {
         on.yes={await Server.hauling.withdraw(value)}
       />
     }
+    if card.verdict is not none { <TryButton card={card}/> }
   </div>
 }
 

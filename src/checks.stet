@@ -4,10 +4,10 @@ import time { Date }
 import server/backend { User }
 import ../share/outlook { booking_days }
 import ../share/stages { Action }
-import ../share/units { Volume }
+import ../share/units { Liters, Volume }
 import ../share/verdict { Mark }
 import ../share/wording { day_text, liters_text }
-import ./access
+import ./access { Visible }
 import ./deal { Deal }
 import ./offer { Offer }
 import ./plant { Plant }
@@ -25,11 +25,23 @@ pub fn check_day(day: Date, today: Date) {
   }
 }
 
-// Returns the saved offer, if the user may take `action` on it now, and it's still as they saw it.
-pub fn offer_to(action: Action, db: State, user: User, seen: Seen<Deal>, now: Moment) -> Offer {
-  visible = access.for_action(db, user, seen.value.id, action)
-  today = existing_plant(db).today(now)
+pub fn check_level(level: Liters, capacity: Volume) {
+  if level > capacity {
+    fail calls.invalid("The tank only holds {liters_text(capacity)}.", field: "level")
+  }
+}
+
+// Returns the offer, if `action` is the user's to take, and it's neither too late nor too early.
+pub fn allowed_now(action: Action, db: State, user: User, id: Str, today: Date) -> Visible {
+  visible = access.for_action(db, user, id, action)
   if visible.offer.refusal(action, today) is some(reason) { fail calls.invalid(reason) }
+  visible
+}
+
+// The same for a deal that the user saw, which also has to be unchanged.
+pub fn offer_to(action: Action, db: State, user: User, seen: Seen<Deal>, now: Moment) -> Offer {
+  today = existing_plant(db).today(now)
+  visible = allowed_now(action, db, user, seen.value.id, today)
   seen.check_unchanged(Deal(visible, today))
   visible.offer
 }

@@ -11,8 +11,8 @@ pub type Currency = Text
   where it.size == 3 and it.bytes.all(letter => letter is 'A'..='Z'),
     "Enter three capital letters, such as USD."
 
-// What the gauge showed on `day`.
-pub data Reading { day: Date, liters: Liters, is_after_washing: Bool }
+// What the gauge showed on `day`, once `delivered_so_far` liters of that day's loads were in.
+pub data Reading { day: Date, liters: Liters, delivered_so_far: Size = 0, is_after_washing: Bool }
 
 pub data Plant {
   name: PlantName,

@@ -4,6 +4,7 @@ import server/http
 import ./account
 import ./account_mail
 import ./board
+import ./gauge
 import ./hauling
 import ./moving
 import ./people
@@ -22,6 +23,7 @@ pub fn config() -> http.Config {
 pub fn add(edit router: backend.Router) {
   account.add_routes(edit router)
   board.add_routes(edit router)
+  gauge.add_routes(edit router)
   hauling.add_routes(edit router)
   moving.add_routes(edit router)
   people.add_routes(edit router)

@@ -5,7 +5,7 @@ import time { Date }
 import tzdata
 import server/backend { Now, Staff }
 import ../share/units { Liters, Volume }
-import ../share/wording { liters_text }
+import ./checks { check_level }
 import ./plant { Currency, Plant, PlantName, Reading, local_date }
 import ./state { State }
 
@@ -43,10 +43,4 @@ export query zones(_: Staff, typed: Text) -> List<Text> {
 
 fn today_in(zone: Str, now: Moment) -> Date {
   local_date(zone, now) else fail calls.invalid("Choose a time zone from the list.", field: "zone")
-}
-
-fn check_level(level: Liters, capacity: Volume) {
-  if level > capacity {
-    fail calls.invalid("The tank only holds {liters_text(capacity)}.", field: "level")
-  }
 }

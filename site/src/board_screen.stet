@@ -7,6 +7,7 @@ import ./layout { Shell }
 import ./level_chart { LevelChart }
 import ./offer_form { OfferForm }
 import ./offer_lists { HaulerLists, PlannerLists }
+import ./reading_form { ReadingDialog }
 import ./setup_form { SetupForm }
 import ./tank_summary { TankSummary }
 import ./trial { tried_deal }
@@ -27,13 +28,16 @@ view BoardScreen() at "/" in Shell {
 
 view DeliveryBoard(board: Board, is_planner: Bool) {
   var is_offering = false
+  var is_reading = false
 
   <header>
     <hgroup>
       <h1>{board.plant_name}</h1>
       <p>"Washing water from {day_text(board.outlook.today)}"</p>
     </hgroup>
-    if not is_planner {
+    if is_planner {
+      <button on.click={@is_reading = true}><Icon name={icons.gauge}/>"Record the level"</button>
+    } else {
       <button class="primary" on.click={@is_offering = true}>
         <Icon name={icons.truck}/>"Offer a load"
       </button>
@@ -48,6 +52,7 @@ view DeliveryBoard(board: Board, is_planner: Bool) {
       if is_planner { <PlannerLists board={board}/> } else { <HaulerLists board={board}/> }
     </div>
   </div>
+  if @is_reading { <ReadingDialog on.close={@is_reading = false}/> }
   if @is_offering {
     <OfferForm board={board} on.close={@is_offering = false}/>
   }

@@ -1,0 +1,62 @@
+// Recording the tank's level. The gauge can be read at any hour, so a reading also says how much of
+// the day had happened. Otherwise a load or the washing would be counted twice.
+import calls { Seen }
+import time { Date }
+import server/backend { Now, Staff, Tx, User }
+import ../share/units { Liters }
+import ./account
+import ./checks { allowed_now, check_level, existing_plant }
+import ./plant { Plant, Reading }
+import ./state { State }
+
+pub data TodaysLoad { key id: Text, hauler: Text, liters: Int, is_delivered: Bool }
+
+// What a new reading is entered against. It's refused if any of this has changed, as at midnight.
+pub data Today { day: Date, last_read_on: Date, last_level: Int, loads: List<TodaysLoad> }
+
+// `arrived` has the ids of the loads that are in the tank, though nobody has signed for them yet.
+pub data NewReading { level: Liters, arrived: List<Text>, is_after_washing: Bool }
+
+export query today(_: Staff, db: State, now: Now) -> Today { Today(db, now) }
+
+export mutation record(
+  staff: Staff,
+  edit db: State,
+  edit tx: Tx,
+  seen: Seen<Today>,
+  entered: NewReading,
+) {
+  plant = existing_plant(db)
+  current = Today(db, tx.now)
+  seen.check_unchanged(current)
+  check_level(entered.level, plant.capacity)
+
+  in_tank = current.loads.filter(load => load.is_delivered or entered.arrived.has(load.id))
+  for load in in_tank {
+    if load.is_delivered { continue }
+    visible = allowed_now(:confirm_delivery, db, User.of_staff(staff), load.id, current.day)
+    db.offers.put(load.id, visible.offer.decided(:delivered))
+  }
+
+  reading = Reading {
+    day: current.day,
+    liters: entered.level,
+    delivered_so_far: in_tank.sum(load => load.liters),
+    is_after_washing: entered.is_after_washing,
+  }
+
+  db.plant = Plant { ..plant, reading }
+}
+
+fn Today.new(db: State, now: Moment) -> Today {
+  plant = existing_plant(db)
+  day = plant.today(now)
+  loads = db.offers.all_with_key(it => it.fills_on, day).to_list().map(((id, offer)) => TodaysLoad {
+    id,
+    hauler: account.name_of(db, offer.hauler_id),
+    liters: offer.liters,
+    is_delivered: offer.status is :delivered,
+  })
+
+  Today { day, last_read_on: plant.reading.day, last_level: plant.reading.liters, loads }
+}

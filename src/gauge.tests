@@ -1,0 +1,71 @@
+import test_tabs { css }
+import server/scenarios { TestClient, wait }
+import ./account { joined }
+import ./board { charted, figures }
+import ./hauling { cards, offered }
+import ./main { play }
+import ./moving { deliveries }
+import ./planning { accepting, booked }
+import ./tank { open_plant }
+
+with scenarios
+
+fn at_dawn(level: Liters) -> NewReading {
+  NewReading { level, arrived: [], is_after_washing: false }
+}
+
+pub fn read_gauge(planner: TestClient, level: Liters) {
+  planner.send(Server.gauge.record(Seen.of(planner.send(Server.gauge.today())), at_dawn(level)))
+}
+
+test "an afternoon's reading counts only the load that's still to come" with test_tabs {
+  play(() => {
+    (planner, ann) = (open_plant(), joined("ann"))
+    _ = (booked(planner, ann, 1, 20_000), booked(planner, ann, 1, 7_000))
+    tab = planner.open_tab("/")
+    tab.click("Record the level")
+    tab.type("Level now", "54000")
+    tab.click("20,000 L from ann has arrived")
+    tab.click("The washing is done")
+    tab.click("Save level")
+    expect charted(tab, 1) == "Mon 1 Mar: 7,000 L in, 0 L for washing, 61,000 L left"
+    expect cards(ann).map(card => card.deal.liters) == [7_000]
+    wait(48h)
+    expect figures(planner.open_tab("/"))[0] == "51,000 L"
+  })
+}
+
+test "a load counts once, whether it's signed for before the reading or after it" {
+  play(() => {
+    (planner, ann) = (open_plant(), joined("ann"))
+    (early, late) = (booked(planner, ann, 1, 20_000), booked(planner, ann, 1, 7_000))
+    planner.send(Server.planning.confirm_delivery(Seen.of(early)))
+    read_gauge(planner, 65_000)
+    planner.send(Server.planning.confirm_delivery(Seen.of(late)))
+    expect deliveries(planner) == [7_000, 0, 0, 0]
+    expect planner.send(Server.moving.outlook_without(early.id)).plan.flows[0].delivered == 7_000
+  })
+}
+
+test "a reading that leaves no room for a booked load is saved, with a warning" with test_tabs {
+  play(() => {
+    (planner, ann) = (open_plant(), joined("ann"))
+    _ = booked(planner, ann, 3, 70_000)
+    read_gauge(planner, 58_000)
+    expect planner.open_tab("/").texts(css(".alert"))
+      == ["The booked loads will overflow the tank by 8,000 L on Wed 3 Mar."]
+    expect planner.send(accepting(offered(ann, 2, 1))) fails e and e.message.contains("by 1 L")
+    planner.send(accepting(offered(ann, 4, 10_000)))
+  })
+}
+
+test "a reading is refused if it's too high, a hauler's, or overtaken by another or by midnight" {
+  play(() => {
+    planner = open_plant()
+    expect read_gauge(planner, 100_001) fails e and e.message == "The tank only holds 100,000 L."
+    late = Server.gauge.record(Seen.of(planner.send(Server.gauge.today())), at_dawn(1))
+    expect joined("ann").send(late) fails e and e.kind is :forbidden
+    if each(true, false) { read_gauge(planner, 2) } else { wait(15h) }
+    expect planner.send(late) fails e and e.code == "changed_elsewhere"
+  })
+}

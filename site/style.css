@@ -6,6 +6,7 @@
 :root { --water: light-dark(#1580bd, #4fb3ea); --drought: #e8a02c; --trial: light-dark(#7a4fd0, #b79bf5) }
 
 .short-form { max-width: 30rem }
+.week { display: grid; grid-template-columns: repeat(auto-fit, minmax(8rem, 1fr)); gap: 0.75rem }
 .field-pair { display: grid; grid-template-columns: repeat(auto-fit, minmax(10rem, 1fr)); gap: 1rem }
 
 /* The chart stays in view while the offers beside it scroll. */

@@ -104,6 +104,7 @@ fn set_up_users(name: Str) -> Customer {
       "/_calls/people/*",
       "/_calls/planning/*",
       "/_calls/tank/*",
+      "/_calls/washing/*",
       "/_calls/gauge/*",
       "/_calls/moving/* except /_calls/moving/agree /_calls/moving/keep_date",
     ],

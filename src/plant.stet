@@ -14,6 +14,8 @@ pub type Currency = Text
 // What the gauge showed on `day`, once `delivered_so_far` liters of that day's loads were in.
 pub data Reading { day: Date, liters: Liters, delivered_so_far: Size = 0, is_after_washing: Bool }
 
+pub fn Reading.includes_washing_on(self, day: Date) -> Bool { @is_after_washing and day == @day }
+
 pub data Plant {
   name: PlantName,
   capacity: Volume,
@@ -25,6 +27,11 @@ pub data Plant {
 
 // The water that washing takes on each day of an ordinary week, from Monday on.
 pub type Week = List<Liters> where it.size == 7, "Enter an amount for each day of the week."
+
+pub type Reason = Text where it.char_count() <= 60, "Keep the reason to 60 characters."
+
+// A day whose washing differs from the usual week's.
+pub data SpecialDay { liters: Liters, reason: Reason }
 
 pub fn local_date(zone: Str, now: Moment) -> Date? { tzdata.load(zone)?.to_local(now).date }
 

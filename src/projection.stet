@@ -33,18 +33,16 @@ fn last_day(db: State, today: Date) -> Date {
 
 // This leaves out whatever the gauge already showed when it was read.
 fn flow_on(db: State, plant: Plant, day: Date, without: Str) -> Flow {
-  var flow = Flow { delivered: 0, needed: usual_need(db, day) }
+  needed = db.special_days.get(day)?.liters else usual_need(db, day)
+  var flow = Flow { delivered: 0, needed }
   for row in db.offers.all_with_key(it => it.fills_on, day) {
     // Water that has been delivered can't be moved, and the reading may already have it.
     offer = row.value()
     if row.key() != without or offer.status is :delivered { flow.delivered += offer.liters }
   }
 
-  if day == plant.reading.day {
-    flow.delivered -= plant.reading.delivered_so_far
-    if plant.reading.is_after_washing { flow.needed = 0 }
-  }
-
+  if day == plant.reading.day { flow.delivered -= plant.reading.delivered_so_far }
+  if plant.reading.includes_washing_on(day) { flow.needed = 0 }
   flow
 }
 

@@ -12,6 +12,7 @@ import ./planning
 import ./reset
 import ./state { database }
 import ./tank
+import ./washing
 
 pub fn config() -> http.Config {
   http.Config {
@@ -30,6 +31,7 @@ pub fn add(edit router: backend.Router) {
   planning.add_routes(edit router)
   reset.add_routes(edit router)
   tank.add_routes(edit router)
+  washing.add_routes(edit router)
   backend.add_sign_out(edit router, database)
   router.background(() => account_mail.send_codes(database))
   router.background(() => account_mail.send_links(database))

@@ -7,7 +7,7 @@ import server/saved_state
 import server/store
 import ./offer { Offer, Quote }
 import ./offer_rules
-import ./plant { Plant, Week }
+import ./plant { Plant, SpecialDay, Week }
 import ./roles { Role }
 
 // A form shows the message that follows each `where`.
@@ -22,6 +22,7 @@ pub type State {
   // By the first day that each applies to. Older ones are kept, so that a new routine doesn't
   // change the water that was used between the last reading and today.
   pub routines: store.Table<Date, Week> = store.Table(),
+  pub special_days: store.Table<Date, SpecialDay> = store.Table(),
 
   // Both of these are by the offer's id. A quote's owner is its hauler.
   pub offers: store.Table<Text, Offer, store.InMemory, OfferIndexes> = store.Table(),
@@ -67,14 +68,15 @@ pub State is saved_state.Stored {
   // This runs after every change, whichever mutation, job or sign-up made it. If a rule is broken,
   // nothing is saved. state.tests breaks each one on purpose.
   fn rules(before: State, after: State, edit tx: saved_state.Tx) {
-    State { names, plant: _, routines, offers, quotes } = after
+    State { names, plant: _, routines, special_days, offers, quotes } = after
     is_planner = tx.role >= Role.planner.rank()
 
     only_own_name = names.all_changes(before.names, (member_id, _, _) => member_id == tx.user_id)
     tx.guard_rule("only a planner can set someone else's name", only_own_name or is_planner)
 
-    is_same_plan =
-      after.plant == before.plant and routines.all_changes(before.routines, (_, _, _) => false)
+    is_same_plan = after.plant == before.plant
+      and routines.all_changes(before.routines, (_, _, _) => false)
+      and special_days.all_changes(before.special_days, (_, _, _) => false)
     tx.guard_rule("only a planner changes the tank or the washing", is_same_plan or is_planner)
 
     only_own_part = offers.all_changes(before.offers, (_, old_offer, new_offer) => {

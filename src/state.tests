@@ -59,6 +59,7 @@ test "only a planner can set someone else's name" {
 test "only a planner changes the tank or the washing" {
   expect allowed(db => { db.plant = Plant { ..sample_plant, capacity: 200 } }) == ["pia"]
   expect allowed(db => db.routines.put(monday, List.filled(7, 0))) == ["pia"]
+  expect allowed(db => db.special_days.put(monday, SpecialDay { liters: 0, reason: "" })) == ["pia"]
 }
 
 fn may_save(id: Str, offer: Offer) -> List<Text> { allowed(db => db.offers.put(id, offer)) }

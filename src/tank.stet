@@ -1,11 +1,13 @@
 // What a planner says about the plant and its tank.
-import calls
+import calls { Edit }
 import text_search
 import time { Date }
 import tzdata
 import server/backend { Now, Staff }
+import ../share/outlook { PlanningDays }
 import ../share/units { Liters, Volume }
-import ./checks { check_level }
+import ../share/wording { liters_text }
+import ./checks { check_level, existing_plant }
 import ./plant { Currency, Plant, PlantName, Reading, local_date }
 import ./state { State }
 
@@ -31,6 +33,48 @@ export mutation set_up(_: Staff, edit db: State, now: Now, setup: Setup) {
   reading = Reading { day: today, liters: level, is_after_washing }
   db.plant = Plant { name, capacity, zone, currency, reading }
   db.routines.put(today, List.filled(7, daily_need))
+}
+
+// `zone` is none while its field has no choice in it.
+pub data Settings {
+  name: PlantName,
+  capacity: Volume,
+  planning_days: PlanningDays,
+  zone: Text?,
+  currency: Currency,
+}
+
+fn Settings.new(plant: Plant) -> Settings {
+  Plant { name, capacity, planning_days, zone, currency, .. } = plant
+  Settings { name, capacity, planning_days, zone, currency }
+}
+
+export query settings(_: Staff, db: State) -> Settings { Settings(existing_plant(db)) }
+
+export mutation change(_: Staff, edit db: State, now: Now, edited: Edit<Settings>) -> Settings {
+  plant = existing_plant(db)
+  wanted = edited.over(Settings(plant))
+  Settings { name, capacity, planning_days, currency, .. } = wanted
+  zone = wanted.zone else ""
+  _ = today_in(zone, now)
+  if capacity != plant.capacity { check_new_size(plant, capacity, now) }
+  if currency != plant.currency and db.offers.size() > 0 {
+    fail calls.invalid("Loads have already been priced in {plant.currency}.", field: "currency")
+  }
+
+  db.plant = Plant { name, capacity, planning_days, zone, currency, reading: plant.reading }
+  wanted
+}
+
+// With an older reading, the days since then would be worked out again for the wrong tank.
+fn check_new_size(plant: Plant, capacity: Volume, now: Moment) {
+  if plant.reading.day != plant.today(now) {
+    fail calls.invalid("Record today's level on the board first.", field: "capacity")
+  }
+
+  if capacity < plant.reading.liters {
+    fail calls.invalid("The tank has {liters_text(plant.reading.liters)} in it.", field: "capacity")
+  }
 }
 
 // The time zones whose names have what's been typed.

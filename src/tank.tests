@@ -1,8 +1,11 @@
 import test_tabs { css }
 import server/scenarios { TestClient, wait }
 import ./account { joined, signed_in }
-import ./board
+import ./board { figures }
+import ./gauge { read_gauge }
+import ./hauling { NewOffer, cards, offered }
 import ./main { play }
+import ./planning { accepting }
 
 with scenarios
 
@@ -61,6 +64,64 @@ test "the day is the plant's own, and not the server's" {
     planner = open_plant(Setup { ..sample_setup, zone: "Pacific/Honolulu" })
     expect planner.send(Server.board.current())?.outlook.today == Date.of(2027, 2, 28)
     wait(1h)
+    expect planner.send(Server.board.current())?.outlook.today == march(1)
+  })
+}
+
+fn change_settings(planner: TestClient, make_edit: fn(edit Settings)) {
+  seen = planner.send(Server.tank.settings())
+  var wanted = copy seen
+  make_edit(edit wanted)
+  _ = planner.send(Server.tank.change(Edit.of(seen, wanted)))
+}
+
+test "a planner changes the tank's size and how far ahead to plan" with test_tabs {
+  play(() => {
+    tab = open_plant().open_tab("/plant")
+    tab.type("Tank size", "44000")
+    tab.type("Days to plan ahead", "7")
+    tab.click("Save")
+    expect tab.is_visible("The tank has 45,000 L in it.")
+    tab.type("Tank size", "50000")
+    tab.click("Save")
+    tab.click("Board")
+    expect figures(tab)
+      == ["45,000 L", "90% full", "Fri 5 Mar", "In 4 days", "25,000 L", "For the next 7 days"]
+  })
+}
+
+test "a new size needs today's level, and the currency is fixed by the first offer" {
+  play(() => {
+    (planner, ann) = (open_plant(Setup { ..sample_setup, currency: "EUR" }), joined("ann"))
+    change_settings(planner, it => { it.currency = "USD" })
+    _ = offered(ann, 2, 10)
+    expect change_settings(planner, it => { it.currency = "EUR" }) fails e
+      and e.message == "Loads have already been priced in USD."
+
+    wait(24h)
+    expect change_settings(planner, it => { it.capacity = 90_000 }) fails e
+      and e.message == "Record today's level on the board first."
+    read_gauge(planner, 35_000)
+    change_settings(planner, it => { it.capacity = 90_000 })
+  })
+}
+
+test "the last booked load still counts if a new time zone sets the date back" {
+  play(() => {
+    (planner, ann) = (open_plant(Setup { ..sample_setup, daily_need: 0 }), joined("ann"))
+    wait(24h)
+    day = Date { year: 2027, month: 4, day: 12 }
+    ann.send(Server.hauling.offer_load("USD", NewOffer { day, liters: 55_000, price: 1, note: "" }))
+    planner.send(accepting(cards(ann)[0].deal))
+    change_settings(planner, it => { it.zone = "Pacific/Honolulu" })
+    expect planner.send(accepting(offered(ann, 1, 1))) fails e and e.message.contains("Mon 12 Apr")
+  })
+}
+
+test "a new time zone doesn't take the plant back before its last reading" {
+  play(() => {
+    planner = open_plant()
+    change_settings(planner, it => { it.zone = "Pacific/Honolulu" })
     expect planner.send(Server.board.current())?.outlook.today == march(1)
   })
 }

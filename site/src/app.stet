@@ -6,6 +6,7 @@ import ./account_screen
 import ./board_screen
 import ./layout { Porch }
 import ./people_screen
+import ./plant_screen
 import ./reset_screens
 import ./sign_in { SignInForm }
 import ./washing_screen

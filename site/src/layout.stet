@@ -40,6 +40,7 @@ pub view Shell(children: view()) in Layout {
         <NavLink href="/" section=""><Icon name={icons.chart_area}/>"Board"</NavLink>
         if @is_planner {
           <NavLink href="/washing" section="washing"><Icon name={icons.sun}/>"Washing"</NavLink>
+          <NavLink href="/plant" section="plant"><Icon name={icons.cylinder}/>"Plant"</NavLink>
           <NavLink href="/people" section="people"><Icon name={icons.users}/>"People"</NavLink>
         }
       </nav>

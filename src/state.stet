@@ -32,6 +32,7 @@ pub type State {
 pub State is store.Tables
 
 pub data OfferIndexes {
+  day: store.Index<Date>,
   fills_on: store.Index<Date>,    // accepted and delivered loads
   due_on: store.Index<Date>,      // accepted loads
   open_until: store.Index<Date>,  // undecided offers, by the last day before they expire
@@ -39,6 +40,7 @@ pub data OfferIndexes {
 
 pub OfferIndexes is store.Indexes<Text, Offer> {
   fn add_keys(edit self, _id: Text, offer: Offer) {
+    @day.add(offer.day)
     if offer.fills_tank() { @fills_on.add(offer.day) }
     if offer.status is :accepted { @due_on.add(offer.day) }
     if offer.status is :open { @open_until.add(offer.proposal(offer.day) else offer.day) }

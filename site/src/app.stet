@@ -5,6 +5,7 @@ import site
 import ./account_screen
 import ./board_screen
 import ./layout { Porch }
+import ./loads_screen
 import ./people_screen
 import ./plant_screen
 import ./reset_screens

@@ -38,6 +38,7 @@ pub view Shell(children: view()) in Layout {
       <a class="brand" href="/"><Icon name={icons.droplets}/>"Water for the Mirrors"</a>
       <nav>
         <NavLink href="/" section=""><Icon name={icons.chart_area}/>"Board"</NavLink>
+        <NavLink href="/loads" section="loads"><Icon name={icons.truck}/>"Loads"</NavLink>
         if @is_planner {
           <NavLink href="/washing" section="washing"><Icon name={icons.sun}/>"Washing"</NavLink>
           <NavLink href="/plant" section="plant"><Icon name={icons.cylinder}/>"Plant"</NavLink>

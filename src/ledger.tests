@@ -1,0 +1,40 @@
+import calls { Seen }
+import test_tabs { css }
+import server/scenarios { wait }
+import ./account { joined }
+import ./board { figures }
+import ./hauling { offered }
+import ./main { play }
+import ./planning { booked }
+import ./tank { open_plant }
+
+with scenarios, test_tabs
+
+test "a month's totals leave out what fell through, and a hauler's have only their own loads" {
+  play(() => {
+    (planner, ann, bo) = (open_plant(), joined("ann"), joined("bo"))
+    planner.send(Server.planning.confirm_delivery(Seen.of(booked(planner, ann, 1, 20_000, 150))))
+    planner.send(Server.planning.cancel(Seen.of(booked(planner, ann, 2, 1_000, 999))))
+    _ = (booked(planner, ann, 9, 30_000, 200.50), booked(planner, bo, 31, 10_000, 99.50))
+    _ = (offered(bo, 1, 5_000, 40), offered(bo, 5, 8_000, 64))
+    wait(24h)
+
+    office = planner.open_tab("/loads")
+    expect figures(office) == [
+      "$150.00", "20,000 L, at $7.50 per 1,000 L",
+      "$300.00", "40,000 L, at $7.50 per 1,000 L",
+      "$64.00", "8,000 L, at $8.00 per 1,000 L",
+    ]
+    expect office.texts(css("tbody .badge"))
+      == ["Delivered", "Expired", "Canceled", "Offered", "Booked", "Booked"]
+
+    cab = ann.open_tab("/loads")
+    expect figures(cab)[2..] == ["$200.50", "30,000 L, at $6.68 per 1,000 L", "$0.00", "No loads"]
+    expect cab.texts(css("tbody tr:last-child > *"))
+      == ["Tue 9 Mar", "ann", "Booked", "30,000 L", "$200.50", "$6.68"]
+
+    cab.click("Next month")
+    expect cab.is_visible("Loads in April 2027")
+      and cab.is_visible("No loads are dated in this month.")
+  })
+}

@@ -4,6 +4,7 @@ import calls
 import server/backend { User }
 import server/private_rows
 import ../share/stages { Action, Party }
+import ./event { Event }
 import ./offer { Offer, Quote }
 import ./roles { Role }
 import ./state { State }
@@ -45,4 +46,9 @@ pub fn for_action(db: State, user: User, id: Str, action: Action) -> Visible {
     :hauler => "Only the load's hauler can do that."
     :planner => "You can't decide on your own offer."
   })
+}
+
+pub fn newest_events(db: State, user: User, count: Int) -> List<Event> {
+  if is_planner(user) { return db.events.all().reversed().limit(count).values() }
+  db.events.all_with_key(it => it.hauler, user.id).reversed().limit(count).values()
 }

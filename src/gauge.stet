@@ -6,6 +6,7 @@ import server/backend { Now, Staff, Tx, User }
 import ../share/units { Liters }
 import ./account
 import ./checks { allowed_now, check_level, existing_plant }
+import ./history
 import ./plant { Plant, Reading }
 import ./state { State }
 
@@ -35,7 +36,7 @@ export mutation record(
   for load in in_tank {
     if load.is_delivered { continue }
     visible = allowed_now(:confirm_delivery, db, User.of_staff(staff), load.id, current.day)
-    db.offers.put(load.id, visible.offer.decided(:delivered))
+    history.save(edit db, edit tx, :confirm_delivery, load.id, visible.offer.decided(:delivered))
   }
 
   reading = Reading {

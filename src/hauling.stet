@@ -8,6 +8,7 @@ import ../share/wording { liters_text }
 import ./access
 import ./checks { check_day, existing_plant, offer_to }
 import ./deal { Deal }
+import ./history
 import ./offer { Note, Offer, Quote }
 import ./state { State }
 
@@ -48,5 +49,5 @@ export mutation offer_load(
 
 export mutation withdraw(user: User, edit db: State, edit tx: Tx, seen: Seen<Deal>) {
   offer = offer_to(:withdraw, db, user, seen, tx.now)
-  db.offers.put(seen.value.id, offer.decided(:withdrawn))
+  history.save(edit db, edit tx, :withdraw, seen.value.id, offer.decided(:withdrawn))
 }

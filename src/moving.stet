@@ -5,6 +5,7 @@ import server/backend { Now, Staff, Tx, User }
 import ../share/outlook { Outlook }
 import ./checks { check_room, existing_plant, offer_to }
 import ./deal { Deal }
+import ./history
 import ./offer { Offer }
 import ./projection
 import ./state { State }
@@ -22,12 +23,12 @@ export mutation propose(staff: Staff, edit db: State, edit tx: Tx, seen: Seen<De
   }
 
   _ = check_room(db, id, day, offer.liters, tx.now)
-  db.offers.put(id, Offer { ..offer, proposed_day: day })
+  history.save(edit db, edit tx, :propose, id, Offer { ..offer, proposed_day: day })
 }
 
 export mutation retract(staff: Staff, edit db: State, edit tx: Tx, seen: Seen<Deal>) {
   offer = offer_to(:retract, db, User.of_staff(staff), seen, tx.now)
-  db.offers.put(seen.value.id, Offer { ..offer, proposed_day: none })
+  history.save(edit db, edit tx, :retract, seen.value.id, Offer { ..offer, proposed_day: none })
 }
 
 // A proposal holds no room in the tank, so the load is tested again.
@@ -36,10 +37,10 @@ export mutation agree(user: User, edit db: State, edit tx: Tx, seen: Seen<Deal>)
   offer = offer_to(:agree, db, user, seen, tx.now)
   day = offer.proposed_day else panic("only a proposal can be agreed to")
   _ = check_room(db, id, day, offer.liters, tx.now)
-  db.offers.put(id, Offer { ..offer.decided(:accepted), day })
+  history.save(edit db, edit tx, :agree, id, Offer { ..offer.decided(:accepted), day })
 }
 
 export mutation keep_date(user: User, edit db: State, edit tx: Tx, seen: Seen<Deal>) {
   offer = offer_to(:keep_date, db, user, seen, tx.now)
-  db.offers.put(seen.value.id, Offer { ..offer, proposed_day: none })
+  history.save(edit db, edit tx, :keep_date, seen.value.id, Offer { ..offer, proposed_day: none })
 }

@@ -6,6 +6,7 @@ import ./account_mail
 import ./board
 import ./gauge
 import ./hauling
+import ./history
 import ./ledger
 import ./moving
 import ./people
@@ -27,6 +28,7 @@ pub fn add(edit router: backend.Router) {
   board.add_routes(edit router)
   gauge.add_routes(edit router)
   hauling.add_routes(edit router)
+  history.add_routes(edit router)
   ledger.add_routes(edit router)
   moving.add_routes(edit router)
   people.add_routes(edit router)

@@ -5,6 +5,7 @@ import server/members
 import server/private_rows { Private }
 import server/saved_state
 import server/store
+import ./event { Event }
 import ./offer { Offer, Quote }
 import ./offer_rules
 import ./plant { Plant, SpecialDay, Week }
@@ -27,6 +28,9 @@ pub type State {
   // Both of these are by the offer's id. A quote's owner is its hauler.
   pub offers: store.Table<Text, Offer, store.InMemory, OfferIndexes> = store.Table(),
   pub quotes: store.Table<Text, Private<Quote>> = store.Table(),
+
+  // oldest first
+  pub events: store.Table<Text, Event, store.InMemory, EventIndexes> = store.Table(),
 }
 
 pub State is store.Tables
@@ -45,6 +49,12 @@ pub OfferIndexes is store.Indexes<Text, Offer> {
     if offer.status is :accepted { @due_on.add(offer.day) }
     if offer.status is :open { @open_until.add(offer.proposal(offer.day) else offer.day) }
   }
+}
+
+pub data EventIndexes { hauler: store.Index<Text> }
+
+pub EventIndexes is store.Indexes<Text, Event> {
+  fn add_keys(edit self, _id: Text, happened: Event) { @hauler.add(happened.hauler_id) }
 }
 
 pub fn State.open_offer_ids(self, today: Date) -> List<Text> {
@@ -70,7 +80,7 @@ pub State is saved_state.Stored {
   // This runs after every change, whichever mutation, job or sign-up made it. If a rule is broken,
   // nothing is saved. state.tests breaks each one on purpose.
   fn rules(before: State, after: State, edit tx: saved_state.Tx) {
-    State { names, plant: _, routines, special_days, offers, quotes } = after
+    State { names, plant: _, routines, special_days, offers, quotes, events: _ } = after
     is_planner = tx.role >= Role.planner.rank()
 
     only_own_name = names.all_changes(before.names, (member_id, _, _) => member_id == tx.user_id)

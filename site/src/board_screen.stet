@@ -5,6 +5,7 @@ import ../../src/account
 import ../../src/board { Board }
 import ./layout { Shell }
 import ./level_chart { LevelChart }
+import ./news_list { NewsList }
 import ./offer_form { OfferForm }
 import ./offer_lists { HaulerLists, PlannerLists }
 import ./reading_form { ReadingDialog }
@@ -50,6 +51,7 @@ view DeliveryBoard(board: Board, is_planner: Bool) {
     </div>
     <div class="stack">
       if is_planner { <PlannerLists board={board}/> } else { <HaulerLists board={board}/> }
+      <NewsList/>
     </div>
   </div>
   if @is_reading { <ReadingDialog on.close={@is_reading = false}/> }

@@ -1,0 +1,36 @@
+// What has happened lately, so that no load leaves the board without a word.
+import server/backend { Tx, User }
+import ../share/stages { Action }
+import ./access
+import ./account { name_of }
+import ./event { Event }
+import ./offer { Offer }
+import ./state { State }
+
+const latest_count = 6
+
+// Saves an offer as `action` has left it, and records who did that.
+pub fn save(edit db: State, edit tx: Tx, action: Action, id: Str, offer: Offer) {
+  happened = Event {
+    at: tx.now,
+    actor_id: tx.user_id,
+    hauler_id: offer.hauler_id,
+    action,
+    liters: offer.liters,
+    day: offer.proposed_day else offer.day,
+    was_booked: db.offers.get(id)?.status == :accepted,
+  }
+
+  db.events.insert(tx.new_id(), happened)
+  db.offers.put(id, offer)
+}
+
+pub data News { at: Moment, text: Text }
+
+export query latest(user: User, db: State) -> List<News> {
+  access.newest_events(db, user, latest_count).map(it => News { at: it.at, text: describe(db, it) })
+}
+
+pub fn describe(db: State, happened: Event) -> Text {
+  happened.sentence(name_of(db, happened.actor_id), name_of(db, happened.hauler_id))
+}

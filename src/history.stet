@@ -4,12 +4,13 @@ import ../share/stages { Action }
 import ./access
 import ./account { name_of }
 import ./event { Event }
+import ./load_mail
 import ./offer { Offer }
 import ./state { State }
 
 const latest_count = 6
 
-// Saves an offer as `action` has left it, and records who did that.
+// Saves an offer as `action` has left it, records who did that, and tells those who need to know.
 pub fn save(edit db: State, edit tx: Tx, action: Action, id: Str, offer: Offer) {
   happened = Event {
     at: tx.now,
@@ -21,7 +22,9 @@ pub fn save(edit db: State, edit tx: Tx, action: Action, id: Str, offer: Offer) 
     was_booked: db.offers.get(id)?.status == :accepted,
   }
 
-  db.events.insert(tx.new_id(), happened)
+  event_id = tx.new_id()
+  load_mail.queue(edit tx, event_id, happened)
+  db.events.insert(event_id, happened)
   db.offers.put(id, offer)
 }
 

@@ -8,6 +8,7 @@ import ./gauge
 import ./hauling
 import ./history
 import ./ledger
+import ./load_mail
 import ./moving
 import ./people
 import ./planning
@@ -39,6 +40,7 @@ pub fn add(edit router: backend.Router) {
   backend.add_sign_out(edit router, database)
   router.background(() => account_mail.send_codes(database))
   router.background(() => account_mail.send_links(database))
+  router.background(() => load_mail.send_queued())
 }
 
 // Says who sent each request.

@@ -1,0 +1,36 @@
+import calls { Seen }
+import server/scenarios { Checkpoint, checkpoint, last_as_reply, wait }
+import ./account { joined }
+import ./hauling { offered }
+import ./main { play }
+import ./moving { proposed }
+import ./planning { booked }
+import ./tank { open_plant }
+
+with scenarios
+
+fn last_mail(name: Str, since: Checkpoint) -> Text {
+  copy last_as_reply(since.outgoing_calls("MAIL {name}@example.com")).body.lines()[0]
+}
+
+test "a proposal is mailed to the load's hauler, and to nobody else" {
+  play(() => {
+    (planner, ann, _, since) = (open_plant(), joined("ann"), joined("bo"), checkpoint())
+    _ = proposed(planner, offered(ann, 1, 20_000), 3)
+    wait(1m)
+    expect last_mail("ann", since) == "Admin proposed Wed 3 Mar for 20,000 L from ann."
+    expect since.outgoing_calls("MAIL").size == 1
+  })
+}
+
+test "planners are mailed when a booked load is withdrawn, but not a mere offer" {
+  play(() => {
+    (planner, ann, _, since) = (open_plant(), joined("ann"), joined("bo"), checkpoint())
+    ann.send(Server.hauling.withdraw(Seen.of(booked(planner, ann, 2, 20_000))))
+    ann.send(Server.hauling.withdraw(Seen.of(offered(ann, 3, 9_000))))
+    wait(1m)
+    expect last_mail("ann", since) == "Admin booked 20,000 L from ann for Tue 2 Mar."
+    expect last_mail("admin", since) == "ann pulled out of bringing 20,000 L on Tue 2 Mar."
+    expect since.outgoing_calls("MAIL").size == 2
+  })
+}

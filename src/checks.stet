@@ -1,7 +1,7 @@
 // The tests that several mutations make. Each refuses in words that the person will understand.
 import calls { Seen }
 import time { Date }
-import server/backend { User }
+import server/backend { Tx }
 import ../share/outlook { booking_days }
 import ../share/stages { Action }
 import ../share/units { Liters, Volume }
@@ -31,17 +31,17 @@ pub fn check_level(level: Liters, capacity: Volume) {
   }
 }
 
-// Returns the offer, if `action` is the user's to take, and it's neither too late nor too early.
-pub fn allowed_now(action: Action, db: State, user: User, id: Str, today: Date) -> Visible {
-  visible = access.for_action(db, user, id, action)
+// Returns the offer, if `action` is the caller's to take, and it's neither too late nor too early.
+pub fn allowed_now(action: Action, db: State, tx: Tx, id: Str, today: Date) -> Visible {
+  visible = access.for_action(db, tx, id, action)
   if visible.offer.refusal(action, today) is some(reason) { fail calls.invalid(reason) }
   visible
 }
 
-// The same for a deal that the user saw, which also has to be unchanged.
-pub fn offer_to(action: Action, db: State, user: User, seen: Seen<Deal>, now: Moment) -> Offer {
-  today = existing_plant(db).today(now)
-  visible = allowed_now(action, db, user, seen.value.id, today)
+// The same for a deal that the caller saw, which also has to be unchanged.
+pub fn offer_to(action: Action, db: State, tx: Tx, seen: Seen<Deal>) -> Offer {
+  today = existing_plant(db).today(tx.now)
+  visible = allowed_now(action, db, tx, seen.value.id, today)
   seen.check_unchanged(Deal(visible, today))
   visible.offer
 }

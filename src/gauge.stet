@@ -21,7 +21,7 @@ pub data NewReading { level: Liters, arrived: List<Text>, is_after_washing: Bool
 export query today(_: Staff, db: State, now: Now) -> Today { Today(db, now) }
 
 export mutation record(
-  staff: Staff,
+  _: Staff,
   edit db: State,
   edit tx: Tx,
   seen: Seen<Today>,
@@ -35,7 +35,7 @@ export mutation record(
   in_tank = current.loads.filter(load => load.is_delivered or entered.arrived.has(load.id))
   for load in in_tank {
     if load.is_delivered { continue }
-    visible = allowed_now(:confirm_delivery, db, User.of_staff(staff), load.id, current.day)
+    visible = allowed_now(:confirm_delivery, db, tx, load.id, current.day)
     history.save(edit db, edit tx, :confirm_delivery, load.id, visible.offer.decided(:delivered))
   }
 

@@ -47,7 +47,7 @@ export mutation offer_load(
   db.quotes.insert(id, Private(user.id, Quote { price, note }))
 }
 
-export mutation withdraw(user: User, edit db: State, edit tx: Tx, seen: Seen<Deal>) {
-  offer = offer_to(:withdraw, db, user, seen, tx.now)
+export mutation withdraw(_: User, edit db: State, edit tx: Tx, seen: Seen<Deal>) {
+  offer = offer_to(:withdraw, db, tx, seen)
   history.save(edit db, edit tx, :withdraw, seen.value.id, offer.decided(:withdrawn))
 }

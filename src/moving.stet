@@ -15,9 +15,9 @@ export query outlook_without(_: Staff, db: State, now: Now, id: Text) -> Outlook
   projection.outlook(db, existing_plant(db), now, without: id)
 }
 
-export mutation propose(staff: Staff, edit db: State, edit tx: Tx, seen: Seen<Deal>, day: Date) {
+export mutation propose(_: Staff, edit db: State, edit tx: Tx, seen: Seen<Deal>, day: Date) {
   id = seen.value.id
-  offer = offer_to(:propose, db, User.of_staff(staff), seen, tx.now)
+  offer = offer_to(:propose, db, tx, seen)
   if day == offer.day {
     fail calls.invalid("The load already has that date.", field: "day")
   }
@@ -26,21 +26,21 @@ export mutation propose(staff: Staff, edit db: State, edit tx: Tx, seen: Seen<De
   history.save(edit db, edit tx, :propose, id, Offer { ..offer, proposed_day: day })
 }
 
-export mutation retract(staff: Staff, edit db: State, edit tx: Tx, seen: Seen<Deal>) {
-  offer = offer_to(:retract, db, User.of_staff(staff), seen, tx.now)
+export mutation retract(_: Staff, edit db: State, edit tx: Tx, seen: Seen<Deal>) {
+  offer = offer_to(:retract, db, tx, seen)
   history.save(edit db, edit tx, :retract, seen.value.id, Offer { ..offer, proposed_day: none })
 }
 
 // A proposal holds no room in the tank, so the load is tested again.
-export mutation agree(user: User, edit db: State, edit tx: Tx, seen: Seen<Deal>) {
+export mutation agree(_: User, edit db: State, edit tx: Tx, seen: Seen<Deal>) {
   id = seen.value.id
-  offer = offer_to(:agree, db, user, seen, tx.now)
+  offer = offer_to(:agree, db, tx, seen)
   day = offer.proposed_day else panic("only a proposal can be agreed to")
   _ = check_room(db, id, day, offer.liters, tx.now)
   history.save(edit db, edit tx, :agree, id, Offer { ..offer.decided(:accepted), day })
 }
 
-export mutation keep_date(user: User, edit db: State, edit tx: Tx, seen: Seen<Deal>) {
-  offer = offer_to(:keep_date, db, user, seen, tx.now)
+export mutation keep_date(_: User, edit db: State, edit tx: Tx, seen: Seen<Deal>) {
+  offer = offer_to(:keep_date, db, tx, seen)
   history.save(edit db, edit tx, :keep_date, seen.value.id, Offer { ..offer, proposed_day: none })
 }

@@ -2,22 +2,16 @@
 import calls { Seen }
 import server/backend { Staff, Tx, User }
 import ../share/verdict { Mark }
-import ./checks { check_room, offer_to }
+import ./checks { allowed_now, check_room, offer_to }
 import ./deal { Deal }
 import ./history
 import ./state { State }
 
 // `shown_as` is the mark that the planner saw. If two planners each take a load for the same
 // shortage, the second is told, and doesn't buy water that's no longer needed without knowing it.
-export mutation accept(
-  staff: Staff,
-  edit db: State,
-  edit tx: Tx,
-  seen: Seen<Deal>,
-  shown_as: Mark,
-) {
+export mutation accept(_: Staff, edit db: State, edit tx: Tx, seen: Seen<Deal>, shown_as: Mark) {
   id = seen.value.id
-  offer = offer_to(:accept, db, User.of_staff(staff), seen, tx.now)
+  offer = offer_to(:accept, db, tx, seen)
   mark = check_room(db, id, offer.day, offer.liters, tx.now)
   if shown_as is :prevents_shortage and mark is :fits {
     fail calls.invalid(
@@ -28,27 +22,28 @@ export mutation accept(
   history.save(edit db, edit tx, :accept, id, offer.decided(:accepted))
 }
 
-export mutation decline(staff: Staff, edit db: State, edit tx: Tx, seen: Seen<Deal>) {
-  offer = offer_to(:decline, db, User.of_staff(staff), seen, tx.now)
+export mutation decline(_: Staff, edit db: State, edit tx: Tx, seen: Seen<Deal>) {
+  offer = offer_to(:decline, db, tx, seen)
   history.save(edit db, edit tx, :decline, seen.value.id, offer.decided(:declined))
 }
 
-export mutation confirm_delivery(staff: Staff, edit db: State, edit tx: Tx, seen: Seen<Deal>) {
-  offer = offer_to(:confirm_delivery, db, User.of_staff(staff), seen, tx.now)
+export mutation confirm_delivery(_: Staff, edit db: State, edit tx: Tx, seen: Seen<Deal>) {
+  offer = offer_to(:confirm_delivery, db, tx, seen)
   history.save(edit db, edit tx, :confirm_delivery, seen.value.id, offer.decided(:delivered))
 }
 
-export mutation cancel(staff: Staff, edit db: State, edit tx: Tx, seen: Seen<Deal>) {
-  offer = offer_to(:cancel, db, User.of_staff(staff), seen, tx.now)
+export mutation cancel(_: Staff, edit db: State, edit tx: Tx, seen: Seen<Deal>) {
+  offer = offer_to(:cancel, db, tx, seen)
   history.save(edit db, edit tx, :cancel, seen.value.id, offer.decided(:canceled))
 }
 
 // A hauler who can't sign in would never learn that one of their offers had been accepted.
 pub fn decline_all_from(edit db: State, edit tx: Tx, hauler_id: Str) {
   plant = db.plant else return
-  for id in db.open_offer_ids(plant.today(tx.now)) {
-    if db.offers.get(id) is some(offer) and offer.hauler_id == hauler_id {
-      history.save(edit db, edit tx, :decline, id, offer.decided(:declined))
-    }
+  today = plant.today(tx.now)
+  for id in db.open_offer_ids(today) {
+    if db.offers.get(id)?.hauler_id != hauler_id { continue }
+    offer = allowed_now(:decline, db, tx, id, today).offer
+    history.save(edit db, edit tx, :decline, id, offer.decided(:declined))
   }
 }

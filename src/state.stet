@@ -89,38 +89,50 @@ pub State is saved_state.Stored {
     is_same_plan = after.plant == before.plant
       and routines.all_changes(before.routines, (_, _, _) => false)
       and special_days.all_changes(before.special_days, (_, _, _) => false)
-    tx.guard_rule("only a planner changes the tank or the washing", is_same_plan or is_planner)
+    kept_plan =
+      tx.keeps_rule("only a planner changes the tank or the washing", is_same_plan or is_planner)
+    proved require kept_plan
 
     only_own_part = offers.all_changes(before.offers, (_, old_offer, new_offer) => {
       offer_rules.is_theirs_to_make(old_offer, new_offer, tx.user_id, is_planner)
     })
 
-    tx.guard_rule("haulers offer and withdraw, and planners decide", only_own_part)
+    kept_only_own_part =
+      tx.keeps_rule("haulers offer and withdraw, and planners decide", only_own_part)
+    proved require kept_only_own_part
 
     is_agreed = offers.all_changes(before.offers, (_, old_offer, new_offer) => {
       offer_rules.moves_by_agreement(old_offer, new_offer, tx.user_id)
     })
 
-    tx.guard_rule("a date only moves when the hauler agrees to it", is_agreed)
+    kept_is_agreed = tx.keeps_rule("a date only moves when the hauler agrees to it", is_agreed)
+    proved require kept_is_agreed
 
     same_terms = quotes.all_old_rows(before.quotes, _ => false)
       and offers.all_changes(before.offers, (_, old_offer, new_offer) => {
         offer_rules.keeps_terms(old_offer, new_offer)
       })
 
-    tx.guard_rule("a load's size, price and hauler never change", same_terms)
+    kept_same_terms = tx.keeps_rule("a load's size, price and hauler never change", same_terms)
+    proved require kept_same_terms
 
     were_open = offers.all_old_rows(before.offers, offer => offer.status is :open | :accepted)
-    tx.guard_rule("a load that's closed stays that way", were_open)
+    kept_were_open = tx.keeps_rule("a load that's closed stays that way", were_open)
+    proved require kept_were_open
 
     own_quotes = quotes.all_changes(before.quotes, (id, _, quote) => {
       quote?.owner == offers.get(id)?.hauler_id
     })
 
-    tx.guard_rule("a price belongs to its offer's hauler", own_quotes)
+    kept_own_quotes = tx.keeps_rule("a price belongs to its offer's hauler", own_quotes)
+    proved require kept_own_quotes
 
-    same_currency = before.offers.size() == 0 or after.plant?.currency == before.plant?.currency
-    tx.guard_rule("the currency doesn't change once there's an offer", same_currency)
+    same_currency = before.plant is none
+      or before.offers.size() == 0
+      or after.plant?.currency == before.plant?.currency
+    kept_same_currency =
+      tx.keeps_rule("the currency doesn't change once there's an offer", same_currency)
+    proved require kept_same_currency
 
     all_fit = offers.all_changes(before.offers, (id, old_offer, new_offer) => {
       offer_rules.fits_if_booked(after, id, old_offer, new_offer, tx.now)

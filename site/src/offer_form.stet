@@ -12,6 +12,7 @@ pub view OfferForm(board: Board, on.close) {
   live liters = if @typed_size.to_int() is some(size) { Volume.of(size) } else { none }
 
   <dialog.Dialog aria-label="New offer" on.close={on.close()}>
+    // allow(unchecked-edit): This only adds an offer, so it has no saved value to overwrite.
     <form
       on.submit={
         await Server.hauling.offer_load(board.currency, form)

@@ -15,6 +15,7 @@
   .board { grid-template-columns: minmax(0, 1fr) 26rem }
   .outlook { position: sticky; top: 4.5rem }
 }
+.totals { margin-block-end: 1.5rem }
 .offers { display: grid; gap: 0.75rem; margin: 0; padding: 0; list-style: none }
 .actions { --gap: 0.375rem }
 .verdict { display: flex; flex-wrap: wrap; align-items: center; gap: 0.25rem 0.5rem; margin: 0; font-size: 0.8125rem }

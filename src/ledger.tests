@@ -28,6 +28,10 @@ test "a month's totals leave out what fell through, and a hauler's have only the
     expect office.texts(css("tbody .badge"))
       == ["Delivered", "Expired", "Canceled", "Offered", "Booked", "Booked"]
 
+    office.type(css("input[type=search]"), "bo")
+    wait(1s)
+    expect figures(office)[2..4] == ["$99.50", "10,000 L, at $9.95 per 1,000 L"]
+
     cab = ann.open_tab("/loads")
     expect figures(cab)[2..] == ["$200.50", "30,000 L, at $6.68 per 1,000 L", "$0.00", "No loads"]
     expect cab.texts(css("tbody tr:last-child > *"))

@@ -6,7 +6,7 @@ import extra/data_table { DataTable, FilterOption }
 import ../../share/stages { Stage }
 import ../../share/units { Money }
 import ../../share/wording { day_text, liters_text }
-import ../../src/ledger { Ledger }
+import ../../src/ledger { Entry, Ledger }
 import ./layout { Shell }
 import ./prices { price_text, rate }
 
@@ -29,25 +29,20 @@ view LoadsScreen(month: YearMonth? = none) at "/loads" in Shell {
       }
     </nav>
   </header>
-  <dl class="stats">
-    <Total label="Delivered" stage={:delivered} shown={@shown}/>
-    <Total label="Booked" stage={:booked} shown={@shown}/>
-    <Total label="On offer" stage={:offered} shown={@shown}/>
-  </dl>
   <LoadTable shown={@shown}/>
 }
 
-view Total(label: Str, stage: Stage, shown: Ledger) {
-  live deals = shown.entries.map(entry => entry.deal).filter(deal => deal.stage == stage)
+view Total(stage: Stage, entries: List<Entry>, currency: Str) {
+  live deals = entries.map(entry => entry.deal).filter(deal => deal.stage == stage)
   live liters = @deals.sum(deal => Int(deal.liters))
   live cost = Money.units(@deals.sum(deal => deal.price.units))
 
   <div>
-    <dt>{label}</dt>
-    <dd>{price_text(@cost, shown.currency)}</dd>
+    <dt>{stage.label}</dt>
+    <dd>{price_text(@cost, currency)}</dd>
     <dd>
       if @liters > 0 {
-        "{liters_text(@liters)}, at {price_text(rate(@cost, @liters), shown.currency)} per 1,000 L"
+        "{liters_text(@liters)}, at {price_text(rate(@cost, @liters), currency)} per 1,000 L"
       } else {
         "No loads"
       }
@@ -55,12 +50,19 @@ view Total(label: Str, stage: Stage, shown: Ledger) {
   </div>
 }
 
+// The totals follow the filters, so that one hauler's can be read off.
 view LoadTable(shown: Ledger) {
   live stages = Stage.all.map(stage => FilterOption { value: stage.name, label: stage.label })
   live columns = [
     data_table.column("deal.day", "Day"),
     data_table.column("hauler", "Hauler", filter: true),
-    data_table.column("deal.stage", "Status", options: @stages, cell_class: "card-top"),
+    data_table.column(
+      "deal.stage",
+      "Status",
+      options: @stages,
+      cell_class: "card-top",
+      searchable: false,
+    ),
     data_table.column("deal.liters", "Size"),
     data_table.column("deal.price", "Price"),
     data_table.column("rate", "Per 1,000 L", numeric: true, has_data: false),
@@ -68,6 +70,11 @@ view LoadTable(shown: Ledger) {
   live table =
     data_table.table(shown.entries, entry => entry.deal.id, @columns, default_sort: "deal.day")
 
+  <dl class="stats totals">
+    for stage in [Stage.delivered, Stage.booked, Stage.offered] key stage {
+      <Total stage={stage} entries={@table.matching_rows()} currency={shown.currency}/>
+    }
+  </dl>
   <DataTable table={@table} label="Loads" empty="No loads are dated in this month.">
     view cell(entry, field) {
       deal = entry.deal

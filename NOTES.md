@@ -11,7 +11,7 @@ The brief is silent on these. Each says what the app does until the owner decide
 ## Rules that must always hold
 Who may do what:
 - A visitor sees nothing but the way to sign in or join.
-- A hauler sees the tank's coming days and their own offers. They never see another hauler's name, offer, note or price.
+- A hauler sees the tank's coming days and their own offers. They never see another hauler's offer, note or price, or whose load is booked.
 - Only a hauler makes an offer, in their own name, and only they can withdraw it.
 - A planner sees every offer. Only a planner accepts, declines or cancels a load, proposes a date, or confirms a delivery, and never for an offer of their own.
 - Only a planner changes the tank, its level or the washing plan.

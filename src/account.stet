@@ -1,5 +1,7 @@
 // Joining, signing in, and a user's own account.
-import calls
+import calls { Edit }
+import error
+import unicode
 import server/backend { Password, Session, User }
 import ../share/joining { anyone_may_join }
 import ./access
@@ -11,7 +13,28 @@ pub type UserName = state.UserName
 
 pub fn name_of(db: State, user_id: Str) -> Text { db.names.get(user_id) else "" }
 
-export query my_name(user: User, db: State) -> Text { name_of(db, user.id) }
+// Planners know haulers by name alone, so nobody may pass for someone else.
+fn is_taken(db: State, user_id: Str, name: Str) -> Bool {
+  wanted = unicode.name_key(name)
+  db.names.all().to_list().any(((id, other)) => id != user_id and unicode.name_key(other) == wanted)
+}
+
+const name_is_taken = "Someone else has that name."
+
+pub fn save_name(edit db: State, user_id: Str, name: UserName) {
+  if is_taken(db, user_id, name) { fail calls.invalid(name_is_taken, field: "name") }
+  db.names.put(user_id, name)
+}
+
+export mutation rename(user: User, edit db: State, change: Edit<UserName>) -> UserName {
+  name = change.over(my_name(user, db))
+  save_name(edit db, user.id, name)
+  name
+}
+
+export query my_name(user: User, db: State) -> UserName {
+  db.names.get(user.id) else panic("every account has a name")
+}
 
 export query is_planner(user: User) -> Bool { access.is_planner(user) }
 export query is_admin(user: User) -> Bool { user.role >= Role.admin.rank() }
@@ -32,6 +55,7 @@ export mutation join(
   if not anyone_may_join { fail calls.forbidden("You need an invitation to join.") }
   account_mail.check_can_send()
   backend.sign_up_with_code(edit session, email, password, code, database, (draft, user) => {
+    if is_taken(draft.state, user.id, name) { fail error.new(409, name_is_taken) }
     draft.state.names.insert(user.id, name)
   })
 }

@@ -1,12 +1,15 @@
 // A user's own account.
+import editing { Draft }
 import ../../src/account
 import ./layout { Field, Shell }
 
 view AccountScreen() at "/account" in Shell {
+  live name = await Server.account.my_name()
   var is_changed = false
 
   <title>"Your account"</title>
   <h1>"Your account"</h1>
+  <NameForm name={@name}/>
   <form
     class="card short-form"
     on.submit={
@@ -34,5 +37,19 @@ view AccountScreen() at "/account" in Shell {
     <p role="status">
       if @is_changed { "Your password has been changed." }
     </p>
+  </form>
+}
+
+view NameForm(name: account.UserName) {
+  var draft = Draft.of(name)
+
+  <form
+    class="card short-form"
+    edits={edit @draft}
+    key="name"
+    on.submit={await Server.account.rename(form)}
+  >
+    <Field label="Your name, or your firm's" value={edit @draft} required/>
+    <button>"Change name"</button>
   </form>
 }

@@ -66,7 +66,7 @@ view AccountMenu(name: Str) {
       <Avatar name={name}/>
       <span class="wide-only">{name}</span>
     }
-    <menus.MenuLink href="/account">"Change your password"</menus.MenuLink>
+    <menus.MenuLink href="/account">"Your account"</menus.MenuLink>
     <menus.MenuItem on.click={Server.sign_out("/")}>"Sign out"</menus.MenuItem>
   </menus.Menu>
 }

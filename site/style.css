@@ -7,6 +7,10 @@
 
 .short-form { max-width: 30rem }
 .week { display: grid; grid-template-columns: repeat(auto-fit, minmax(8rem, 1fr)); gap: 0.75rem }
+form:has(.week) { max-width: none }
+.unit { padding-inline-end: 0.375rem }
+input[role=combobox] { width: 100% }
+dialog form > p { margin-block-end: 0 }
 .field-pair { display: grid; grid-template-columns: repeat(auto-fit, minmax(10rem, 1fr)); gap: 1rem }
 
 /* The chart stays in view while the offers beside it scroll. */
@@ -14,6 +18,10 @@
 @media (width >= 62rem) {
   .board { grid-template-columns: minmax(0, 1fr) 26rem }
   .outlook { position: sticky; top: 4.5rem }
+}
+@media (width < 40rem) {
+  .outlook .stats { grid-template-columns: repeat(3, minmax(0, 1fr)); gap: 0.75rem; font-size: 0.8125rem }
+  .outlook .stats dd:first-of-type { font-size: 1.125rem }
 }
 .totals { margin-block-end: 1.5rem }
 .offers { display: grid; gap: 0.75rem; margin: 0; padding: 0; list-style: none }

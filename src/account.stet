@@ -55,7 +55,7 @@ export mutation join(
   if not anyone_may_join { fail calls.forbidden("You need an invitation to join.") }
   account_mail.check_can_send()
   backend.sign_up_with_code(edit session, email, password, code, database, (draft, user) => {
-    if is_taken(draft.state, user.id, name) { fail error.new(409, name_is_taken) }
+    if is_taken(draft.state, user.id, name) { fail error.conflict(name_is_taken) }
     draft.state.names.insert(user.id, name)
   })
 }

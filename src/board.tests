@@ -28,7 +28,7 @@ test "the level follows the washing as days pass" {
     planner = open_plant()
     wait(72h)
     expect figures(planner.open_tab("/"))[..4]
-      == ["15,000 L", "15% full, estimated from Mon 1 Mar", "Fri 5 Mar", "Tomorrow"]
+      == ["15,000 L", "15% full, last read Mon 1 Mar", "Fri 5 Mar", "Tomorrow"]
   })
 }
 

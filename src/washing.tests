@@ -53,7 +53,7 @@ test "a new routine doesn't change the water that has already been used" with te
     wait(48h)
     _ = planner.send(changing_week(5_000))
     expect figures(planner.open_tab("/"))[..3]
-      == ["25,000 L", "25% full, estimated from Mon 1 Mar", "Mon 8 Mar"]
+      == ["25,000 L", "25% full, last read Mon 1 Mar", "Mon 8 Mar"]
   })
 }
 

@@ -4,25 +4,27 @@ import calls { CallError }
 import site
 import ./account_screen
 import ./board_screen
-import ./layout { Porch }
+import ./layout { Layout }
 import ./loads_screen
 import ./people_screen
 import ./plant_screen
 import ./reset_screens
-import ./sign_in { SignInForm }
 import ./washing_screen
+import ./welcome { Welcome }
 
 // The page's settings, which an ordinary app leaves as they are.
 const config = site.Config {}
 
 // This takes a screen's place if there's no such address, or if a query that the screen awaits is
 // refused.
-view ErrorPage(error: CallError) at else in Porch {
+view ErrorPage(error: CallError) at else in Layout {
   // If a session has just ended, the layout is already offering a sign-in.
   if error.kind is :signed_out and not Server.session_ended {
-    <SignInForm/>
+    <Welcome/>
   } else {
-    <h1>{error.message}</h1>
-    <a href="/">"Go to the board"</a>
+    <main class="flow narrow">
+      <h1>{error.message}</h1>
+      <a href="/">"Go to the board"</a>
+    </main>
   }
 }

@@ -34,7 +34,7 @@ view DeliveryBoard(board: Board, is_planner: Bool) {
   <header>
     <hgroup>
       <h1>{board.plant_name}</h1>
-      <p>"Washing water from {day_text(board.outlook.today)}"</p>
+      <p>"Delivery board for {day_text(board.outlook.today)}"</p>
     </hgroup>
     if is_planner {
       <button on.click={@is_reading = true}><Icon name={icons.gauge}/>"Record the level"</button>
@@ -44,6 +44,11 @@ view DeliveryBoard(board: Board, is_planner: Bool) {
       </button>
     }
   </header>
+  if board.cards.any(card => card.actions.has(:agree)) {
+    <p class="alert warning narrow-only">
+      "The plant has proposed another date. Answer it below the chart."
+    </p>
+  }
   <div class="board">
     <div class="stack outlook">
       <TankSummary board={board}/>

@@ -4,7 +4,7 @@ fieldset { display: grid; gap: 0.5rem; min-width: 0 }
 
 .day { position: relative; display: grid; justify-items: center; gap: 0; padding: 0.25rem 0; border-radius: 6px; background: var(--secondary); font-size: 0.8125rem; line-height: 1.3; white-space: nowrap }
 .day input { position: absolute; inset: 0; width: 100%; height: 100%; margin: 0; opacity: 0; cursor: pointer }
-.day span { display: flex; align-items: center; gap: 2px; font-size: 0.6875rem; font-weight: 400 }
+.day span { display: flex; align-items: center; justify-content: center; gap: 2px; font-size: 0.6875rem; font-weight: 400 }
 .day :global(svg) { width: 0.75rem; height: 0.75rem }
 
 .prevents_shortage { background: var(--success-soft); color: var(--success) }
@@ -17,3 +17,9 @@ fieldset { display: grid; gap: 0.5rem; min-width: 0 }
 .day input:disabled { cursor: not-allowed }
 
 .key { --gap: 0.375rem }
+
+@media (width < 30rem) {
+  .day { font-size: 0.75rem }
+  .day span { gap: 1px; font-size: 0.625rem }
+  .day :global(svg) { width: 0.625rem; height: 0.625rem }
+}

@@ -10,7 +10,7 @@ import ../../src/account
 import ./sign_in { SignInAgain }
 
 // Goes around every screen.
-view Layout(children: view()) {
+pub view Layout(children: view()) {
   <title>"Water for the Mirrors"</title>
   if Server.session_ended { <SignInAgain/> }
 
@@ -21,7 +21,7 @@ view Layout(children: view()) {
   if Server.session_ended { <title>"Sign in again"</title> }
 }
 
-// Goes around the screens that a visitor can see.
+// Goes around the screens for choosing a password.
 pub view Porch(children: view()) in Layout {
   <main class="flow narrow">children()</main>
 }
@@ -81,7 +81,7 @@ pub view LitersField(label: Str, ...input) {
       {label}
       <span class="input">
         <input type="number" inputmode="numeric" aria-label={label} required .../>
-        "L"
+        <span class="unit muted">"L"</span>
       </span>
     </label>
   </div>

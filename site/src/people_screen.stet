@@ -1,4 +1,5 @@
-// The staff's list of accounts. For anyone else the query is refused, and they get the error page.
+// The planners' list of accounts. For anyone else the query is refused, and they get the error
+// page.
 import ../../src/account
 import ../../src/people { Person }
 import ../../src/roles { Role }
@@ -9,7 +10,14 @@ view PeopleScreen() at "/people" in Shell {
   live is_admin = await Server.account.is_admin()
 
   <title>"People"</title>
-  <h1>"People"</h1>
+  <header>
+    <hgroup>
+      <h1>"People"</h1>
+      <p>
+        "Planners and admins see every price. Disabling a hauler declines their waiting offers."
+      </p>
+    </hgroup>
+  </header>
   <ul class="list">
     for person in @everyone { <PersonRow person={person} is_admin={@is_admin}/> }
   </ul>

@@ -31,7 +31,7 @@ view ReadingForm(today: Today, on.close) {
       "It last showed {liters_text(today.last_level)}, on {day_text(today.last_read_on)}."
     </p>
     <LitersField label="Level now" name="level" autofocus/>
-    <fieldset class="stack">
+    <fieldset>
       <legend>"What has already happened today?"</legend>
       for load in today.loads {
         water = "{liters_text(load.liters)} from {load.hauler}"

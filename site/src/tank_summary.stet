@@ -11,12 +11,12 @@ pub view TankSummary(board: Board) {
   <dl class="stats">
     <div>
       <dt>
-        if board.read_on == @outlook.today { "Level read today" } else { "Level at dawn" }
+        if board.read_on == @outlook.today { "Level read today" } else { "Dawn estimate" }
       </dt>
       <dd>{liters_text(@outlook.plan.opening)}</dd>
       <dd>
         "{@outlook.plan.opening * 100 / @outlook.plan.capacity}% full"
-        if board.read_on != @outlook.today { ", estimated from {day_text(board.read_on)}" }
+        if board.read_on != @outlook.today { ", last read {day_text(board.read_on)}" }
       </dd>
     </div>
     <div>

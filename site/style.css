@@ -23,12 +23,14 @@ dialog form > p { margin-block-end: 0 }
   .outlook .stats { grid-template-columns: repeat(3, minmax(0, 1fr)); gap: 0.75rem; font-size: 0.8125rem }
   .outlook .stats dd:first-of-type { font-size: 1.125rem }
 }
+.stats dd { text-wrap: balance }
 .totals { margin-block-end: 1.5rem }
 .offers { display: grid; gap: 0.75rem; margin: 0; padding: 0; list-style: none }
 .actions { --gap: 0.375rem }
 .verdict { display: flex; flex-wrap: wrap; align-items: center; gap: 0.25rem 0.5rem; margin: 0; font-size: 0.8125rem }
 .proposal { --gap: 0.5rem; padding: 0.625rem 0.75rem; border-inline-start: 3px solid var(--drought); border-radius: 4px; background: var(--muted) }
 
+.error-page { padding: 4rem 1rem; justify-items: center; align-items: center; text-align: center }
 .sign-in { width: 100%; max-width: 24rem; margin-inline: auto }
 .signed-out { visibility: hidden }
 .sign-in-again { width: 26rem; border: 0; background: none; box-shadow: none }

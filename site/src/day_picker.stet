@@ -11,7 +11,7 @@ pub view DayPicker(outlook: Outlook, liters: Volume?, must_fit: Bool = false, ta
   live rooms = room(outlook.plan)
 
   <fieldset name="day">
-    <legend>"Pick a day. Each shows how many liters would fit."</legend>
+    <legend>"Day, with the liters that would fit"</legend>
     <div class="calendar">
       for weekday in weekdays { <small aria-hidden="true">{weekday.first_bytes(3)}</small> }
       for _ in 1..outlook.today.weekday() { <span></span> }

@@ -28,3 +28,21 @@ The deal:
 - A load is taken whole. Its size, its price and its hauler never change, and no offer is ever erased.
 - A load that's delivered, declined, withdrawn or canceled stays that way.
 - The currency doesn't change once there's an offer.
+
+## Other rules that a user would notice
+- Water is in whole liters. A price is for the whole load, with up to two decimals.
+- "Today" is in the plant's time zone, and is never before the last reading.
+- A load can be dated up to six weeks ahead, counting today.
+- A hauler can offer a load that would overflow, so that a planner can find it a day, but not one that's larger than the tank.
+- A hauler can have 50 offers waiting. To change one, they withdraw it and offer again.
+- An offer expires after its day, unless a later date is proposed. A proposal lapses after its own day.
+- A date can only be proposed if the load fits then. A proposal holds no room, and a booked load keeps its old date until the hauler agrees.
+- If a shortage is covered while a planner is accepting a load for it, they're told, and can accept again.
+- A hauler can withdraw a booked load until the end of its day, and the planners are then mailed.
+- A booked load is taken to have arrived on its day unless a planner cancels it. It can be signed for from that day on. One that comes a day late needs a new date, or a new reading.
+- A reading says which of today's loads are in, which signs for them, and whether the washing is done. Only the rest of the day is then counted.
+- Between readings, the level is estimated. Washing that's missed for lack of water isn't made up later.
+- A new weekly routine applies from today, and leaves single days that were changed as they are.
+- The tank's size can only be changed on a day when its level has been recorded.
+- Disabling a hauler declines their waiting offers, and leaves their booked loads.
+- Nobody can choose a name that someone else has, so anyone can find out that a name is in use.

@@ -1,0 +1,60 @@
+// Compares the server with a plain model of the tank, over any run of bookings and days.
+import server/scenarios { TestClient, wait }
+import ./account { joined }
+import ./board
+import ./deal { Deal }
+import ./hauling { offered }
+import ./main { play }
+import ./moving { agreeing, proposed }
+import ./planning { accepting }
+import ./tank { open_plant }
+
+type DaysAhead = Int where 0 <= it <= 6
+type Truckloads = Int where 1 <= it <= 16
+type Step = book(DaysAhead, Truckloads) | book_by_proposal(DaysAhead, Truckloads) | next_day
+
+// Returns each day's level after its deliveries, for the sample plant with no brim to stop it.
+fn peaks(deliveries: [Int]) -> List<Int> {
+  var level = 45_000, found = List<Int>()
+  for liters in deliveries {
+    found.push(level + liters)
+    level = max(0, level + liters - 10_000)
+  }
+
+  found
+}
+
+fn move_to(day: Int, deal: Deal, planner: TestClient, hauler: TestClient) {
+  hauler.send(agreeing(proposed(planner, deal, day)))
+}
+
+test "a load is booked just when the tank would never be over its brim" (steps: [Step; 8])
+    with scenarios {
+  set_time_limit(5m)
+  play(() => {
+    (planner, ann) = (open_plant(), joined("ann"))
+    var deliveries = List.filled(20, 0), today = 0
+    for step in steps {
+      (:book(ahead, size) | :book_by_proposal(ahead, size)) = step else {
+        wait(24h)
+        today += 1
+        continue
+      }
+
+      (index, liters) = (today + ahead, size * 5_000)
+      is_refused = if step is :book(_, _) {
+        planner.send(accepting(offered(ann, index + 1, liters))) fails _
+      } else {
+        move_to(index + 1, offered(ann, 31, liters), planner, ann) fails _
+      }
+
+      deliveries[index] += liters
+      expect is_refused == peaks(deliveries).any(peak => peak > 100_000)
+      if is_refused { deliveries[index] -= liters }
+    }
+
+    shown = planner.send(Server.board.current()) else panic("there's no plant")
+    expect shown.outlook.plan.levels()[..10].map(level => Int(level.filled))
+      == peaks(deliveries)[today..today + 10]
+  })
+}

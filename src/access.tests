@@ -5,6 +5,7 @@ import server/two_worlds
 import ./account { joined, signed_in }
 import ./deal { Deal }
 import ./hauling { cards, offered, offering }
+import ./ledger
 import ./main { play }
 import ./moving { agreeing, proposed }
 import ./people { invited }
@@ -53,6 +54,8 @@ test "nothing that a hauler reads or does tells them another's price or note" wi
     // Bo guesses the price, which is right in only one world.
     anns = cards(ann)[0].deal
     _ = bo.post_call(agreeing(Deal { ..anns, price: 50 }))
+    _ = bo.post_call(Server.moving.keep_date(Seen.of(Deal { ..anns, price: 50 })))
+    _ = bo.send(Server.ledger.for_month(anns.day.year_month()))
     if is_booked { planner.send(accepting(anns)) }
     bo.send(agreeing(proposed(planner, offered(bo, 4, 20_000), 5)))
   })

@@ -32,6 +32,15 @@ test "the level follows the washing as days pass" {
   })
 }
 
+test "the level is called an estimate unless it was read today" {
+  play(() => {
+    tab = open_plant().open_tab("/")
+    expect tab.texts(css(".stats dt"))[0] == "Level read today"
+    wait(16h)
+    expect tab.texts(css(".stats dt"))[0] == "Dawn estimate"
+  })
+}
+
 test "a plant that washes nothing never runs short" {
   play(() => {
     tab = open_plant(Setup { ..sample_setup, daily_need: 0 }).open_tab("/")
@@ -54,6 +63,8 @@ test "the chart draws each day's level to scale, and a shortage below empty" {
     tab = open_plant(Setup { ..sample_setup, capacity: 90_000 }).open_tab("/")
     expect charted(tab, 1) == "Mon 1 Mar: 10,000 L for washing, 35,000 L left"
     expect charted(tab, 5) == "Fri 5 Mar: 10,000 L for washing, 5,000 L short"
+    expect tab.texts(css(".gridline"))
+      == ["0 L", "20,000 L", "40,000 L", "60,000 L", "80,000 L", "90,000 L"]
     expect drawn(tab, 1, "water") == "0,45 0,45 10,55 10,90 0,90"
     expect drawn(tab, 5, "short") == "0,90 0,95 9,95 9,90"
     expect tab.count(css(".plot li")) == 14 and tab.count(css(".plot .short")) == 10

@@ -83,6 +83,17 @@ test "a hauler doesn't agree to a date that they haven't seen, or that has passe
   })
 }
 
+test "a proposal stays on the board after the load's first date, and can still be agreed to" {
+  play(() => {
+    (planner, ann) = (open_plant(), joined("ann"))
+    deal = proposed(planner, offered(ann, 1, 10), 3)
+    wait(48h)
+    expect planner.send(accepting(deal)) fails e and e.message == "That offer's date has passed."
+    ann.send(agreeing(latest(ann, deal)))
+    expect deliveries(planner) == [10, 0, 0, 0]
+  })
+}
+
 test "a date isn't proposed if it's the same one, or the load would overflow" {
   play(() => {
     (planner, ann) = (open_plant(), joined("ann"))

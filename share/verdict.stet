@@ -1,5 +1,8 @@
 // Tests a load against the tank's coming days, by comparing the levels with it and without it.
-import ./forecast { Load, Plan, after_deliveries, no_load, shortage, spill }
+part proofs/verdict
+
+import ./forecast { Load, Plan, after_deliveries, at_dawn, no_load, shortage, spill }
+import ./units { Liters }
 
 pub table Mark      | label: Str {
   prevents_shortage | "Prevents a shortage"
@@ -24,7 +27,7 @@ pub fn Verdict.mark(self) -> Mark {
 // An overflow counts on any day. A shortage only counts in the first `window` days or on the load's
 // own day, since the tank always runs dry in the end, and so every load would prevent one.
 pub fn judge(plan: Plan, load: Load, window: Int) -> Verdict {
-  spec spills = any day in 0..plan.flows.size { spill(plan, load, day) > spill(plan, no_load, day) }
+  spec spills = spills_from(plan, load, 0)
   spec helps = any day in 0..plan.flows.size {
     (day < window or day == load.day) and shortage(plan, load, day) < shortage(plan, no_load, day)
   }
@@ -40,6 +43,29 @@ pub fn judge(plan: Plan, load: Load, window: Int) -> Verdict {
     }
   }
 
+  // The day that's quoted is the first that the load makes a difference to, and the liters are all
+  // the difference that it makes.
+  claim if result is :overflows(first, liters) {
+    first < plan.flows.size
+      and added_spill(plan, load, first) > 0
+      and every day in 0..first { added_spill(plan, load, day) == 0 }
+      and liters == range_list(0, plan.flows.size).sum(day => added_spill(plan, load, day))
+  }
+
+  claim if result is :prevents_shortage(first, liters) {
+    first < plan.flows.size
+      and relief(plan, load, window, first) > 0
+      and every day in 0..first { relief(plan, load, window, day) == 0 }
+      and liters == range_list(0, plan.flows.size).sum(day => relief(plan, load, window, day))
+  }
+
+  // The harm: a load is never blamed or credited for a day before it comes, or for more water than
+  // it brings.
+  claim if result is :overflows(first, liters) | :prevents_shortage(first, liters) {
+    first >= load.day and 0 < liters <= load.liters
+  }
+
+  proof load_is_accounted_for(plan, load, window, plan.flows.size)
   (before, after) = (plan.levels(), plan.levels(load))
   spilled = List.filled_by(before.size, day => after[day].spilled - before[day].spilled)
   if spilled.find_where(liters => liters > 0) is some(day) { return :overflows(day, spilled.sum()) }
@@ -58,11 +84,43 @@ pub fn judge(plan: Plan, load: Load, window: Int) -> Verdict {
 // The largest load that would fit on each day. It has to fit under the brim that day, and whatever
 // that day's shortage doesn't use up has to fit on the next one.
 pub fn room(plan: Plan) -> List<Int> {
+  claim result.size == plan.flows.size
+  claim every day, most in result {
+    0 <= most <= plan.capacity and every liters: Liters {
+      spills_from(plan, Load { day, liters }, 0) == (liters > most)
+    }
+  } by {
+    room_is_exact(plan)
+  }
+
   var rooms = List<Int>(), next_room: Int = plan.capacity
-  for level in reverse plan.levels() {
+  for day, level in reverse plan.levels() {
+    invariant next_room == room_on(plan, day) and rooms.size == plan.flows.size - day
+    invariant every back, most in rooms { most == room_on(plan, plan.flows.size - 1 - back) }
+
     next_room = min(plan.capacity - level.filled, level.short + next_room)
     rooms.push(next_room)
   }
 
   rooms.reversed()
+}
+
+// ## What the claims mean
+
+// Whether the load adds to what spills on the day `first`, or on any later one.
+pub spec fn spills_from(plan: Plan, load: Load, first: Int) -> Bool {
+  require 0 <= first
+
+  any day in first..plan.flows.size { spill(plan, load, day) > spill(plan, no_load, day) }
+}
+
+pub spec fn added_spill(plan: Plan, load: Load, day: Int) -> Int {
+  if not (0 <= day < plan.flows.size) { return 0 }
+  spill(plan, load, day) - spill(plan, no_load, day)
+}
+
+// How much of a day's shortage the load covers, if that day counts.
+pub spec fn relief(plan: Plan, load: Load, window: Int, day: Int) -> Int {
+  if not (0 <= day < plan.flows.size and (day < window or day == load.day)) { return 0 }
+  shortage(plan, no_load, day) - shortage(plan, load, day)
 }

@@ -11,8 +11,43 @@ pub fn keeps_terms(before: Offer?, after: Offer?) -> Bool {
 
 pub fn moves_by_agreement(before: Offer?, after: Offer?, user_id: Str) -> Bool {
   (some(previous), some(offer)) = (before, after) else return true
-  offer.day == previous.day
-    or (user_id == previous.hauler_id and previous.proposed_day == offer.day)
+  is_agreement = user_id == previous.hauler_id and previous.proposed_day == offer.day
+  offer.day == previous.day or (is_agreement and offer.status is :accepted)
+}
+
+// This and the three tests below don't use `Offer.refusal`, so that they'd catch a slip in it.
+pub fn goes_forward(before: Offer?, after: Offer?) -> Bool {
+  (some(previous), some(offer)) = (before, after) else return true
+  match offer.status {
+    :open | :declined => previous.status is :open
+    :accepted | :withdrawn => previous.status is :open | :accepted
+    :delivered | :canceled => previous.status is :accepted
+  }
+}
+
+// A date that's left as it was may have passed, but not one that's newly offered, proposed or
+// booked.
+pub fn sets_no_past_date(before: Offer?, after: Offer?, today: Date) -> Bool {
+  offer = after else return true
+  if offer.proposed_day is some(day) and day < today and before?.proposed_day != day {
+    return false
+  }
+
+  is_booking = offer.status is :accepted and before?.status != :accepted
+  offer.day >= today or (before?.day == offer.day and not is_booking)
+}
+
+pub fn is_due_if_signed_for(after: Offer?, today: Date) -> Bool {
+  offer = after else return true
+  offer.status is not :delivered or offer.day <= today
+}
+
+// An offer that has expired isn't revived, and a load that was due isn't withdrawn afterward.
+pub fn is_in_time(before: Offer?, after: Offer?, today: Date) -> Bool {
+  (some(previous), some(offer)) = (before, after) else return true
+  if previous.day >= today { return true }
+  if previous.status is :accepted { return offer.status is not :withdrawn }
+  previous.proposed_day is some(day) and day >= today
 }
 
 // Whether this change was the user's to make.

@@ -38,6 +38,11 @@ pub fn local_date(zone: Str, now: Moment) -> Date? { tzdata.load(zone)?.to_local
 // A change of time zone can set the calendar back, but the plant's day never goes back past its
 // last reading, since nothing is known of the level before that.
 pub fn Plant.today(self, now: Moment) -> Date {
+  claim result >= @reading.day
+  claim local_date(@zone, now) is some(there)
+    and result >= there
+    and (result == there or result == @reading.day)
+
   local = local_date(@zone, now) else panic("a zone is checked before it's saved")
   if local < @reading.day { @reading.day } else { local }
 }

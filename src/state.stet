@@ -57,6 +57,9 @@ pub EventIndexes is store.Indexes<Text, Event> {
   fn add_keys(edit self, _id: Text, happened: Event) { @hauler.add(happened.hauler_id) }
 }
 
+// This is none until the plant is set up.
+fn State.today(self, now: Moment) -> Date? { @plant?.today(now) }
+
 pub fn State.open_offer_ids(self, today: Date) -> List<Text> {
   @offers.all_by(it => it.open_until).from(today).keys()
 }
@@ -119,6 +122,37 @@ pub State is saved_state.Stored {
     were_open = offers.all_old_rows(before.offers, offer => offer.status is :open | :accepted)
     kept_were_open = tx.keeps_rule("a load that's closed stays that way", were_open)
     proved require kept_were_open
+
+    go_forward = offers.all_changes(before.offers, (_, old_offer, new_offer) => {
+      offer_rules.goes_forward(old_offer, new_offer)
+    })
+
+    kept_go_forward = tx.keeps_rule("a load's stages come in order", go_forward)
+    proved require kept_go_forward
+
+    no_past_dates = offers.all_changes(before.offers, (_, old_offer, new_offer) => {
+      before.today(tx.now) is some(today)
+        and offer_rules.sets_no_past_date(old_offer, new_offer, today)
+    })
+
+    kept_no_past_dates =
+      tx.keeps_rule("no load is offered, proposed or booked for a past day", no_past_dates)
+    proved require kept_no_past_dates
+
+    were_due = offers.all_changes(before.offers, (_, _, new_offer) => {
+      before.today(tx.now) is some(today) and offer_rules.is_due_if_signed_for(new_offer, today)
+    })
+
+    kept_were_due = tx.keeps_rule("a load isn't signed for before its day", were_due)
+    proved require kept_were_due
+
+    in_time = offers.all_changes(before.offers, (_, old_offer, new_offer) => {
+      before.today(tx.now) is some(today) and offer_rules.is_in_time(old_offer, new_offer, today)
+    })
+
+    kept_in_time =
+      tx.keeps_rule("an expired offer stays so, and a load isn't withdrawn after its day", in_time)
+    proved require kept_in_time
 
     own_quotes = quotes.all_changes(before.quotes, (id, _, quote) => {
       quote?.owner == offers.get(id)?.hauler_id

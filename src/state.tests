@@ -1,5 +1,6 @@
 // These tests break each rule in `State.rules` on purpose. The mutations never do, so nothing else
 // would notice if a rule were weakened or removed.
+import ./offer { Status }
 import ./plant { Reading }
 import ./tank { march }
 
@@ -14,6 +15,7 @@ const sample_plant = Plant {
 }
 
 const open_offer = Offer { hauler_id: "ann", day: march(2), liters: 20, proposed_day: march(3) }
+const small_offer = Offer { hauler_id: "ann", day: march(2), liters: 1 }
 const large_offer = Offer { hauler_id: "ann", day: march(2), liters: 21, proposed_day: march(3) }
 
 const booked_load = Offer {
@@ -29,6 +31,7 @@ fn sample_state() -> State {
   var sample = State { plant: sample_plant }
   sample.routines.put(monday, List.filled(7, 10))
   sample.offers.put("open", open_offer)
+  sample.offers.put("small", small_offer)
   sample.offers.put("large", large_offer)
   sample.offers.put("booked", booked_load)
   sample.offers.put("declined", open_offer.decided(:declined))
@@ -36,20 +39,21 @@ fn sample_state() -> State {
   sample
 }
 
-// Returns whether the rules let `user_id` make this edit. Pia is the only planner.
-fn is_allowed(user_id: Str, make_edit: fn(edit State)) -> Bool {
+// Returns the first rule that stops `user_id` from making this edit on a day in March. Pia is the
+// only planner.
+fn rule_against(user_id: Str, today: Int, make_edit: fn(edit State)) -> Text? {
   role = if user_id == "pia" { Role.planner } else { Role.hauler }
-  before = sample_state()
-  var after = copy before, tx = saved_state.fake_tx(user_id, monday.start_of_day(), role.rank())
+  (before, now) = (sample_state(), march(today).start_of_day())
+  var after = copy before, tx = saved_state.fake_tx(user_id, now, role.rank())
   make_edit(edit after)
   saved_state.run_rules(before, after, edit tx)
-  tx.broken_rule is none
+  tx.broken_rule.map(rule => "{rule.text()}")
 }
 
 // Lists who may make this edit.
-fn allowed(make_edit: fn(edit State)) -> List<Text> {
+fn allowed(make_edit: fn(edit State), today: Int = 1) -> List<Text> {
   everyone: List<Text> = ["pia", "ann", "bo"]
-  everyone.filter(user_id => is_allowed(user_id, make_edit))
+  everyone.filter(user_id => rule_against(user_id, today, make_edit) is none)
 }
 
 test "only a planner can set someone else's name" {
@@ -62,7 +66,9 @@ test "only a planner changes the tank or the washing" {
   expect allowed(db => db.special_days.put(monday, SpecialDay { liters: 0, reason: "" })) == ["pia"]
 }
 
-fn may_save(id: Str, offer: Offer) -> List<Text> { allowed(db => db.offers.put(id, offer)) }
+fn may_save(id: Str, offer: Offer, today: Int = 1) -> List<Text> {
+  allowed(db => db.offers.put(id, offer), today: today)
+}
 
 test "haulers offer and withdraw, and planners decide" {
   fresh = open_offer.decided(:open)
@@ -72,12 +78,51 @@ test "haulers offer and withdraw, and planners decide" {
   expect may_save("open", open_offer.decided(:withdrawn)) == ["ann"]
   expect may_save("open", open_offer.decided(each(:accepted, :declined))) == ["pia"]
   expect may_save("open", Offer { ..open_offer, proposed_day: march(9) }) == ["pia"]
-  expect may_save("booked", booked_load.decided(each(:delivered, :canceled))) == ["pia"]
+  expect may_save("booked", booked_load.decided(each(:delivered, :canceled)), today: 4) == ["pia"]
 }
 
 test "a date only moves when the hauler agrees to it" {
   expect may_save("open", Offer { ..open_offer.decided(:accepted), day: march(3) }) == ["ann"]
   expect may_save("open", Offer { ..open_offer.decided(:open), day: march(9) }).is_empty()
+  expect may_save("open", Offer { ..open_offer.decided(:accepted), day: march(9) }).is_empty()
+}
+
+test "agreeing to a date books the load" {
+  status: Status = each(:open, :withdrawn)
+  expect may_save("open", Offer { ..open_offer.decided(status), day: march(3) }).is_empty()
+}
+
+test "a booked load isn't reopened or declined" {
+  expect may_save("booked", booked_load.decided(each(:open, :declined))).is_empty()
+}
+
+test "a load that was never booked isn't signed for or canceled" {
+  expect may_save("small", small_offer.decided(each(:delivered, :canceled)), today: 2).is_empty()
+}
+
+test "no load is offered, proposed or booked for a past day" {
+  expect may_save("new", small_offer, today: 2) == ["ann"]
+  expect may_save("new", small_offer, today: 3).is_empty()
+
+  proposal = Offer { ..booked_load, proposed_day: march(2) }
+  expect may_save("booked", proposal, today: 2) == ["pia"]
+  expect may_save("booked", proposal, today: 3).is_empty()
+
+  expect may_save("open", open_offer.decided(:accepted), today: 2) == ["pia"]
+  expect may_save("open", open_offer.decided(:accepted), today: 3).is_empty()
+}
+
+test "a load isn't signed for before its day" {
+  expect may_save("booked", booked_load.decided(:delivered), today: 3).is_empty()
+  expect may_save("booked", booked_load.decided(:delivered), today: each(4, 5)) == ["pia"]
+}
+
+test "an expired offer stays so, and a load isn't withdrawn after its day" {
+  revived = Offer { ..open_offer, proposed_day: march(9) }
+  expect may_save("open", revived, today: 3) == ["pia"]
+  expect may_save("open", revived, today: 4).is_empty()
+  expect may_save("booked", booked_load.decided(:withdrawn), today: 4) == ["bo"]
+  expect may_save("booked", booked_load.decided(:withdrawn), today: 5).is_empty()
 }
 
 test "a load's size, price and hauler never change" {
@@ -89,7 +134,10 @@ test "a load's size, price and hauler never change" {
 }
 
 test "a load that's closed stays that way" {
-  expect may_save("declined", open_offer.decided(each(:open, :accepted))).is_empty()
+  reopened = open_offer.decided(each(:open, :accepted))
+  expect may_save("declined", reopened).is_empty()
+  expect rule_against("pia", 1, db => db.offers.put("declined", reopened))
+    == "a load that's closed stays that way"
 }
 
 test "a price belongs to its offer's hauler" {

@@ -44,5 +44,6 @@ The deal:
 - Between readings, the level is estimated. Washing that's missed for lack of water isn't made up later.
 - A new weekly routine applies from today, and leaves single days that were changed as they are.
 - The tank's size can only be changed on a day when its level has been recorded.
+- A new time zone can't set the date back before a load that's been signed for. Recording the level first lets it through.
 - Disabling a hauler declines their waiting offers, and leaves their booked loads.
 - Nobody can choose a name that someone else has, so anyone can find out that a name is in use.

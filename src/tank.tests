@@ -68,7 +68,7 @@ test "the day is the plant's own, and not the server's" {
   })
 }
 
-fn change_settings(planner: TestClient, make_edit: fn(edit Settings)) {
+pub fn change_settings(planner: TestClient, make_edit: fn(edit Settings)) {
   seen = planner.send(Server.tank.settings())
   var wanted = copy seen
   make_edit(edit wanted)

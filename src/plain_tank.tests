@@ -1,0 +1,87 @@
+// A slow, plain model of the tank, written from NOTES.md. It shares no code with the server, and
+// keeps its facts in another form. Days are counted from Monday 1 March, which is 0.
+
+const calendar_days = 100
+
+pub data PlainLoad {
+  id: Text,
+  day: Int,
+  liters: Int,
+  is_signed_for: Bool = false,
+  is_in_reading: Bool = false,
+}
+
+pub data PlainDay { filled: Int, closing: Int, spilled: Int, short: Int }
+
+// This starts as the sample plant does.
+pub data PlainTank {
+  today: Int = 0,
+  capacity: Int = 100_000,
+  read_on: Int = 0,
+  read_level: Int = 45_000,
+  was_read_after_washing: Bool = false,
+  usual_needs: List<Int> = List.filled(calendar_days, 10_000),
+  single_days: Map<Int, Int> = Map(),
+  loads: List<PlainLoad> = [],  // those that are booked or signed for
+}
+
+// Returns every day from today to the end of the calendar.
+pub fn PlainTank.coming_days(self) -> List<PlainDay> {
+  var level = @read_level, days = List<PlainDay>()
+  for day in @read_on..calendar_days {
+    for load in @loads {
+      if load.day == day and not load.is_in_reading { level += load.liters }
+    }
+
+    spilled = max(0, level - @capacity)
+    filled = level - spilled
+    need = if @is_washed(day) { 0 } else { @single_days.get(day) else @usual_needs[day] }
+    level = max(0, filled - need)
+    if day >= @today {
+      days.push(PlainDay { filled, closing: level, spilled, short: max(0, need - filled) })
+    }
+  }
+
+  days
+}
+
+pub fn PlainTank.is_washed(self, day: Int) -> Bool { @was_read_after_washing and day == @read_on }
+
+pub fn PlainTank.drop(edit self, id: Str) { @loads.retain(load => load.id != id) }
+
+// Books or moves the load, unless more would then spill than if it never came. Returns whether it
+// did.
+pub fn PlainTank.book(edit self, load: PlainLoad) -> Bool {
+  var trial = copy self
+  trial.drop(load.id)
+  spilled_without = trial.coming_days().sum(day => day.spilled)
+  trial.loads.push(load)
+  if trial.coming_days().sum(day => day.spilled) > spilled_without { return false }
+  self = trial
+  true
+}
+
+pub fn PlainTank.sign_for(edit self, id: Str) {
+  for edit load in @loads {
+    if load.id == id { load.is_signed_for = true }
+  }
+}
+
+// Whatever has been signed for is in the tank, and so the gauge shows it.
+pub fn PlainTank.read_gauge(edit self, level: Int, is_after_washing: Bool) {
+  (@read_on, @read_level, @was_read_after_washing) = (@today, level, is_after_washing)
+  for edit load in @loads { load.is_in_reading = load.is_signed_for }
+}
+
+pub fn PlainTank.set_routine(edit self, week: [Int]) {
+  for day in @today..calendar_days { @usual_needs[day] = week[day % 7] }
+}
+
+// A day that's given its usual amount follows the routine again.
+pub fn PlainTank.set_day(edit self, day: Int, liters: Int) {
+  if liters == @usual_needs[day] {
+    _ = @single_days.swap_remove(day)
+  } else {
+    @single_days[day] = liters
+  }
+}

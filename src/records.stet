@@ -1,0 +1,78 @@
+// What the saved rows say will happen in the tank, as the brief and NOTES.md put it. This is only
+// for claims. It uses no index and none of the code that it's a check on, so don't merge the two.
+//
+// A day here is a count of days since 1970, and there's no last one.
+import time { Date, epoch_day }
+import ../share/units { Liters }
+import ./offer { Offer }
+import ./plant { Plant, SpecialDay, Week }
+import ./state { State }
+
+pub spec data Records {
+  plant: Plant,
+  routines: [(Date, Week)],  // oldest first
+  special_days: SpecMap<Date, SpecialDay>,
+  offers: [(Text, Offer)],
+}
+
+pub spec fn records_of(db: State, plant: Plant) -> Records {
+  Records {
+    plant,
+    routines: db.routines.entries(),
+    special_days: db.special_days.contents(),
+    offers: db.offers.entries(),
+  }
+}
+
+// The same records if the load `id` never came. It's too late for that once it's been delivered.
+pub spec fn Records.without(self, id: Str?) -> Records {
+  Records { ..self, offers: all_but(@offers, id) }
+}
+
+pub spec fn all_but(offers: [(Text, Offer)], id: Str?) -> [(Text, Offer)] {
+  offers.filter(((key, load)) => key != id or load.status is :delivered)
+}
+
+pub spec fn Records.read_on(self) -> Int { epoch_day(@plant.reading.day) }
+
+// Only accepted and delivered loads count toward the level.
+pub spec fn brings(load: Offer, day: Int) -> Int {
+  if load.status is :accepted | :delivered and epoch_day(load.day) == day { load.liters } else { 0 }
+}
+
+pub spec fn booked(offers: [(Text, Offer)], day: Int) -> Int {
+  offers.sum(((_, load)) => brings(load, day))
+}
+
+// On the day of the reading, only the rest of the day counts.
+pub spec fn Records.arriving(self, day: Int) -> Int {
+  booked(@offers, day) - if day == @read_on() { @plant.reading.delivered_so_far } else { 0 }
+}
+
+pub spec fn Records.washing(self, day: Int) -> Int {
+  claim result >= 0
+
+  if day == @read_on() and @plant.reading.is_after_washing { return 0 }
+  date = time.date_of_epoch_day(day)
+  if @special_days.get(date) is some(special) { return special.liters }
+  routine_need(@routines, date) else 0
+}
+
+pub spec fn routine_need(routines: [(Date, Week)], date: Date) -> Liters? {
+  (_, week) = try routines.last_where(((first_day, _)) => first_day <= date)
+  week[time.weekday_of(date) - 1]
+}
+
+// Deliveries go in before the washing comes out.
+pub spec fn Records.at_dawn(self, day: Int) -> Int {
+  decreases day - @read_on()
+  claim 0 <= result <= @plant.capacity
+
+  if day <= @read_on() { return @plant.reading.liters }
+  filled = min(@at_dawn(day - 1) + @arriving(day - 1), @plant.capacity)
+  max(0, filled - @washing(day - 1))
+}
+
+pub spec fn Records.spill(self, day: Int) -> Int {
+  max(0, @at_dawn(day) + @arriving(day) - @plant.capacity)
+}

@@ -34,6 +34,15 @@ export mutation record(
 
   in_tank = current.loads.filter(load => load.is_delivered or entered.arrived.has(load.id))
   for load in in_tank {
+    invariant every id: Text {
+      db.offers.row(id) == (old db).offers.row(id)
+        or ((old db).offers.row(id) is some(was)
+          and was.status is :accepted
+          and was.day <= current.day
+          and was.hauler_id != tx.user_id
+          and db.offers.row(id) == was.decided(:delivered))
+    }
+
     if load.is_delivered { continue }
     visible = allowed_now(:confirm_delivery, db, tx, load.id, current.day)
     history.save(edit db, edit tx, :confirm_delivery, load.id, visible.offer.decided(:delivered))

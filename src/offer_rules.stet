@@ -2,6 +2,7 @@
 import time { Date }
 import ./offer { Offer }
 import ./projection
+import ./records { is_new_water, records_of }
 import ./state { State }
 
 pub fn keeps_terms(before: Offer?, after: Offer?) -> Bool {
@@ -68,11 +69,22 @@ pub fn is_theirs_to_make(before: Offer?, after: Offer?, user_id: Str, is_planner
 
 // A load that's newly booked or moved has to fit beside all the others.
 pub fn fits_if_booked(db: State, id: Str, before: Offer?, after: Offer?, now: Moment) -> Bool {
+  // This is the rule by the saved rows alone, so a slip in working out the coming days can't pass.
+  claim if result
+      and keeps_terms(before, after)
+      and db.offers.row(id) == after
+      and after is some(offer)
+      and is_new_water(before, offer) {
+    db.plant is some(plant) and records_of(db, plant).spills_nothing_for(id)
+  }
+
   offer = after else return true
   if not offer.fills_tank() or booked_day(before) == offer.day { return true }
-  plant = db.plant else return false
-  others = projection.outlook(db, plant, now, without: id)
-  others.verdict(offer.day, offer.liters) is some(verdict) and verdict.mark() != :overflows
+  proof if db.plant is some(plant) and db.offers.row(id) == offer and offer.status is :accepted {
+    projection.booked_load_has_room(db, plant, id, offer)
+  }
+
+  offer.status is :accepted and projection.has_room(db, id, offer.day, offer.liters, now)
 }
 
 fn booked_day(saved: Offer?) -> Date? {

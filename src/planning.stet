@@ -42,6 +42,11 @@ pub fn decline_all_from(edit db: State, edit tx: Tx, hauler_id: Str) {
   plant = db.plant else return
   today = plant.today(tx.now)
   for id in db.open_offer_ids(today) {
+    invariant every other: Text {
+      db.offers.row(other) == (old db).offers.row(other)
+        or db.offers.row(other)?.status == :declined
+    }
+
     if db.offers.get(id)?.hauler_id != hauler_id { continue }
     offer = allowed_now(:decline, db, tx, id, today).offer
     history.save(edit db, edit tx, :decline, id, offer.decided(:declined))

@@ -2,12 +2,13 @@
 part proofs/projection
 
 import time { Date, epoch_day }
-import ../share/forecast { Flow, Plan, no_load }
+import ../share/forecast { Flow, Load, Plan, no_load }
 import ../share/outlook { Outlook, booking_days }
-import ../share/units { Liters }
+import ../share/units { Liters, Volume }
+import ../share/verdict
 import ./offer { Offer }
 import ./plant { Plant }
-import ./records { Records, all_but, booked, brings, records_of, routine_need }
+import ./records { Records, all_but, booked, brings, is_new_water, records_of, routine_need }
 import ./state { State }
 
 // The days since the last reading are played through first, to find today's level. To test a load
@@ -32,6 +33,19 @@ pub fn outlook(db: State, plant: Plant, now: Moment, without: Str? = none) -> Ou
   }
 
   Outlook { today, plan, window: plant.planning_days }
+}
+
+// Whether the load `id` can be booked for `day`, beside all the others.
+pub fn has_room(db: State, id: Str, day: Date, liters: Volume, now: Moment) -> Bool {
+  claim result
+    == (db.plant is some(plant)
+      and records_of(db, plant).without(id).can_book(day, liters, plant.today(now)))
+
+  plant = db.plant else return false
+  others = outlook(db, plant, now, without: id)
+  found = others.verdict(day, liters) else return false
+  proof finds_every_overflow(others, records_of(db, plant).without(id), day, liters)
+  found.mark() != :overflows
 }
 
 // A booked load can be beyond the booking days if a change of time zone has set the date back.

@@ -3,7 +3,7 @@
 //
 // A day here is a count of days since 1970, and there's no last one.
 import time { Date, epoch_day }
-import ../share/units { Liters }
+import ../share/units { Liters, Volume }
 import ./offer { Offer }
 import ./plant { Plant, SpecialDay, Week }
 import ./state { State }
@@ -75,4 +75,43 @@ pub spec fn Records.at_dawn(self, day: Int) -> Int {
 
 pub spec fn Records.spill(self, day: Int) -> Int {
   max(0, @at_dawn(day) + @arriving(day) - @plant.capacity)
+}
+
+// The brief's main rule: on no day does more spill than if the load `id` never came.
+pub spec fn Records.spills_nothing_for(self, id: Str) -> Bool {
+  every day: Int { @spill(day) <= @without(id).spill(day) }
+}
+
+// The same, of a load that isn't in the records yet.
+pub spec fn Records.has_room(self, date: Date, liters: Volume) -> Bool {
+  every day: Int { @plus(date, liters).spill(day) <= @spill(day) }
+}
+
+pub spec fn Records.plus(self, day: Date, liters: Volume) -> Records {
+  Records {
+    ..self,
+    offers: @offers + [("", Offer { hauler_id: "", day, liters, status: :accepted })],
+  }
+}
+
+// A load can be dated up to six weeks ahead, counting today.
+pub spec fn Records.can_book(self, day: Date, liters: Volume, today: Date) -> Bool {
+  opaque
+
+  0 <= epoch_day(day) - epoch_day(today) < 42 and @has_room(day, liters)
+}
+
+// Whether a load counts toward the level on a day that it didn't before.
+pub spec fn is_new_water(before: Offer?, after: Offer) -> Bool {
+  day = epoch_day(after.day)
+  brings(after, day) > if before is some(previous) { brings(previous, day) } else { 0 }
+}
+
+pub spec fn spills_no_more(after: State, before: State) -> Bool {
+  opaque
+
+  (some(plant), some(old_plant)) = (after.plant, before.plant) else return true
+  every day: Int {
+    records_of(after, plant).spill(day) <= records_of(before, old_plant).spill(day)
+  }
 }

@@ -172,6 +172,7 @@ pub State is saved_state.Stored {
       offer_rules.fits_if_booked(after, id, old_offer, new_offer, tx.now)
     })
 
-    tx.guard_rule("no load is accepted if it would overflow the tank", all_fit)
+    kept_all_fit = tx.keeps_rule("no load is accepted if it would overflow the tank", all_fit)
+    proved require kept_all_fit
   }
 }

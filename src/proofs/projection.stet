@@ -30,3 +30,182 @@ proof fn same_loads_bring_the_same(a: [(Text, Offer)], b: [(Text, Offer)], day: 
     same_loads_bring_the_same(rest, b, day)
   }
 }
+
+// A load spills in the outlook just when it would by the records, on any day at all.
+pub proof fn finds_every_overflow(coming: Outlook, saved: Records, date: Date, liters: Volume) {
+  require follows(coming, saved)
+
+  spec today = epoch_day(coming.today)
+
+  require today <= epoch_day(date) < today + coming.plan.flows.size
+
+  spec load = Load { day: epoch_day(date) - today, liters }
+  claim verdict.spills_from(coming.plan, load, 0) == not saved.has_room(date, liters)
+
+  more = saved.plus(date, liters)
+  prove every day in 0..coming.plan.flows.size {
+    forecast.spill(coming.plan, load, day) == more.spill(today + day)
+      and forecast.spill(coming.plan, no_load, day) == saved.spill(today + day)
+  } by {
+    has_the_saved_level(coming.plan, saved, today, day)
+    has_the_level_with_a_load(coming.plan, saved, today, date, liters, day)
+    adds_one_load(saved, date, liters, today + day)
+  }
+
+  prove every day: Int {
+    if day < today { more.spill(day) == saved.spill(day) }
+  } by {
+    changes_no_earlier_day(saved, date, liters, day)
+    adds_one_load(saved, date, liters, day)
+  }
+
+  prove every day: Int {
+    if day >= today + coming.plan.flows.size { more.spill(day) == 0 }
+  } by {
+    adds_one_load(saved, date, liters, day)
+    prove every row in saved.offers { brings(row.1, day) == 0 }
+    prove booked(saved.offers, day) == 0
+  }
+
+  prove every day in today..today + coming.plan.flows.size {
+    forecast.spill(coming.plan, load, day - today) == more.spill(day)
+      and forecast.spill(coming.plan, no_load, day - today) == saved.spill(day)
+  }
+}
+
+proof fn adds_one_load(saved: Records, date: Date, liters: Volume, day: Int) {
+  spec more = saved.plus(date, liters)
+  claim more.arriving(day) == saved.arriving(day) + if day == epoch_day(date) { liters } else { 0 }
+  claim more.washing(day) == saved.washing(day)
+}
+
+proof fn changes_no_earlier_day(saved: Records, date: Date, liters: Volume, day: Int) {
+  require day <= epoch_day(date)
+  decreases day - saved.read_on()
+  claim saved.plus(date, liters).at_dawn(day) == saved.at_dawn(day)
+
+  if day > saved.read_on() {
+    changes_no_earlier_day(saved, date, liters, day - 1)
+    adds_one_load(saved, date, liters, day - 1)
+  }
+}
+
+proof fn has_the_level_with_a_load(
+  plan: Plan,
+  saved: Records,
+  first: Int,
+  date: Date,
+  liters: Volume,
+  days: Int,
+) {
+  require has_days_from(plan, saved, first) and 0 <= days <= plan.flows.size
+  require first <= epoch_day(date) < first + plan.flows.size
+  claim forecast.at_dawn(plan, Load { day: epoch_day(date) - first, liters }, days)
+    == saved.plus(date, liters).at_dawn(first + days)
+
+  if days == 0 {
+    changes_no_earlier_day(saved, date, liters, first)
+  } else {
+    has_the_level_with_a_load(plan, saved, first, date, liters, days - 1)
+    adds_one_load(saved, date, liters, first + days - 1)
+  }
+}
+
+// Taking a booked load out and trying it again gives the records that it came from.
+pub proof fn booked_load_has_room(db: State, plant: Plant, id: Str, load: Offer) {
+  require db.offers.row(id) == load and load.status is :accepted
+
+  spec saved = records_of(db, plant)
+  claim saved.spills_nothing_for(id) == saved.without(id).has_room(load.day, load.liters)
+
+  again = saved.without(id).plus(load.day, load.liters)
+  all_but_has_the_rest(db, id)
+  adds_up(db, saved.without(id).offers, id)
+  fewer_loads_spill_no_more(again, saved)
+  fewer_loads_spill_no_more(saved, again)
+}
+
+pub proof fn saving_adds_no_spill(
+  after: State,
+  before: State,
+  plant: Plant,
+  id: Text,
+  load: Offer,
+) {
+  spec (now, was) = (records_of(after, plant), records_of(before, plant))
+
+  require identical(now, Records { ..was, offers: now.offers })
+  require after.offers.differs_only_at(before.offers, id) and after.offers.row(id) == load
+  require before.offers.row(id)?.status != :delivered
+  require not is_new_water(before.offers.row(id), load)
+    or was.without(id).has_room(load.day, load.liters)
+
+  claim every day: Int { now.spill(day) <= was.spill(day) }
+
+  others = was.without(id)
+  all_but_has_the_rest(before, id)
+  prove is_the_rest(others.offers, after, id)
+  adds_up(after, others.offers, id)
+  adds_up(before, others.offers, id)
+
+  if is_new_water(before.offers.row(id), load) {
+    fewer_loads_spill_no_more(now, others.plus(load.day, load.liters))
+    fewer_loads_spill_no_more(others, was)
+  } else {
+    fewer_loads_spill_no_more(now, was)
+  }
+}
+
+// Whether `rest` is the saved offers, apart from `id`.
+spec fn is_the_rest(rest: [(Text, Offer)], db: State, id: Str) -> Bool {
+  has_each_id_once(rest)
+    and every (key, load) in rest { key != id and db.offers.row(key) == load }
+    and every key: Text {
+      if key != id and db.offers.row(key) is some(load) { rest.has((key, load)) }
+    }
+}
+
+proof fn all_but_has_the_rest(db: State, id: Str) {
+  require db.offers.row(id)?.status != :delivered
+  claim is_the_rest(all_but(db.offers.entries(), id), db, id)
+}
+
+proof fn adds_up(db: State, rest: [(Text, Offer)], id: Str) {
+  require is_the_rest(rest, db, id)
+
+  spec all = db.offers.entries()
+  claim every day: Int {
+    booked(all, day)
+      == booked(rest, day) + if db.offers.row(id) is some(load) { brings(load, day) } else { 0 }
+  }
+
+  if db.offers.row(id) is some(load) {
+    prove every day: Int { booked(all, day) == booked(rest + [(id, load)], day) } by {
+      same_loads_bring_the_same(all, rest + [(id, load)], day)
+    }
+  } else {
+    prove every day: Int { booked(all, day) == booked(rest, day) } by {
+      same_loads_bring_the_same(all, rest, day)
+    }
+  }
+}
+
+spec fn has_no_more_loads(fewer: Records, more: Records) -> Bool {
+  identical(fewer, Records { ..more, offers: fewer.offers })
+    and every day: Int { booked(fewer.offers, day) <= booked(more.offers, day) }
+}
+
+proof fn fewer_loads_spill_no_more(fewer: Records, more: Records) {
+  require has_no_more_loads(fewer, more)
+  claim every day: Int { fewer.spill(day) <= more.spill(day) } by {
+    fewer_loads_leave_no_more(fewer, more, day)
+  }
+}
+
+proof fn fewer_loads_leave_no_more(fewer: Records, more: Records, day: Int) {
+  require has_no_more_loads(fewer, more) and day <= Int.max_value()
+  decreases day - more.read_on()
+  claim fewer.at_dawn(day) <= more.at_dawn(day)
+
+  if day > more.read_on() { fewer_loads_leave_no_more(fewer, more, day - 1) }
+}

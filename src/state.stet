@@ -9,6 +9,7 @@ import ./event { Event }
 import ./offer { Offer, Quote }
 import ./offer_rules
 import ./plant { Plant, SpecialDay, Week }
+import ./plant_rules
 import ./roles { Role }
 
 // A form shows the message that follows each `where`.
@@ -60,6 +61,10 @@ pub EventIndexes is store.Indexes<Text, Event> {
 // This is none until the plant is set up.
 fn State.today(self, now: Moment) -> Date? { @plant?.today(now) }
 
+fn State.has_passed(self, day: Date, now: Moment) -> Bool {
+  @today(now) is some(today) and day < today
+}
+
 pub fn State.open_offer_ids(self, today: Date) -> List<Text> {
   @offers.all_by(it => it.open_until).from(today).keys()
 }
@@ -95,6 +100,25 @@ pub State is saved_state.Stored {
     kept_plan =
       tx.keeps_rule("only a planner changes the tank or the washing", is_same_plan or is_planner)
     proved require kept_plan
+
+    same_past = plant_rules.keeps_its_past(before.plant, after.plant, tx.now)
+    kept_same_past =
+      tx.keeps_rule("a new reading is today's, and a new size needs today's reading", same_past)
+    proved require kept_same_past
+
+    same_past_washing = routines.all_changes(
+      before.routines,
+      (day, _, _) => not before.has_passed(day, tx.now),
+    )
+      and special_days.all_changes(
+        before.special_days,
+        (day, _, _) => not before.has_passed(day, tx.now),
+      )
+    kept_same_past_washing = tx.keeps_rule("a past day's washing doesn't change", same_past_washing)
+    proved require kept_same_past_washing
+
+    is_counted = plant_rules.counts_what_arrived(before.plant, after)
+    tx.guard_rule("a reading has just the loads that are signed for", is_counted)
 
     only_own_part = offers.all_changes(before.offers, (_, old_offer, new_offer) => {
       offer_rules.is_theirs_to_make(old_offer, new_offer, tx.user_id, is_planner)

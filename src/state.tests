@@ -66,6 +66,35 @@ test "only a planner changes the tank or the washing" {
   expect allowed(db => db.special_days.put(monday, SpecialDay { liters: 0, reason: "" })) == ["pia"]
 }
 
+fn with_reading(day: Int, delivered_so_far: Size = 0) -> Plant {
+  reading = Reading { day: march(day), liters: 5, delivered_so_far, is_after_washing: false }
+  Plant { ..sample_plant, reading }
+}
+
+test "a new reading is today's, and a new size needs today's reading" {
+  expect allowed(db => { db.plant = with_reading(2) }, today: 2) == ["pia"]
+  expect allowed(db => { db.plant = with_reading(2) }, today: each(1, 3)).is_empty()
+  expect allowed(db => { db.plant = Plant { ..sample_plant, capacity: 200 } }, today: 2).is_empty()
+}
+
+test "a past day's washing doesn't change" {
+  expect allowed(db => db.routines.put(monday, List.filled(7, 0)), today: 2).is_empty()
+  no_washing = SpecialDay { liters: 0, reason: "" }
+  expect allowed(db => db.special_days.put(monday, no_washing), today: 2).is_empty()
+}
+
+fn may_read_with(delivered_so_far: Size, status: Status) -> List<Text> {
+  allowed(db => {
+    db.offers.put("booked", booked_load.decided(status))
+    db.plant = with_reading(4, delivered_so_far)
+  }, today: 4)
+}
+
+test "a reading has just the loads that are signed for" {
+  expect may_read_with(60, :delivered) == ["pia"] and may_read_with(0, :accepted) == ["pia"]
+  expect may_read_with(0, :delivered).is_empty() and may_read_with(60, :accepted).is_empty()
+}
+
 fn may_save(id: Str, offer: Offer, today: Int = 1) -> List<Text> {
   allowed(db => db.offers.put(id, offer), today: today)
 }

@@ -51,7 +51,14 @@ export mutation set_routine(_: Staff, edit db: State, now: Now, change: Edit<Wee
   week = change.over(latest_routine(db))
 
   // There's only a later one if a change of time zone has set the date back.
-  for day in db.routines.all().after(today).keys() { db.routines.remove(day) }
+  for day in db.routines.all().keys() {
+    invariant every past: Date {
+      if past < today { db.routines.row(past) == (old db).routines.row(past) }
+    }
+
+    if day > today { db.routines.remove(day) }
+  }
+
   db.routines.put(today, week)
   week
 }

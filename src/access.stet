@@ -30,6 +30,10 @@ pub fn find(db: State, viewer: Viewer, id: Str) -> Visible? {
     viewer.role >= Role.planner.rank() or db.quotes.row(id)?.owner == viewer.id
   }
 
+  claim if result is some(visible) {
+    visible.id == id and is_theirs_to_see(db, viewer.id, viewer.role, id)
+  }
+
   (offer, stored) = (try db.offers.get(id), try db.quotes.get(id))
   party: Party = if offer.hauler_id == viewer.id { :hauler } else { :planner }
   if party is :planner and viewer.role < Role.planner.rank() { return none }
@@ -38,13 +42,22 @@ pub fn find(db: State, viewer: Viewer, id: Str) -> Visible? {
 }
 
 pub fn among(db: State, user: User, ids: [Text]) -> List<Visible> {
-  ids.filter_map(id => find(db, Viewer { id: user.id, role: user.role }, id))
+  claim every visible in result { is_theirs_to_see(db, user.id, user.role, visible.id) }
+
+  // The proof in privacy.stet can follow `map` through the quotes, but not `filter_map`.
+  ids.map(id => find(db, Viewer { id: user.id, role: user.role }, id)).filter_map(found => found)
 }
+
+const no_such_offer = "There's no such offer."
 
 // Returns the offer if `action` is the caller's to take. Another hauler can't tell that it exists.
 pub fn for_action(db: State, tx: Tx, id: Str, action: Action) -> Visible {
+  claim if not is_theirs_to_see(db, tx.user_id, tx.role, id) {
+    fails e and e == calls.not_found(no_such_offer)
+  }
+
   caller = Viewer { id: tx.user_id, role: tx.role }
-  visible = find(db, caller, id) else fail calls.not_found("There's no such offer.")
+  visible = find(db, caller, id) else fail calls.not_found(no_such_offer)
   if visible.party == action.party { return visible }
   fail calls.forbidden(match action.party {
     :hauler => "Only the load's hauler can do that."
@@ -53,6 +66,14 @@ pub fn for_action(db: State, tx: Tx, id: Str, action: Action) -> Visible {
 }
 
 pub fn newest_events(db: State, user: User, count: Int) -> List<Event> {
+  claim user.role >= Role.planner.rank()
+    or every happened in result { happened.hauler_id == user.id }
+
   if is_planner(user) { return db.events.all().reversed().limit(count).values() }
   db.events.all_with_key(it => it.hauler, user.id).reversed().limit(count).values()
+}
+
+// A hauler sees their own offers, and a planner sees every one.
+pub spec fn is_theirs_to_see(db: State, user_id: Str, role: Int, id: Str) -> Bool {
+  db.offers.row(id) is some(offer) and (offer.hauler_id == user_id or role >= Role.planner.rank())
 }

@@ -30,6 +30,12 @@ pub data Card {
 
 // This is none until a planner has set up the plant.
 export query current(user: User, db: State, now: Now) -> Board? {
+  claim if succeeds and result is some(shown) {
+    every card in shown.cards {
+      access.is_theirs_to_see(db, user.id, user.role, card.deal.id)
+    }
+  }
+
   plant = try db.plant
   outlook = projection.outlook(db, plant, now)
   ids = db.open_offer_ids(outlook.today) + db.offers.all_by(it => it.due_on).keys()

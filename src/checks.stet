@@ -12,7 +12,7 @@ import ./deal { Deal }
 import ./offer { Offer }
 import ./plant { Plant }
 import ./projection
-import ./records { records_of }
+import ./records { can_book, records_of }
 import ./state { State }
 
 pub fn existing_plant(db: State) -> Plant {
@@ -50,9 +50,7 @@ pub fn offer_to(action: Action, db: State, tx: Tx, seen: Seen<Deal>) -> Offer {
 // Refuses unless the load `id` would fit on `day` beside all the others. Returns its mark there.
 pub fn check_room(db: State, id: Str, day: Date, liters: Volume, now: Moment) -> Mark {
   // It refuses no load that would fit.
-  claim succeeds
-    == (db.plant is some(plant)
-      and records_of(db, plant).without(id).can_book(day, liters, plant.today(now)))
+  claim succeeds == can_book(db, id, day, liters, now)
 
   others = projection.outlook(db, existing_plant(db), now, without: id)
   check_day(day, others.today)

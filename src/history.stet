@@ -7,27 +7,24 @@ import ./event { Event }
 import ./load_mail
 import ./offer { Offer }
 import ./projection
-import ./records { all_but, is_new_water, records_of, spills_no_more }
+import ./records { all_but, can_book, is_new_water, spills_no_more }
 import ./state { State }
 
 const latest_count = 6
 
 // Saves an offer as `action` has left it, records who did that, and tells those who need to know.
 pub fn save(edit db: State, edit tx: Tx, action: Action, id: Str, offer: Offer) {
-  proved require if is_new_water(db.offers.row(id), offer) {
-    offer.status is :accepted
-      and db.plant is some(plant)
-      and records_of(db, plant).without(id).can_book(offer.day, offer.liters, plant.today(tx.now))
-  }
-
   proved require db.offers.row(id)?.status != :delivered
+  proved require if is_new_water(db.offers.row(id), offer) {
+    offer.status is :accepted and can_book(db, id, offer.day, offer.liters, tx.now)
+  }
 
   // The harm: whatever is done to a load, no more spills on any day than was already set to.
   claim spills_no_more(db, old db)
 
-  // The room for this load is as it was, since no other has changed.
-  claim if offer.status is :accepted {
-    identical(all_but(db.offers.entries(), id), all_but((old db).offers.entries(), id))
+  // `State.rules` tests the load again once it's saved, and no other load has changed by then.
+  claim if is_new_water((old db).offers.row(id), offer) {
+    offer.status is :accepted and can_book(db, id, offer.day, offer.liters, tx.now)
   }
 
   happened = Event {
@@ -44,6 +41,10 @@ pub fn save(edit db: State, edit tx: Tx, action: Action, id: Str, offer: Offer) 
   load_mail.queue(edit tx, event_id, happened)
   db.events.insert(event_id, happened)
   db.offers.put(id, offer)
+  prove if offer.status is :accepted {
+    identical(all_but(db.offers.entries(), id), all_but((old db).offers.entries(), id))
+  }
+
   proof if db.plant is some(plant) {
     projection.saving_adds_no_spill(db, old db, plant, id, offer)
   }

@@ -16,6 +16,12 @@ pub data Ledger { month: YearMonth, currency: Text, entries: List<Entry> }
 
 // With no month, this gives the current one.
 export query for_month(user: User, db: State, now: Now, wanted: YearMonth?) -> Ledger {
+  claim if succeeds {
+    every entry in result.entries {
+      access.is_theirs_to_see(db, user.id, user.role, entry.deal.id)
+    }
+  }
+
   plant = existing_plant(db)
   today = plant.today(now)
   month = wanted else today.year_month()

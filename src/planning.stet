@@ -1,10 +1,14 @@
 // What a planner decides about a load.
 import calls { Seen }
+import time { Date }
 import server/backend { Staff, Tx, User }
 import ../share/verdict { Mark }
 import ./checks { allowed_now, check_room, offer_to }
 import ./deal { Deal }
 import ./history
+import ./offer { Offer }
+import ./records { can_book }
+import ./roles { Role }
 import ./state { State }
 
 // `shown_as` is the mark that the planner saw. If two planners each take a load for the same
@@ -20,6 +24,7 @@ export mutation accept(_: Staff, edit db: State, edit tx: Tx, seen: Seen<Deal>, 
   }
 
   history.save(edit db, edit tx, :accept, id, offer.decided(:accepted))
+  prove can_book(db, id, offer.day, offer.liters, tx.now)
 }
 
 export mutation decline(_: Staff, edit db: State, edit tx: Tx, seen: Seen<Deal>) {
@@ -44,11 +49,19 @@ pub fn decline_all_from(edit db: State, edit tx: Tx, hauler_id: Str) {
   for id in db.open_offer_ids(today) {
     invariant every other: Text {
       db.offers.row(other) == (old db).offers.row(other)
-        or db.offers.row(other)?.status == :declined
+        or ((old db).offers.row(other) is some(was)
+          and may_decline(was, (old tx).user_id, (old tx).role, today)
+          and db.offers.row(other) == was.decided(:declined))
     }
 
     if db.offers.get(id)?.hauler_id != hauler_id { continue }
     offer = allowed_now(:decline, db, tx, id, today).offer
+    prove (old db).offers.row(id) == offer
+      and may_decline(offer, (old tx).user_id, (old tx).role, today)
     history.save(edit db, edit tx, :decline, id, offer.decided(:declined))
   }
+}
+
+spec fn may_decline(offer: Offer, user_id: Str, role: Int, today: Date) -> Bool {
+  offer.stage(today) is :offered and offer.hauler_id != user_id and role >= Role.planner.rank()
 }

@@ -8,7 +8,9 @@ import ../share/units { Liters, Volume }
 import ../share/verdict
 import ./offer { Offer }
 import ./plant { Plant }
-import ./records { Records, all_but, booked, brings, is_new_water, records_of, routine_need }
+import ./records {
+  Records, all_but, booked, brings, can_book, is_new_water, records_of, routine_need,
+}
 import ./state { State }
 
 // The days since the last reading are played through first, to find today's level. To test a load
@@ -37,9 +39,7 @@ pub fn outlook(db: State, plant: Plant, now: Moment, without: Str? = none) -> Ou
 
 // Whether the load `id` can be booked for `day`, beside all the others.
 pub fn has_room(db: State, id: Str, day: Date, liters: Volume, now: Moment) -> Bool {
-  claim result
-    == (db.plant is some(plant)
-      and records_of(db, plant).without(id).can_book(day, liters, plant.today(now)))
+  claim result == can_book(db, id, day, liters, now)
 
   plant = db.plant else return false
   others = outlook(db, plant, now, without: id)

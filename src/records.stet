@@ -94,11 +94,13 @@ pub spec fn Records.plus(self, day: Date, liters: Volume) -> Records {
   }
 }
 
-// A load can be dated up to six weeks ahead, counting today.
-pub spec fn Records.can_book(self, day: Date, liters: Volume, today: Date) -> Bool {
+// The day is in the next six weeks, counting today, and the load fits there beside all the others.
+pub spec fn can_book(db: State, id: Str, day: Date, liters: Volume, now: Moment) -> Bool {
   opaque
 
-  0 <= epoch_day(day) - epoch_day(today) < 42 and @has_room(day, liters)
+  plant = db.plant else return false
+  0 <= epoch_day(day) - epoch_day(plant.today(now)) < 42
+    and records_of(db, plant).without(id).has_room(day, liters)
 }
 
 // Whether a load counts toward the level on a day that it didn't before.

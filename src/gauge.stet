@@ -7,6 +7,7 @@ import ../share/units { Liters }
 import ./account
 import ./checks { allowed_now, check_level, existing_plant }
 import ./history
+import ./offer { Offer }
 import ./plant { Plant, Reading }
 import ./state { State }
 
@@ -37,14 +38,14 @@ export mutation record(
     invariant every id: Text {
       db.offers.row(id) == (old db).offers.row(id)
         or ((old db).offers.row(id) is some(was)
-          and was.status is :accepted
-          and was.day <= current.day
-          and was.hauler_id != tx.user_id
+          and may_sign_for(was, (old tx).user_id, current.day)
           and db.offers.row(id) == was.decided(:delivered))
     }
 
     if load.is_delivered { continue }
     visible = allowed_now(:confirm_delivery, db, tx, load.id, current.day)
+    prove (old db).offers.row(load.id) == visible.offer
+      and may_sign_for(visible.offer, (old tx).user_id, current.day)
     history.save(edit db, edit tx, :confirm_delivery, load.id, visible.offer.decided(:delivered))
   }
 
@@ -56,6 +57,10 @@ export mutation record(
   }
 
   db.plant = Plant { ..plant, reading }
+}
+
+spec fn may_sign_for(load: Offer, user_id: Str, today: Date) -> Bool {
+  load.status is :accepted and load.day <= today and load.hauler_id != user_id
 }
 
 fn Today.new(db: State, now: Moment) -> Today {

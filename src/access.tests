@@ -1,6 +1,6 @@
 import calls { Seen }
 import server/access_test { Customer }
-import server/scenarios { anonymous }
+import server/scenarios { TestClient, anonymous }
 import server/two_worlds
 import ./account { joined, signed_in }
 import ./deal { Deal }
@@ -9,8 +9,8 @@ import ./ledger
 import ./main { play }
 import ./moving { agreeing, proposed }
 import ./people { invited }
-import ./planning { accepting }
-import ./tank { open_plant }
+import ./planning { accepting, latest }
+import ./tank { march, open_plant }
 
 // This fails if a user can see or change what's another's, or use what's only for planners. It
 // finds each export by itself. What the app is meant to share is listed here.
@@ -29,13 +29,16 @@ test "each route keeps users apart" with scenarios {
 test "only planners can tell what a hauler's email address is" with scenarios {
   set_time_limit(5m)
   two_worlds.run(play, worlds => {
-    (admin, (bo, _)) = (signed_in("admin"), invited("bo"))
+    (admin, (bo, _)) = (open_plant(), invited("bo"))
     _ = worlds.secretly_either(
       owner: admin,
       outsiders: [bo, anonymous()],
       () => admin.post_call(Server.people.invite("Ann", "ann@example.com", :hauler)),
       () => admin.post_call(Server.people.invite("Ann", "amy@example.com", :hauler)),
     )
+
+    try_every_call(bo, offered(bo, 4, 20_000))
+    go_about_business(admin, bo)
   })
 }
 
@@ -53,11 +56,9 @@ test "nothing that a hauler reads or does tells them another's price or note" wi
 
     // Bo guesses the price, which is right in only one world.
     anns = cards(ann)[0].deal
-    _ = bo.post_call(agreeing(Deal { ..anns, price: 50 }))
-    _ = bo.post_call(Server.moving.keep_date(Seen.of(Deal { ..anns, price: 50 })))
-    _ = bo.send(Server.ledger.for_month(anns.day.year_month()))
+    try_every_call(bo, Deal { ..anns, price: 50 })
     if is_booked { planner.send(accepting(anns)) }
-    bo.send(agreeing(proposed(planner, offered(bo, 4, 20_000), 5)))
+    go_about_business(planner, bo)
   })
 }
 
@@ -67,13 +68,58 @@ test "a hauler can't tell whose load has been booked" with scenarios {
     (planner, ann, bo, cy) = (open_plant(), joined("ann"), joined("bo"), joined("cy"))
     _ = worlds.secretly_either(
       owner: planner,
-      outsiders: [bo],
+      outsiders: [bo, anonymous()],
       () => ann.post_call(offering(4, 20_000)),
       () => cy.post_call(offering(4, 20_000)),
     )
 
-    planner.send(accepting(cards(planner)[0].deal))
+    deal = cards(planner)[0].deal
+    planner.send(accepting(deal))
+    try_every_call(bo, latest(planner, deal))
+    go_about_business(planner, bo)
   })
+}
+
+test "a hauler can't tell that another has an offer waiting" with scenarios {
+  set_time_limit(5m)
+  two_worlds.run(play, worlds => {
+    (planner, ann, bo) = (open_plant(), joined("ann"), joined("bo"))
+    _ = worlds.secretly(
+      owner: ann,
+      outsiders: [bo, anonymous()],
+      () => ann.post_call(offering(4, 20_000)),
+    )
+    try_every_call(bo, offered(bo, 4, 20_000))
+    go_about_business(planner, bo)
+  })
+}
+
+// Sends each call whose arguments two_worlds can't make up, so that its answers are compared too.
+fn try_every_call(outsider: TestClient, deal: Deal) {
+  seen = Seen.of(deal)
+  for call in [
+    accepting(deal),
+    Server.planning.decline(seen),
+    Server.planning.confirm_delivery(seen),
+    Server.planning.cancel(seen),
+    Server.moving.propose(seen, march(6)),
+    Server.moving.retract(seen),
+    agreeing(deal),
+    Server.moving.keep_date(seen),
+    Server.hauling.withdraw(seen),
+  ] {
+    _ = outsider.post_call(call)
+  }
+
+  _ = outsider.post_call(Server.moving.outlook_without(deal.id))
+  _ = outsider.send(Server.ledger.for_month(deal.day.year_month()))
+}
+
+// The calls that only work with a proposal of the hauler's own, or with a mailed link.
+fn go_about_business(planner: TestClient, hauler: TestClient) {
+  hauler.send(agreeing(proposed(planner, offered(hauler, 4, 20_000), 5)))
+  hauler.send(Server.moving.keep_date(Seen.of(proposed(planner, offered(hauler, 4, 1_000), 5))))
+  _ = invited("dee")
 }
 
 fn play_with_plant(scene: fn()) {
@@ -97,6 +143,8 @@ fn set_up_users(name: Str) -> Customer {
   ((clerk, _), (leaver, leaver_id)) =
     (invited("clerk-{name}", :planner), invited("left-{name}", :planner))
   user.send(offering(4, 20_000, note: "From {name}"))
+  _ = proposed(admin, cards(user)[0].deal, 7)
+  _ = user.send(Server.ledger.for_month(march(1).year_month()))
   user.send(agreeing(proposed(admin, offered(user, 5, 1_000), 6)))
   user.send(Server.moving.keep_date(Seen.of(proposed(admin, offered(user, 5, 1_000), 6))))
   admin.send(Server.moving.retract(Seen.of(proposed(admin, offered(user, 5, 1_000), 6))))

@@ -26,6 +26,7 @@ The water:
 The deal:
 - A load's date moves only when its hauler agrees, and only to the date that a planner proposed.
 - A load is taken whole. Its size, its price and its hauler never change, and no offer is ever erased.
+- A booked load is never reopened. Only a booked load is canceled or signed for, and it's never signed for before its day.
 - A load that's delivered, declined, withdrawn or canceled stays that way.
 - The currency doesn't change once there's an offer.
 

@@ -20,22 +20,41 @@ Proved for any tank, deliveries and washing (share/forecast.stet and share/verdi
 - Each day's level has that day's deliveries in before its washing comes out, and every liter is accounted for.
 - A load is marked as overflowing exactly when it would add to what spills on some day. Any other load never takes a day that was within the brim over it.
 - A load that fits is marked as preventing a shortage exactly when it lessens one within the planning window or on its own day.
+- The day that comes with a mark is the first that the load spills or helps on, and the liters are the total that it spills or covers. That's never a day before the load comes, or more than it brings.
+- A day's room is exactly the largest load that wouldn't overflow.
 
-Proved for every mutation (src/state.stet):
-- A load's date only moves by its hauler's hand, and only to the date that was proposed.
+Proved about the water, by what src/records.stet says that the saved rows mean:
+- The coming days are worked out from just the last reading, the routines, the single days, and the accepted and delivered loads. No such load is too far ahead to count.
+- No mutation books or moves a load so that more spills, on any day, than if it never came. And `history.save`, which saves each decision, move and withdrawal, never adds to what was already set to spill.
+- The check for room refuses no load that fits and is dated in the next six weeks.
+
+Proved for every mutation (src/state.stet), and checked again on every save:
+- A load's date only moves by its hauler's hand, and only to the date that was proposed, which books it.
 - Only a hauler makes or withdraws their offer. Only a planner decides one or proposes a date, and never for their own. The one way for a hauler to book a load is to take the proposed date.
-- A load's size, price and hauler never change, and one that's delivered, declined, withdrawn or canceled stays so.
+- No load is offered, proposed or booked for a day that has passed. An expired offer isn't changed, and a booked load isn't withdrawn after its day.
+- A booked load isn't reopened or declined. Only a booked load is canceled or signed for, and it isn't signed for before its day.
+- A load's size, price and hauler never change, no offer is erased, and one that's delivered, declined, withdrawn or canceled stays so.
 - Only a planner changes the tank or the washing, and the currency doesn't change once there's an offer.
+- A new reading is today's, a new size needs today's reading, and no routine or single day is set or removed for a day that has passed.
 
-Checked on every save, but not proved: no load is booked or moved to where it would overflow, or to a day that has passed. Gathering the reading, the washing and the booked loads for that check is only tested, in part against a plain model.
+Proved about what a hauler is sent (src/privacy.stet, src/access.stet, and the queries' own claims):
+- Their board and their month's list have only their own offers, and the events that are picked for their news are only about those. The lookup that mutations use refuses another's offer just as if it didn't exist.
+- Changing another hauler's price or note makes no difference to their board, list or news, or to the lookup that compares a price that they send with the saved one.
+- The compiler checks that one function alone opens a saved price, and that's proved to do so only for its hauler or a planner.
 
-Prices are private rows. The compiler checks that one function alone opens them, and it's proved to do so only for their hauler or a planner. That no reply gives a price away otherwise is tested, by comparing all that another hauler is sent in two worlds.
+Where the proofs stop:
+- They take the word of Stet's libraries for the store, for who is signed in and with what role, and for the date in a time zone. They say nothing of a call that panics, or of rows that another release saved.
+- That a reading has in it just the loads that are signed for is checked on every save, and isn't proved. The same goes for who may set a name.
+- That a mutation saves the amount or the date that was sent is only tested.
+- The proof about prices covers the queries that privacy.stet lists, and a mutation only as far as its lookup of offers. The rest is tested, by comparing all that a hauler is sent in two worlds. Such tests also show that they can't tell whose load is booked, or whether another has an offer waiting. Neither covers timing, and the two worlds don't compare mail.
 
-Everything else is only tested. That includes the page and its chart, the liters and days quoted beside a mark, the calendar's room, the totals, the mail, and that a fair request isn't refused.
+The server is also tested against a plain model of the tank, over random runs of readings, routines, single days, new sizes and time zones, and loads that are booked, moved, canceled, withdrawn or signed for (src/plant_days.tests).
+
+Everything else is only tested. That includes the page and its chart, that a card or a day in the calendar is given its own mark, wording and room, the totals, the mail, that visitors and haulers are kept from a planner's screens, and that a fair request isn't refused for some other reason.
 
 ## Reading the code
 
-Start with share/forecast.stet and share/verdict.stet, which the server and the page both use. In src/, state.stet has the data and its rules, offer.stet an offer's stages, and access.stet who may see what. The screens are in site/src/. NOTES.md has the rules in a user's words.
+Start with share/forecast.stet and share/verdict.stet, which the server and the page both use. In src/, state.stet has the data and its rules, offer.stet an offer's stages, and access.stet who may see what. records.stet, privacy.stet and the folders called proofs/ are only for the prover. The screens are in site/src/. NOTES.md has the rules in a user's words.
 
 The page uses Stet's look, data table, dialogs, tabs, menus, toasts, tooltips, combobox and icons. The chart and the marked calendar are drawn by hand, since there's no part for either. The news has plain timestamps and not widgets/relative_time, since it's a record of when things were agreed.
 

@@ -35,6 +35,7 @@ export mutation record(
 
   in_tank = current.loads.filter(load => load.is_delivered or entered.arrived.has(load.id))
   for load in in_tank {
+    // This and the step below are for the proof of `State.rules`.
     invariant every id: Text {
       db.offers.row(id) == (old db).offers.row(id)
         or ((old db).offers.row(id) is some(was)

@@ -24,7 +24,7 @@ export mutation accept(_: Staff, edit db: State, edit tx: Tx, seen: Seen<Deal>, 
   }
 
   history.save(edit db, edit tx, :accept, id, offer.decided(:accepted))
-  prove can_book(db, id, offer.day, offer.liters, tx.now)
+  prove can_book(db, id, offer.day, offer.liters, tx.now)  // for the proof of `State.rules`
 }
 
 export mutation decline(_: Staff, edit db: State, edit tx: Tx, seen: Seen<Deal>) {
@@ -47,6 +47,7 @@ pub fn decline_all_from(edit db: State, edit tx: Tx, hauler_id: Str) {
   plant = db.plant else return
   today = plant.today(tx.now)
   for id in db.open_offer_ids(today) {
+    // This and the step below are for the proof of `State.rules`.
     invariant every other: Text {
       db.offers.row(other) == (old db).offers.row(other)
         or ((old db).offers.row(other) is some(was)

@@ -88,7 +88,7 @@ fn booked_on(db: State, day: Date, without: Str?) -> Int {
 }
 
 // Returns the day's loads that are booked or delivered, with their ids.
-pub fn loads_on(db: State, day: Date) -> List<(Text, Offer)> {
+fn loads_on(db: State, day: Date) -> List<(Text, Offer)> {
   claim has_each_id_once(result)
   claim every row in result {
     db.offers.entries().has(row) and brings(row.1, epoch_day(day)) == row.1.liters
@@ -115,6 +115,8 @@ pub fn loads_on(db: State, day: Date) -> List<(Text, Offer)> {
   loads
 }
 
+// A proof doesn't know what a walk gives once it's narrowed by a date, so this starts at the
+// newest.
 pub fn usual_need(db: State, day: Date) -> Liters {
   claim result == routine_need(db.routines.entries(), day)
 

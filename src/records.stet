@@ -1,7 +1,8 @@
 // What the saved rows say will happen in the tank, as the brief and NOTES.md put it. This is only
 // for claims. It uses no index and none of the code that it's a check on, so don't merge the two.
 //
-// A day here is a count of days since 1970, and there's no last one.
+// A day here is a count of days since 1970, and there's no last one. Nothing is known of the days
+// before the reading, so their figures mean nothing.
 import time { Date, epoch_day }
 import ../share/units { Liters, Volume }
 import ./offer { Offer }

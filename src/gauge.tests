@@ -6,7 +6,7 @@ import ./hauling { cards, offered }
 import ./main { play }
 import ./moving { deliveries }
 import ./planning { accepting, booked }
-import ./tank { open_plant }
+import ./tank { Setup, open_plant, sample_setup }
 
 with scenarios
 
@@ -67,5 +67,17 @@ test "a reading is refused if it's too high, a hauler's, or overtaken by another
     expect joined("ann").send(late) fails e and e.kind is :forbidden
     if each(true, false) { read_gauge(planner, 2) } else { wait(15h) }
     expect planner.send(late) fails e and e.code == "changed_elsewhere"
+  })
+}
+
+test "a second reading remembers that the day's washing is done" with test_tabs {
+  play(() => {
+    (planner, ann) = (open_plant(Setup { ..sample_setup, is_after_washing: true }), joined("ann"))
+    tab = planner.open_tab("/")
+    tab.click("Record the level")
+    tab.type("Level now", "46000")
+    tab.click("Save level")
+    expect planner.send(accepting(offered(ann, 2, 64_000))) fails e
+      and e.message == "That load would overflow the tank by 10,000 L, starting on Tue 2 Mar."
   })
 }

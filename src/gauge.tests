@@ -81,3 +81,24 @@ test "a second reading remembers that the day's washing is done" with test_tabs 
       and e.message == "That load would overflow the tank by 10,000 L, starting on Tue 2 Mar."
   })
 }
+
+// The form has to start from all that's known of the day, or something would be counted twice.
+test "entering the level that the board shows, and nothing else, changes no day" with test_tabs {
+  set_time_limit(2m)
+  play(() => {
+    (planner, ann) = (open_plant(), joined("ann"))
+    var arrived = List.filled_by(2, _ => booked(planner, ann, 1, 7_000).id)
+    arrived.truncate(each(0, 1, 2))
+    earlier = NewReading { level: 50_000, arrived, is_after_washing: each(false, true) }
+    planner.send(Server.gauge.record(Seen.of(planner.send(Server.gauge.today())), earlier))
+    wait(each(1h, 24h))
+
+    before = planner.send(Server.board.current())?.outlook else panic("there's no plant")
+    tab = planner.open_tab("/")
+    tab.click("Record the level")
+    tab.type("Level now", "{before.plan.opening}")
+    tab.click("Save level")
+    expect not tab.is_visible("Save level")
+    expect planner.send(Server.board.current())?.outlook == before
+  })
+}

@@ -41,7 +41,7 @@ The deal:
 - If a shortage is covered while a planner is accepting a load for it, they're told, and can accept again.
 - A hauler can withdraw a booked load until the end of its day, and the planners are then mailed.
 - A booked load is taken to have arrived on its day unless a planner cancels it. It can be signed for from that day on. One that comes a day late needs a new date, or a new reading.
-- A reading says which of today's loads are in, which signs for them, and whether the washing is done. Only the rest of the day is then counted.
+- A reading says which of today's loads are in, which signs for them, and whether the washing is done. Only the rest of the day is then counted. A second reading that day starts with the washing as the first left it, and a planner can clear that if it was a mistake.
 - Between readings, the level is estimated. Washing that's missed for lack of water isn't made up later.
 - A new weekly routine applies from today, and leaves single days that were changed as they are.
 - The tank's size can only be changed on a day when its level has been recorded.

@@ -14,7 +14,13 @@ import ./state { State }
 pub data TodaysLoad { key id: Text, hauler: Text, liters: Int, is_delivered: Bool }
 
 // What a new reading is entered against. It's refused if any of this has changed, as at midnight.
-pub data Today { day: Date, last_read_on: Date, last_level: Int, loads: List<TodaysLoad> }
+pub data Today {
+  day: Date,
+  last_read_on: Date,
+  last_level: Int,
+  loads: List<TodaysLoad>,
+  is_washing_done: Bool,  // by an earlier reading today
+}
 
 // `arrived` has the ids of the loads that are in the tank, though nobody has signed for them yet.
 pub data NewReading { level: Liters, arrived: List<Text>, is_after_washing: Bool }
@@ -74,5 +80,11 @@ fn Today.new(db: State, now: Moment) -> Today {
     is_delivered: offer.status is :delivered,
   })
 
-  Today { day, last_read_on: plant.reading.day, last_level: plant.reading.liters, loads }
+  Today {
+    day,
+    last_read_on: plant.reading.day,
+    last_level: plant.reading.liters,
+    loads,
+    is_washing_done: plant.reading.includes_washing_on(day),
+  }
 }

@@ -102,3 +102,26 @@ test "entering the level that the board shows, and nothing else, changes no day"
     expect planner.send(Server.board.current())?.outlook == before
   })
 }
+
+test "a planner can take back a reading's word that the washing is done" with test_tabs {
+  play(() => {
+    tab = open_plant(Setup { ..sample_setup, is_after_washing: true }).open_tab("/")
+    tab.click("Record the level")
+    tab.type("Level now", "45000")
+    tab.click("The washing is done")
+    tab.click("Save level")
+    expect charted(tab, 1) == "Mon 1 Mar: 10,000 L for washing, 35,000 L left"
+  })
+}
+
+test "a form that's open over midnight doesn't take the new day's washing for done" with test_tabs {
+  play(() => {
+    planner = open_plant(Setup { ..sample_setup, is_after_washing: true })
+    wait(14h + 55m)
+    tab = planner.open_tab("/")
+    tab.click("Record the level")
+    expect tab.is_checked("The washing is done")
+    wait(15m)
+    expect not tab.is_checked("The washing is done")
+  })
+}

@@ -43,7 +43,9 @@ view ReadingForm(today: Today, on.close) {
           </label>
         }
       }
-      <label><input type="checkbox" name="is_after_washing"/> "The washing is done"</label>
+      <label>
+        <input type="checkbox" name="is_after_washing" checked={today.is_washing_done}/> "The washing is done"
+      </label>
     </fieldset>
     <footer>
       <button type="button" on.click={on.close()}>"Cancel"</button>

@@ -112,3 +112,18 @@ test "the hauler's calendar starts on today's weekday, and follows the size as i
     expect tab.texts(css(".day.overflows b")) == ["3 Mar", "4"]
   })
 }
+
+test "an offer that's sent after midnight is for the day that was picked before it" with test_tabs {
+  play(() => {
+    (_, ann) = (open_plant(), joined("ann"))
+    wait(14h + 55m)
+    tab = ann.open_tab("/")
+    tab.click("Offer a load")
+    tab.type("Load size", "30000")
+    tab.type("Price of the load (USD)", "200")
+    tab.click("Thu 4 Mar")
+    wait(15m)
+    tab.click("Send offer")
+    expect cards(ann).map(card => card.deal.day) == [march(4)]
+  })
+}

@@ -1,0 +1,51 @@
+// Both forms that have a calendar, left open while the plant's date changes.
+import test_tabs { BrowserTab }
+import server/scenarios { TestClient, wait }
+import ../share/wording { day_text }
+import ./account { joined }
+import ./hauling { cards, offered }
+import ./main { play }
+import ./tank { change_settings, march, open_plant }
+
+with scenarios, test_tabs
+
+type Form = offer | proposal
+
+fn opened(form: Form, planner: TestClient, hauler: TestClient) -> BrowserTab {
+  if form is :proposal {
+    _ = offered(hauler, 20, 10)
+    office = planner.open_tab("/")
+    office.click("Propose a date for 10 L on Sat 20 Mar")
+    return office
+  }
+
+  cab = hauler.open_tab("/")
+  cab.click("Offer a load")
+  cab.type("Load size", "10")
+  cab.type("Price of the load (USD)", "1")
+  cab
+}
+
+test "a form saves the day that was picked, or nothing if that day has passed" {
+  set_time_limit(2m)
+  play(() => {
+    (planner, ann) = (open_plant(), joined("ann"))
+    wait(24h)
+    (form, picked) = (each(Form.offer, Form.proposal), march(each(2, 3, 31)))
+    tab = opened(form, planner, ann)
+    tab.click(day_text(picked))
+
+    // It's Tuesday 2 March, but still Monday in Hawaii.
+    today = march(each(1, 3))
+    if today == march(1) {
+      change_settings(planner, it => { it.zone = "Pacific/Honolulu" })
+    }
+
+    wait(if today == march(1) { 1m } else { 16h })
+
+    tab.click("Send {form.name}")
+    deal = cards(ann).first()?.deal
+    saved = if form is :offer { deal?.day } else { deal?.proposed_day }
+    expect saved == if picked < today { none } else { some(picked) }
+  })
+}

@@ -30,18 +30,21 @@ test "a form saves the day that was picked, or nothing if that day has passed" {
   set_time_limit(2m)
   play(() => {
     (planner, ann) = (open_plant(), joined("ann"))
-    wait(24h)
     (form, picked) = (each(Form.offer, Form.proposal), march(each(2, 3, 31)))
+
+    // The form opens on Tuesday 2 March: while it's still Monday in Hawaii, or just before
+    // midnight.
+    goes_back = each(true, false)
+    wait(if goes_back { 24h } else { 38h + 55m })
     tab = opened(form, planner, ann)
     tab.click(day_text(picked))
-
-    // It's Tuesday 2 March, but still Monday in Hawaii.
-    today = march(each(1, 3))
-    if today == march(1) {
+    if goes_back {
       change_settings(planner, it => { it.zone = "Pacific/Honolulu" })
     }
 
-    wait(if today == march(1) { 1m } else { 16h })
+    wait(15m)
+    today = march(if goes_back { 1 } else { 3 })
+    expect tab.is_visible("Delivery board for {day_text(today)}")
 
     tab.click("Send {form.name}")
     deal = cards(ann).first()?.deal

@@ -15,8 +15,9 @@ pub view DayPicker(outlook: Outlook, liters: Volume?, must_fit: Bool = false, ta
     <div class="calendar">
       for weekday in weekdays { <small aria-hidden="true">{weekday.first_bytes(3)}</small> }
       for _ in 1..outlook.today.weekday() { <span></span> }
-      for index in 0..booking_days {
-        day = outlook.date(index)
+
+      // Keyed by date, so that the choice stays with its day when the days move up at midnight.
+      for index, day in List.filled_by(booking_days, ahead => outlook.date(ahead)) key day {
         mark = if liters is some(size) { outlook.verdict(day, size)?.mark() } else { none }
         <DayChoice
           day={day}

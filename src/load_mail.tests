@@ -1,9 +1,11 @@
 import calls { Seen }
-import server/scenarios { Checkpoint, checkpoint, last_as_reply, wait }
+import server/scenarios { Checkpoint, checkpoint, last_as_reply, set_peer, wait }
 import ./account { joined }
 import ./hauling { offered }
 import ./main { play }
 import ./moving { proposed }
+import ./people
+import ./people { invited }
 import ./planning { booked }
 import ./tank { open_plant }
 
@@ -32,5 +34,21 @@ test "planners are mailed when a booked load is withdrawn, but not a mere offer"
     expect last_mail("ann", since) == "Admin booked 20,000 L from ann for Tue 2 Mar."
     expect last_mail("admin", since) == "ann pulled out of bringing 20,000 L on Tue 2 Mar."
     expect since.outgoing_calls("MAIL").size == 2
+  })
+}
+
+test "mail that was held up isn't sent to a planner who has since been made a hauler" {
+  play(() => {
+    (admin, ann, (_, pia_id)) = (open_plant(), joined("ann"), invited("pia", :planner))
+    deal = booked(admin, ann, 2, 20_000)
+    set_peer("smtp", :down)
+    ann.send(Server.hauling.withdraw(Seen.of(deal)))
+    wait(1m)
+    admin.send(Server.people.set_role(pia_id, :hauler))
+    since = checkpoint()
+    set_peer("smtp", :ok)
+    wait(30m)
+    expect last_mail("admin", since) == "ann pulled out of bringing 20,000 L on Tue 2 Mar."
+    expect since.outgoing_calls("MAIL pia").is_empty()
   })
 }

@@ -8,6 +8,7 @@ import ./load_mail
 import ./offer { Offer }
 import ./projection
 import ./records { all_but, can_book, is_new_water, spills_no_more }
+import ./roles { Role }
 import ./state { State }
 
 const latest_count = 6
@@ -53,9 +54,13 @@ pub fn save(edit db: State, edit tx: Tx, action: Action, id: Str, offer: Offer) 
 pub data News { at: Moment, text: Text }
 
 export query latest(user: User, db: State) -> List<News> {
-  access.newest_events(db, user, latest_count).map(it => News { at: it.at, text: describe(db, it) })
+  access.newest_events(db, user, latest_count)
+    .map(it => News { at: it.at, text: describe(db, it, user.id, user.role) })
 }
 
-pub fn describe(db: State, happened: Event) -> Text {
+// Puts an event into words for one reader, who has to be its hauler or a planner.
+pub fn describe(db: State, happened: Event, reader_id: Str, reader_role: Int) -> Text {
+  proved require happened.hauler_id == reader_id or reader_role >= Role.planner.rank()
+
   happened.sentence(name_of(db, happened.actor_id), name_of(db, happened.hauler_id))
 }

@@ -50,7 +50,7 @@ fn send(notice: Notice, key: Str) {
   if member.disabled or member.invited { return }
   address = smtp.Address.parse_international(member.name) else return
   happened = database.state().events.get(notice.event_id) else return
-  news = history.describe(database.state(), happened)
+  news = history.describe(database.state(), happened, member.id, member.role)
 
   mailer = mail_settings.mailer()
   message = smtp.Mail {

@@ -13,6 +13,8 @@ import server/http
 import server/private_rows
 import server/saved_state
 import ./access
+import ./event
+import ./history
 import ./people
 import ./privacy
 import ./routes
@@ -20,6 +22,9 @@ import ./state { database }
 
 // Only access.find can look at a saved price. This doesn't cover a copy of one.
 claim never uses private_rows.read_as except [access.find]
+
+// Only history.describe, which asks who the reader is, puts an event into words.
+claim never uses event.Event.sentence except [history.describe]
 
 fn main() {
   system.private_file_modes()  // so that this machine's other users can't read what it saves

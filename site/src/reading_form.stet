@@ -44,7 +44,8 @@ view ReadingForm(today: Today, on.close) {
         }
       }
       <label>
-        <input type="checkbox" name="is_after_washing" checked={today.is_washing_done}/> "The washing is done"
+        <input type="checkbox" name="is_after_washing" checked={today.is_washing_done}/>
+        "The washing is done"
       </label>
     </fieldset>
     <footer>

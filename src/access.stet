@@ -2,6 +2,7 @@
 // test the user themselves.
 import calls
 import server/backend { Tx, User }
+import server/members { Member }
 import server/private_rows
 import ../share/stages { Action, Party }
 import ./event { Event }
@@ -71,6 +72,11 @@ pub fn newest_events(db: State, user: User, count: Int) -> List<Event> {
 
   if is_planner(user) { return db.events.all().reversed().limit(count).values() }
   db.events.all_with_key(it => it.hauler, user.id).reversed().limit(count).values()
+}
+
+// Mail can wait for days, so this is asked as it's sent, of the role that the member has by then.
+pub fn may_be_mailed(member: Member, happened: Event) -> Bool {
+  member.id == happened.hauler_id or member.role >= Role.planner.rank()
 }
 
 // A hauler sees their own offers, and a planner sees every one.

@@ -5,6 +5,7 @@ import server/backend { Tx }
 import server/jobs
 import server/mail
 import ../share/wording { liters_text }
+import ./access
 import ./event { Event }
 import ./history
 import ./mail_settings
@@ -50,6 +51,7 @@ fn send(notice: Notice, key: Str) {
   if member.disabled or member.invited { return }
   address = smtp.Address.parse_international(member.name) else return
   happened = database.state().events.get(notice.event_id) else return
+  if not access.may_be_mailed(member, happened) { return }
   news = history.describe(database.state(), happened, member.id, member.role)
 
   mailer = mail_settings.mailer()

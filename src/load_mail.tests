@@ -1,13 +1,14 @@
-import calls { Seen }
+import calls { ExportCall, Seen }
 import server/scenarios { Checkpoint, checkpoint, last_as_reply, set_peer, wait }
+import ../share/stages { Action }
 import ./account { joined }
-import ./hauling { offered }
+import ./hauling { cards, offered, offering }
 import ./main { play }
 import ./moving { proposed }
 import ./people
 import ./people { invited }
-import ./planning { booked }
-import ./tank { open_plant }
+import ./planning { accepting, booked }
+import ./tank { march, open_plant }
 
 with scenarios
 
@@ -50,5 +51,37 @@ test "mail that was held up isn't sent to a planner who has since been made a ha
     wait(30m)
     expect last_mail("admin", since) == "ann pulled out of bringing 20,000 L on Tue 2 Mar."
     expect since.outgoing_calls("MAIL pia").is_empty()
+  })
+}
+
+test "each step is mailed to just those who need it, and never with the price or the note" {
+  play(() => {
+    (planner, ann, _) = (open_plant(), joined("ann"), joined("bo"))
+    ann.send(offering(1, 20_000, 777.77, "Cash only"))
+    action = Action.all[each(0..Action.all.size)]
+    if action is :confirm_delivery | :cancel | :withdraw {
+      planner.send(accepting(cards(ann)[0].deal))
+    }
+
+    deal = proposed(planner, cards(ann)[0].deal, 3)
+    wait(1m)
+    (seen, since) = (Seen.of(deal), checkpoint())
+    (call, readers): (ExportCall<()>, List<Text>) = match action {
+      :accept => (accepting(deal), ["ann"])
+      :decline => (Server.planning.decline(seen), ["ann"])
+      :propose => (Server.moving.propose(seen, march(4)), ["ann"])
+      :retract => (Server.moving.retract(seen), ["ann"])
+      :confirm_delivery => (Server.planning.confirm_delivery(seen), [])
+      :cancel => (Server.planning.cancel(seen), ["ann"])
+      :agree => (Server.moving.agree(seen), [])
+      :keep_date => (Server.moving.keep_date(seen), [])
+      :withdraw => (Server.hauling.withdraw(seen), ["admin"])
+    }
+
+    (if action.party is :planner { planner } else { ann }).send(call)
+    wait(1m)
+    sent = since.outgoing_calls("MAIL")
+    expect sent.map(message => Text(message.header("To").cut('@').0)) == readers
+    expect not sent.any(message => message.contains("777.77") or message.contains("Cash only"))
   })
 }

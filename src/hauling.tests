@@ -4,6 +4,7 @@ import server/scenarios { TestClient, anonymous, kill, start, wait }
 import ./account { joined }
 import ./board { Card }
 import ./main { play }
+import ./planning { booked }
 import ./tank { march, open_plant }
 
 with scenarios
@@ -125,5 +126,24 @@ test "an offer that's sent after midnight is for the day that was picked before 
     wait(15m)
     tab.click("Send offer")
     expect cards(ann).map(card => card.deal.day) == [march(4)]
+  })
+}
+
+test "a hauler can replace a full list of offers three times, but can't go on for ever" {
+  set_time_limit(2m)
+  play(() => {
+    (planner, ann) = (open_plant(), joined("ann"))
+    _ = booked(planner, ann, 4, 10)
+    for _ in 0..4 {
+      for _ in 0..50 { ann.send(offering(4, 10)) }
+      for card in cards(ann).filter(it => it.deal.stage is :offered) {
+        ann.send(Server.hauling.withdraw(Seen.of(card.deal)))
+      }
+    }
+
+    expect ann.send(offering(4, 10)) fails e
+      and e.message == "You've made too many offers for that day. Choose another."
+    ann.send(offering(5, 10))
+    joined("bo").send(offering(4, 10))
   })
 }

@@ -38,9 +38,10 @@ pub State is store.Tables
 
 pub data OfferIndexes {
   day: store.Index<Date>,
-  fills_on: store.Index<Date>,    // accepted and delivered loads
-  due_on: store.Index<Date>,      // accepted loads
-  open_until: store.Index<Date>,  // undecided offers, by the last day before they expire
+  fills_on: store.Index<Date>,      // accepted and delivered loads
+  due_on: store.Index<Date>,        // accepted loads
+  open_until: store.Index<Date>,    // undecided offers, by the last day before they expire
+  idle: store.Index<(Text, Date)>,  // waiting, expired and withdrawn offers, by hauler and day
 }
 
 pub OfferIndexes is store.Indexes<Text, Offer> {
@@ -49,6 +50,7 @@ pub OfferIndexes is store.Indexes<Text, Offer> {
     if offer.fills_tank() { @fills_on.add(offer.day) }
     if offer.status is :accepted { @due_on.add(offer.day) }
     if offer.status is :open { @open_until.add(offer.proposal(offer.day) else offer.day) }
+    if offer.status is :open | :withdrawn { @idle.add((offer.hauler_id, offer.day)) }
   }
 }
 
@@ -67,6 +69,14 @@ fn State.has_passed(self, day: Date, now: Moment) -> Bool {
 
 pub fn State.open_offer_ids(self, today: Date) -> List<Text> {
   @offers.all_by(it => it.open_until).from(today).keys()
+}
+
+// No offer is erased, and a hauler can make and withdraw one with no help from a planner. So this
+// keeps one account from filling the server's memory.
+pub const max_idle_offers = 200
+
+pub fn State.idle_offer_count(self, hauler_id: Text, day: Date) -> Int {
+  @offers.count_by(it => it.idle, (hauler_id, day))
 }
 
 pub const database = saved_state.Database<State>.new()
@@ -184,6 +194,13 @@ pub State is saved_state.Stored {
 
     kept_own_quotes = tx.keeps_rule("a price belongs to its offer's hauler", own_quotes)
     proved require kept_own_quotes
+
+    is_bounded = offers.all_changes(before.offers, (_, old_offer, new_offer) => {
+      (none, some(offer)) = (old_offer, new_offer) else return true
+      after.idle_offer_count(offer.hauler_id, offer.day) <= max_idle_offers
+    })
+
+    tx.guard_rule("a hauler can't pile up offers for a day", is_bounded)
 
     same_currency = before.plant is none
       or before.offers.size() == 0

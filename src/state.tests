@@ -174,6 +174,22 @@ test "a price belongs to its offer's hauler" {
     .is_empty()
 }
 
+// Ann already has three offers waiting for the 2nd, and one that was declined.
+fn may_offer_after(count: Int, status: Status) -> Bool {
+  var before = sample_state(), tx = saved_state.fake_tx("ann", monday.start_of_day(), 0)
+  for index in 0..count { before.offers.put("{index}", small_offer.decided(status)) }
+  var after = copy before
+  after.offers.put("new", small_offer)
+  saved_state.run_rules(before, after, edit tx)
+  tx.broken_rule is none
+}
+
+test "a hauler can't pile up offers for a day" {
+  status: Status = each(:open, :withdrawn)
+  expect may_offer_after(196, status) and not may_offer_after(197, status)
+  expect may_offer_after(500, each(:accepted, :delivered, :declined, :canceled))
+}
+
 test "the currency doesn't change once there's an offer" {
   expect allowed(db => { db.plant = Plant { ..sample_plant, currency: "EUR" } }).is_empty()
 }

@@ -35,7 +35,7 @@ The deal:
 - "Today" is in the plant's time zone, and is never before the last reading.
 - A load can be dated up to six weeks ahead, counting today.
 - A hauler can offer a load that would overflow, so that a planner can find it a day, but not one that's larger than the tank.
-- A hauler can have 50 offers waiting. To change one, they withdraw it and offer again.
+- A hauler can have 50 offers waiting. To change one, they withdraw it and offer again. They can't offer for a day on which 200 of theirs are waiting or withdrawn.
 - An offer expires after its day, unless a later date is proposed. A proposal lapses after its own day.
 - A date can only be proposed if the load fits then. A proposal holds no room, and a booked load keeps its old date until the hauler agrees.
 - If a shortage is covered while a planner is accepting a load for it, they're told, and can accept again.

@@ -10,7 +10,7 @@ import ./checks { check_day, existing_plant, offer_to }
 import ./deal { Deal }
 import ./history
 import ./offer { Note, Offer, Quote }
-import ./state { State }
+import ./state { State, max_idle_offers }
 
 // Anyone can join, so this keeps one account from burying the others' offers.
 const max_open_offers = 50
@@ -40,6 +40,10 @@ export mutation offer_load(
 
   if access.among(db, user, db.open_offer_ids(today)).size >= max_open_offers {
     fail calls.invalid("You have {max_open_offers} offers waiting. Withdraw one to make another.")
+  }
+
+  if db.idle_offer_count(user.id, day) >= max_idle_offers {
+    fail calls.invalid("You've made too many offers for that day. Choose another.", field: "day")
   }
 
   id = tx.new_id()

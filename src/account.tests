@@ -97,3 +97,13 @@ test "people can change their name, but not take someone else's" with scenarios,
     expect post_join("pia", mailed_code("pia", since)).contains("Someone else has that name.")
   })
 }
+
+test "a hauler can't pass for another by doubling a space, which a screen doesn't show"
+    with scenarios {
+  play(() => {
+    (ann, bo) = (joined("ann"), joined("bo"))
+    _ = ann.send(Server.account.rename(Edit.of("ann", "Ann Lee")))
+    expect bo.send(Server.account.rename(Edit.of("bo", "Ann  Lee"))) fails e
+      and e.message == "Someone else has that name."
+  })
+}

@@ -4,6 +4,7 @@ import server/scenarios {
   Checkpoint, Reply, TestClient, anonymous, as_user, becomes_true, checkpoint, last_as_reply,
 }
 import ./main { play }
+import ./people
 import ./people { invited }
 
 // `Server.FILE.NAME(…)` makes the call that the page would. A client's `send` sends it and returns
@@ -105,5 +106,81 @@ test "a hauler can't pass for another by doubling a space, which a screen doesn'
     _ = ann.send(Server.account.rename(Edit.of("ann", "Ann Lee")))
     expect bo.send(Server.account.rename(Edit.of("bo", "Ann  Lee"))) fails e
       and e.message == "Someone else has that name."
+  })
+}
+
+// Ways to type a name differently that leave it looking the same.
+type Disguise = hide(Invisible, at: Place) | respace(Space) | widen(Place) | capitals | backward
+type Place = Int where 0 <= it <= 6
+
+table Invisible | char: Char {
+  zero_width    | '\u{200b}'
+  joiner        | '\u{200d}'
+  soft_hyphen   | '\u{ad}'
+  selector      | '\u{fe0f}'
+  direction     | '\u{200e}'
+  null          | '\u{0}'
+}
+
+table Space | typed: Str {
+  doubled   | "  "
+  no_break  | "\u{a0}"
+  thin      | "\u{2009}"
+  tab       | "\t"
+  new_line  | "\n"
+}
+
+fn disguised(name: Str, disguise: Disguise) -> Text {
+  var chars = List<Char>()
+  for char in name.chars { chars.push(char) }
+  match disguise {
+    :hide(invisible, at) => chars.insert(at, invisible.char)
+    :respace(space) => return name.replace(" ", space.typed)
+    :widen(at) => if chars[at] is 'A'..='Z' | 'a'..='z' {
+      chars[at] = Char.of(Int(chars[at]) + 0xfee0) else panic("each letter has a wide form")
+    }
+    :capitals => return unicode.upper(name)
+    :backward => {
+      chars.push('\u{202e}')  // which has the rest drawn from right to left
+      chars.reverse()
+    }
+  }
+
+  chars.map(char => "{char}").join("")
+}
+
+fn with_ann(name: UserName) -> State {
+  var db = State {}
+  db.names.put("ann", name)
+  db
+}
+
+test "no mix of disguises gets someone another's name" (disguises: [Disguise; 3]) {
+  var db = with_ann("Ann Lee"), name = "Ann Lee"
+  for disguise in disguises {
+    name = disguised(name, disguise)
+    expect save_name(edit db, "bo", name) fails _
+  }
+}
+
+test "a name that looks different is free, in any script" {
+  var db = with_ann("Ann Lee")
+  name: UserName =
+    each("AnnLee", "Ann Lée", "Ann Lee & Sons", "Ann Lee 2", "آب\u{200c}رسان", "李安")
+  expect save_name(edit db, "bo", name) succeeds and name_of(db, "bo") == name
+  expect save_name(edit db, "ann", "Ann  Lee") succeeds
+}
+
+test "a name is checked in the same way on joining, being invited and renaming" with scenarios {
+  play(() => {
+    (admin, since) = (signed_in("admin"), checkpoint())
+    name: UserName = each("Ad\u{200b}min", "\u{202e}nimdA")
+    _ = post_join("bo", none)
+    code = if anyone_may_join { mailed_code("bo", since) } else { "" }
+    expect anonymous().send(Server.account.join(name, "bo@example.com", "a-password", code)) fails _
+    expect admin.send(Server.people.invite(name, "cy@example.com", :hauler)) fails e
+      and e.field == "name"
+    expect joined("dee").send(Server.account.rename(Edit.of("dee", name))) fails e
+      and e.field == "name"
   })
 }

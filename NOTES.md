@@ -47,4 +47,4 @@ The deal:
 - The tank's size can only be changed on a day when its level has been recorded.
 - A new time zone can't set the date back before a load that's been signed for. Recording the level first lets it through.
 - Disabling a hauler declines their waiting offers, and leaves their booked loads.
-- Nobody can choose a name that someone else has, so anyone can find out that a name is in use.
+- Nobody can choose a name that someone else has, so anyone can find out that a name is in use. Case, extra spaces and invisible characters don't make it another name, and it can't have a control character, such as a line break or one that reverses text.

@@ -13,16 +13,40 @@ pub type UserName = state.UserName
 
 pub fn name_of(db: State, user_id: Str) -> Text { db.names.get(user_id) else "" }
 
-// Planners know haulers by name alone, so nobody may pass for someone else.
-fn is_taken(db: State, user_id: Str, name: Str) -> Bool {
-  wanted = unicode.name_key(name)
-  db.names.all().to_list().any(((id, other)) => id != user_id and unicode.name_key(other) == wanted)
+// Planners know haulers by name alone, so nobody may pass for someone else. Returns why the user
+// can't have this name, or none if they can.
+fn name_refusal(db: State, user_id: Str, name: Str) -> error.Sentence? {
+  for char in name.chars {
+    if is_control(char) { return "Type the name again, without hidden characters." }
+  }
+
+  wanted = look_of(name)
+  is_taken =
+    db.names.all().to_list().any(((id, other)) => id != user_id and look_of(other) == wanted)
+  if is_taken { "Someone else has that name." } else { none }
 }
 
-const name_is_taken = "Someone else has that name."
+// The two ranges change the order in which text is drawn, so that one name can read as another.
+fn is_control(char: Char) -> Bool {
+  unicode.category(char) is :control or char is '\u{202a}'..='\u{202e}' | '\u{2066}'..='\u{2069}'
+}
+
+// This is the same for names that differ only in case, in the width of their letters, in how much
+// space is between their words, or by characters that aren't drawn.
+fn look_of(name: Str) -> Text {
+  var drawn = ""
+  for char in name.chars {
+    if not unicode.is_default_ignorable(char) { drawn.push_char(char) }
+  }
+
+  unicode.name_key(unicode.words(unicode.nfkc(drawn)).join(" "))
+}
 
 pub fn save_name(edit db: State, user_id: Str, name: UserName) {
-  if is_taken(db, user_id, name) { fail calls.invalid(name_is_taken, field: "name") }
+  if name_refusal(db, user_id, name) is some(reason) {
+    fail calls.invalid(reason.text(), field: "name")
+  }
+
   db.names.put(user_id, name)
 }
 
@@ -55,7 +79,7 @@ export mutation join(
   if not anyone_may_join { fail calls.forbidden("You need an invitation to join.") }
   account_mail.check_can_send()
   backend.sign_up_with_code(edit session, email, password, code, database, (draft, user) => {
-    if is_taken(draft.state, user.id, name) { fail error.conflict(name_is_taken) }
+    if name_refusal(draft.state, user.id, name) is some(reason) { fail error.conflict(reason) }
     draft.state.names.insert(user.id, name)
   })
 }

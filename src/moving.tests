@@ -156,3 +156,14 @@ test "a hauler sees when a proposed day has filled up, and either side can drop 
     expect latest(ann, deal) == deal
   })
 }
+
+test "a hauler isn't asked to keep an offer's date once it has passed" with test_tabs {
+  play(() => {
+    (planner, ann) = (open_plant(), joined("ann"))
+    deal = proposed(planner, offered(ann, 1, 10), 4)
+    wait(24h)
+    expect ann.open_tab("/").texts(css(".offer button")) == ["Agree to Thu 4 Mar", "Withdraw"]
+    expect ann.send(Server.moving.keep_date(Seen.of(deal))) fails e
+      and e.message == "That offer's date has passed."
+  })
+}

@@ -43,6 +43,11 @@ pub fn Offer.decided(self, status: Status) -> Offer { Offer { ..self, status, pr
 
 // Returns why it's too late or too early for `action`, or none if it isn't.
 pub fn Offer.refusal(self, action: Action, today: Date) -> Str? {
+  // The harm: a step that says that a load goes ahead on its own date never ends the offer.
+  claim if result is none and action is :accept | :keep_date {
+    @decided(@status).stage(today) is :offered | :booked
+  }
+
   timing: Timing = if @day < today { :past } else if @day == today { :today } else { :ahead }
   refusals(@stage(today), action, timing, has_proposal: @proposal(today) is not none)
 }

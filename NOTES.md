@@ -36,7 +36,7 @@ The deal:
 - A load can be dated up to six weeks ahead, counting today.
 - A hauler can offer a load that would overflow, so that a planner can find it a day, but not one that's larger than the tank.
 - A hauler can have 50 offers waiting. To change one, they withdraw it and offer again. They can't offer for a day on which 200 of theirs are waiting or withdrawn.
-- An offer expires after its day, unless a later date is proposed. A proposal lapses after its own day.
+- An offer expires after its day, unless a later date is proposed, which its hauler can then only agree to or withdraw from. A proposal lapses after its own day.
 - A date can only be proposed if the load fits then. A proposal holds no room, and a booked load keeps its old date until the hauler agrees.
 - If a shortage is covered while a planner is accepting a load for it, they're told, and can accept again.
 - A hauler can withdraw a booked load until the end of its day, and the planners are then mailed.

@@ -62,7 +62,7 @@ table refusals(stage: Stage, action: Action, timing: Timing, has_proposal: Bool)
   :canceled  | _                                | _      | _     => "The plant has canceled that load."
   :expired   | _                                | _      | _     => "That offer's date has passed."
   _          | :agree or :keep_date or :retract | _      | false => "No other date is proposed."
-  :offered   | :accept                          | :past  | _     => "That offer's date has passed."
+  :offered   | :accept or :keep_date            | :past  | _     => "That offer's date has passed."
   :offered   | :confirm_delivery or :cancel     | _      | _     => "That load isn't booked."
   :booked    | :accept or :decline              | _      | _     => "That load is already booked."
   :booked    | :confirm_delivery                | :ahead | _     => "That load isn't due yet."

@@ -13,8 +13,7 @@ test "an offer can be decided until the end of its day, and then expires" {
 
 test "a later proposal keeps an offer alive, but only for the new date" {
   offer = Offer { ..on_the_fifth, proposed_day: march(8) }
-  expect open_actions(offer, each(6, 8))
-    == [:decline, :propose, :retract, :agree, :keep_date, :withdraw]
+  expect open_actions(offer, each(6, 8)) == [:decline, :propose, :retract, :agree, :withdraw]
   expect offer.stage(march(9)) == :expired
 }
 

@@ -37,6 +37,21 @@ test "a load that's signed for stays in the tank, and one that never came is tak
   })
 }
 
+test "a planner who signs for a load after its day is told that a late one needs a reading"
+    with test_tabs {
+  play(() => {
+    (planner, ann) = (open_plant(), joined("ann"))
+    _ = booked(planner, ann, 1, 50_000)
+    is_late = each(false, true)
+    if is_late { wait(24h) }
+    tab = planner.open_tab("/")
+    tab.click("Booked (1)")
+    tab.click("Sign for 50,000 L on Mon 1 Mar")
+    advice = "arrived on Mon 1 Mar. If it came later, record the level again"
+    expect tab.screen().contains(advice) == is_late
+  })
+}
+
 test "a hauler withdraws a booked load, once they've said that they're sure" with test_tabs {
   play(() => {
     (planner, ann) = (open_plant(), joined("ann"))

@@ -1,7 +1,9 @@
 // The buttons on a load's card. The server says which ones this person has.
 import calls { Seen }
+import time { Date }
 import widgets/dialog
 import widgets/toasts
+import ../../share/wording { day_text }
 import ../../src/board { Card }
 import ../../src/deal { Deal }
 import ../../src/hauling
@@ -10,14 +12,14 @@ import ./offer_card { load_text }
 import ./proposals { ProposeButton }
 import ./trial { TryButton }
 
-pub view OfferActions(card: Card) {
+pub view OfferActions(card: Card, today: Date) {
   <div class="row actions">
     if card.actions.has(:accept) { <AcceptButton card={card}/> }
     if card.actions.has(:confirm_delivery) {
       <AskingButton
         deal={card.deal}
         verb="Sign for"
-        detail="This records that the water has arrived."
+        detail={signing_detail(card.deal.day, today)}
         is_destructive={false}
         on.yes={await Server.planning.confirm_delivery(value)}
       />
@@ -49,6 +51,12 @@ pub view OfferActions(card: Card) {
     }
     if card.verdict is not none { <TryButton card={card}/> }
   </div>
+}
+
+// A load counts on its own day, so one that came late is in the level only if a reading saw it.
+fn signing_detail(day: Date, today: Date) -> Text {
+  if day == today { return "This records that the water has arrived." }
+  "This records that the water arrived on {day_text(day)}. If it came later, record the level again, or the tank may be fuller than the board shows."
 }
 
 view AcceptButton(card: Card) {

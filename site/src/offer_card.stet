@@ -26,7 +26,7 @@ pub view OfferCard(card: Card, board: Board) {
       <p><BookedBadge day={@deal.day} today={board.outlook.today}/></p>
     }
     <Proposal card={card} outlook={board.outlook}/>
-    <OfferActions card={card}/>
+    <OfferActions card={card} today={board.outlook.today}/>
   </li>
 }
 

@@ -7,11 +7,16 @@ The brief is silent on these. Each says what the app does until the owner decide
 - **May haulers see the tank?** They see its level, each day's washing and each day's total of booked water, so that they can offer useful dates. That also tells them when the plant is desperate. Anyone with an email address can join as a hauler.
 - **Does agreeing to a date book the load?** Yes. A proposal is the plant's word that it will take the load on that date, if it still fits when the hauler agrees.
 - **What if the tank is already set to overflow?** A higher reading, less washing or a smaller tank is a fact, so it's saved, and the board warns of the overflow. Another load is then refused only if it would add to what spills.
+- **Should moving a booked load warn of the shortage that it leaves?** It doesn't. The new date is marked against the load never coming, and not against its old date. So moving 80,000 L from the 4th to the 12th can be marked "Prevents a shortage", and leave the plant dry from the 5th to the 11th. It could have a mark of its own, or be refused.
+- **Should a load only be accepted against a fresh reading?** It's accepted against the estimate, however old that is, so the real tank can overflow where the board's doesn't. The estimate is too low if a load is signed for that came a day late, after the last reading, or if the routine is raised once that day's washing is over. Signing for an earlier day's load advises a new reading, and could insist on one.
+- **Should joining need a planner's approval?** It doesn't. Each account's offers are limited, but the number of accounts isn't, so someone with many addresses could still bury the board or fill the server. They could also take a name that looks like a hauler's, with a Cyrillic А or a capital I for an l, and a card doesn't show the email address. share/joining.stet can close joining to all who aren't invited.
+- **Should a new time zone bring back what has expired?** It does, if it sets the date back. Yesterday's offers can be accepted again, even a disabled hauler's, and yesterday's booked loads can be withdrawn. The change could wait until both zones have the same date.
+- **May a hauler who is made a planner sign for their own load?** No. So once it's in the tank, they can't record a true level until another planner has signed for it.
 
 ## Rules that must always hold
 Who may do what:
 - A visitor sees nothing but the way to sign in or join.
-- A hauler sees the tank's coming days and their own offers. They never see another hauler's offer, note or price, or whose load is booked.
+- A hauler sees the tank's coming days and their own offers. They never see another hauler's offer, note or price, or whose load is booked. That goes for mail too, by the role that they have when it's sent.
 - Only a hauler makes an offer, in their own name, and only they can withdraw it.
 - A planner sees every offer. Only a planner accepts, declines or cancels a load, proposes a date, or confirms a delivery, and never for an offer of their own.
 - Only a planner changes the tank, its level or the washing plan.

@@ -19,8 +19,8 @@ Open the address that it prints, sign in, and set up the plant. Anyone else who 
 Proved for any tank, deliveries and washing (share/forecast.stet and share/verdict.stet):
 - Each day's level has that day's deliveries in before its washing comes out, and every liter is accounted for.
 - A load is marked as overflowing exactly when it would add to what spills on some day. Any other load never takes a day that was within the brim over it.
-- A load that fits is marked as preventing a shortage exactly when it lessens one within the planning window or on its own day.
-- The day that comes with a mark is the first that the load spills or helps on, and the liters are the total that it spills or covers. That's never a day before the load comes, or more than it brings.
+- A load that fits is marked as preventing a shortage exactly when it lessens one within the planning window or on its own day. That's compared with the load never coming, even if it's already booked for another day.
+- The day that comes with a mark is the first that the load spills or helps on, and the liters are all that it spills, or all that it covers within the window and on its own day. That's never a day before the load comes, or more than it brings.
 - A day's room is exactly the largest load that wouldn't overflow.
 
 Proved about the water, by what src/records.stet says that the saved rows mean:
@@ -40,17 +40,20 @@ Proved for every mutation (src/state.stet), and checked again on every save:
 Proved about what a hauler is sent (src/privacy.stet, src/access.stet, and the queries' own claims):
 - Their board and their month's list have only their own offers, and the events that are picked for their news are only about those. The lookup that mutations use refuses another's offer just as if it didn't exist.
 - Changing another hauler's price or note makes no difference to their board, list or news, or to the lookup that compares a price that they send with the saved one.
+- An event is only put into words, in the news or in a mail, for its hauler or a planner. That the mail is addressed to that person is only tested.
 - The compiler checks that one function alone opens a saved price, and that's proved to do so only for its hauler or a planner.
 
 Where the proofs stop:
+- They're about the level that's worked out from what planners enter. If the real tank is fuller, as after a late load, it can still overflow.
+- "Passed" and "expired" go by the plant's date at that moment, which a new time zone can set back.
 - They take the word of Stet's libraries for the store, for who is signed in and with what role, and for the date in a time zone. They say nothing of a call that panics, or of rows that another release saved.
-- That a reading has in it just the loads that are signed for is checked on every save, and isn't proved. The same goes for who may set a name.
+- That a reading has in it just the loads that are signed for is checked on every save, and isn't proved. The same goes for who may set a name, and for the limit on a hauler's offers for one day.
 - That a mutation saves the amount or the date that was sent is only tested.
-- The proof about prices covers the queries that privacy.stet lists, and a mutation only as far as its lookup of offers. The rest is tested, by comparing all that a hauler is sent in two worlds. Such tests also show that they can't tell whose load is booked, or whether another has an offer waiting. Neither covers timing, and the two worlds don't compare mail.
+- The proof about prices covers the queries that privacy.stet lists, and a mutation only as far as its lookup of offers. The rest is tested, by comparing all that a hauler is sent in two worlds. Such tests also show that they can't tell whose load is booked, or whether another has an offer waiting. Another checks who is mailed for each step, and that no mail has the price or the note. Nothing covers how long a reply takes.
 
 The server is also tested against a plain model of the tank, over random runs of readings, routines, single days, new sizes and time zones, and loads that are booked, moved, canceled, withdrawn or signed for (src/plant_days.tests).
 
-Everything else is only tested. That includes the page and its chart, that a card or a day in the calendar is given its own mark, wording and room, the totals, the mail, that visitors and haulers are kept from a planner's screens, and that a fair request isn't refused for some other reason.
+Everything else is only tested. That includes the page and its chart, that a card or a day in the calendar is given its own mark, wording and room, the totals, the mail, that names are told apart, that nothing is missing from a board or a list, that visitors and haulers are kept from a planner's screens, and that a fair request isn't refused for some other reason.
 
 ## Reading the code
 

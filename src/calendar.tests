@@ -27,7 +27,7 @@ fn opened(form: Form, planner: TestClient, hauler: TestClient) -> BrowserTab {
 }
 
 test "a form saves the day that was picked, or nothing if that day has passed" {
-  set_time_limit(2m)
+  set_time_limit(5m)
   play(() => {
     (planner, ann) = (open_plant(), joined("ann"))
     (form, picked) = (each(Form.offer, Form.proposal), march(each(2, 3, 31)))

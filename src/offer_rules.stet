@@ -16,7 +16,7 @@ pub fn moves_by_agreement(before: Offer?, after: Offer?, user_id: Str) -> Bool {
   offer.day == previous.day or (is_agreement and offer.status is :accepted)
 }
 
-// This and the three tests below don't use `Offer.refusal`, so that they'd catch a slip in it.
+// This and the four tests below don't use `Offer.refusal`, so that they'd catch a slip in it.
 pub fn goes_forward(before: Offer?, after: Offer?) -> Bool {
   (some(previous), some(offer)) = (before, after) else return true
   match offer.status {
@@ -41,6 +41,13 @@ pub fn sets_no_past_date(before: Offer?, after: Offer?, today: Date) -> Bool {
 pub fn is_due_if_signed_for(after: Offer?, today: Date) -> Bool {
   offer = after else return true
   offer.status is not :delivered or offer.day <= today
+}
+
+// A load counts on its own date, so one that came later is only in the level if a reading has it.
+pub fn is_read_if_late(db: State, id: Str, after: Offer?, today: Date) -> Bool {
+  offer = after else return true
+  if offer.status is not :delivered or offer.day >= today { return true }
+  db.plant is some(plant) and plant.reading.day == today and plant.reading.late_ids.has(id)
 }
 
 // An offer that has expired isn't revived, and a load that was due isn't withdrawn afterward.

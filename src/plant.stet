@@ -12,7 +12,13 @@ pub type Currency = Text
     "Enter three capital letters, such as USD."
 
 // What the gauge showed on `day`, once `delivered_so_far` liters of that day's loads were in.
-pub data Reading { day: Date, liters: Liters, delivered_so_far: Size = 0, is_after_washing: Bool }
+pub data Reading {
+  day: Date,
+  liters: Liters,
+  delivered_so_far: Size = 0,
+  is_after_washing: Bool,
+  late_ids: List<Text> = [],  // the loads from earlier days that were signed for with it
+}
 
 pub fn Reading.includes_washing_on(self, day: Date) -> Bool { @is_after_washing and day == @day }
 

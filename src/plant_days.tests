@@ -61,7 +61,7 @@ type Step =
   | cancel(Pick)
   | withdraw(Pick)
   | sign_for(Pick)
-  | read_gauge(Gauge, arrived: Pick, is_after_washing: Bool)
+  | read_gauge(Gauge, arrived: Pick, late: Pick, is_after_washing: Bool)
   | set_routine([Wash; 7])
   | set_day(When, Wash)
   | resize(Tank)
@@ -118,14 +118,17 @@ fn Run.withdraw(edit self, load: PlainLoad) {
 
 fn Run.sign_for(edit self, load: PlainLoad) {
   is_signed = @planner.send(Server.planning.confirm_delivery(Seen.of(@deal(load.id)))) succeeds
-  expect is_signed == (load.day <= @model.today)
+  expect is_signed == (load.day == @model.today)
   if is_signed { @model.sign_for(load.id) }
 }
 
-// Up to `count` of today's loads have arrived.
-fn Run.read_gauge(edit self, level: Int, count: Int, is_after_washing: Bool) {
+// Up to `count` of today's loads have arrived, and up to `late_count` of those from earlier days.
+fn Run.read_gauge(edit self, level: Int, count: Int, late_count: Int, is_after_washing: Bool) {
   var arrived = @model.loads.filter(load => load.day == @model.today).map(load => load.id)
   arrived.truncate(count)
+  var late = @model.loads.filter(load => load.day < @model.today and not load.is_signed_for)
+  late.truncate(late_count)
+  arrived += late.map(load => load.id)
   seen = Seen.of(@planner.send(Server.gauge.today()))
   reading = NewReading { level, arrived, is_after_washing }
   is_saved = @planner.send(Server.gauge.record(seen, reading)) succeeds
@@ -180,7 +183,7 @@ fn Run.take_step(edit self, step: Step) {
     :cancel(pick) => if @picked(pick) is some(load) { @cancel(load) }
     :withdraw(pick) => if @picked(pick) is some(load) { @withdraw(load) }
     :sign_for(pick) => if @picked(pick) is some(load) { @sign_for(load) }
-    :read_gauge(level, arrived, is_late) => @read_gauge(level.liters, arrived, is_late)
+    :read_gauge(level, count, late, is_washed) => @read_gauge(level.liters, count, late, is_washed)
     :set_routine(week) => @set_routine(week)
     :set_day(when, wash) => @set_day(today + when.days, wash.liters)
     :resize(size) => @resize(size.liters)
@@ -207,6 +210,10 @@ fn Run.compare(self) {
 
   expect days == @model.coming_days()[..days.size]
   expect @model.loads.all(load => load.day < @model.today + days.size)
+
+  unsigned = cards(@hauler).filter(card => card.deal.stage is :booked).map(card => card.deal.id)
+  expect unsigned.sorted()
+    == @model.loads.filter(load => not load.is_signed_for).map(load => load.id).sorted()
 }
 
 fn play_steps(steps: [Step]) {
@@ -227,7 +234,7 @@ test "the server agrees with the plain model after any run of changes" (steps: [
 
 test "a load that's been signed for isn't counted again if the date is set back" with scenarios {
   play_steps([
-    :next_day, :book(:today, :medium), :sign_for(0), :change_zone, :read_gauge(:high, 0, false),
+    :next_day, :book(:today, :medium), :sign_for(0), :change_zone, :read_gauge(:high, 0, 0, false),
     :change_zone,
   ])
 }

@@ -180,6 +180,15 @@ pub State is saved_state.Stored {
     kept_were_due = tx.keeps_rule("a load isn't signed for before its day", were_due)
     proved require kept_were_due
 
+    were_read = offers.all_changes(before.offers, (id, _, new_offer) => {
+      before.today(tx.now) is some(today)
+        and offer_rules.is_read_if_late(after, id, new_offer, today)
+    })
+
+    kept_were_read =
+      tx.keeps_rule("an earlier day's load is only signed for with a reading", were_read)
+    proved require kept_were_read
+
     in_time = offers.all_changes(before.offers, (_, old_offer, new_offer) => {
       before.today(tx.now) is some(today) and offer_rules.is_in_time(old_offer, new_offer, today)
     })

@@ -143,7 +143,24 @@ test "no load is offered, proposed or booked for a past day" {
 
 test "a load isn't signed for before its day" {
   expect may_save("booked", booked_load.decided(:delivered), today: 3).is_empty()
-  expect may_save("booked", booked_load.decided(:delivered), today: each(4, 5)) == ["pia"]
+  expect may_save("booked", booked_load.decided(:delivered), today: 4) == ["pia"]
+}
+
+fn may_sign_on_the_fifth(read_on: Int, late_ids: List<Text>) -> List<Text> {
+  allowed(db => {
+    db.offers.put("booked", booked_load.decided(:delivered))
+    db.plant = Plant {
+      ..sample_plant,
+      reading: Reading { ..with_reading(read_on).reading, late_ids },
+    }
+  }, today: 5)
+}
+
+test "an earlier day's load is only signed for with a reading" {
+  expect may_save("booked", booked_load.decided(:delivered), today: 5).is_empty()
+  expect may_sign_on_the_fifth(5, ["booked"]) == ["pia"]
+  expect may_sign_on_the_fifth(5, ["small"]).is_empty()
+  expect may_sign_on_the_fifth(1, ["booked"]).is_empty()
 }
 
 test "an expired offer stays so, and a load isn't withdrawn after its day" {

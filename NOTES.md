@@ -8,7 +8,6 @@ The brief is silent on these. Each says what the app does until the owner decide
 - **Does agreeing to a date book the load?** Yes. A proposal is the plant's word that it will take the load on that date, if it still fits when the hauler agrees.
 - **What if the tank is already set to overflow?** A higher reading, less washing or a smaller tank is a fact, so it's saved, and the board warns of the overflow. Another load is then refused only if it would add to what spills.
 - **Should moving a booked load warn of the shortage that it leaves?** It doesn't. The new date is marked against the load never coming, and not against its old date. So moving 80,000 L from the 4th to the 12th can be marked "Prevents a shortage", and leave the plant dry from the 5th to the 11th. It could have a mark of its own, or be refused.
-- **Should a load only be accepted against a fresh reading?** It's accepted against the estimate, however old that is, so the real tank can overflow where the board's doesn't. The estimate is too low if a load is signed for that came a day late, after the last reading, or if the routine is raised once that day's washing is over. Signing for an earlier day's load advises a new reading, and could insist on one.
 - **Should joining need a planner's approval?** It doesn't. Each account's offers are limited, but the number of accounts isn't, so someone with many addresses could still bury the board or fill the server. They could also take a name that looks like a hauler's, with a Cyrillic А or a capital I for an l, and a card doesn't show the email address. share/joining.stet can close joining to all who aren't invited.
 - **Should a new time zone bring back what has expired?** It does, if it sets the date back. Yesterday's offers can be accepted again, even a disabled hauler's, and yesterday's booked loads can be withdrawn. The change could wait until both zones have the same date.
 - **May a hauler who is made a planner sign for their own load?** No. So once it's in the tank, they can't record a true level until another planner has signed for it.
@@ -27,6 +26,7 @@ The water:
 - No load is accepted if it would overflow the tank on its day or on any later one. The same goes for moving a booked load.
 - Only accepted and delivered loads count toward the level.
 - No load is offered, proposed or accepted for a day that has passed.
+- A load from an earlier day is never signed for without a reading that has it in.
 
 The deal:
 - A load's date moves only when its hauler agrees, and only to the date that a planner proposed.
@@ -45,9 +45,10 @@ The deal:
 - A date can only be proposed if the load fits then. A proposal holds no room, and a booked load keeps its old date until the hauler agrees.
 - If a shortage is covered while a planner is accepting a load for it, they're told, and can accept again.
 - A hauler can withdraw a booked load until the end of its day, and the planners are then mailed.
-- A booked load is taken to have arrived on its day unless a planner cancels it. It can be signed for from that day on. One that comes a day late needs a new date, or a new reading.
+- A booked load is taken to have arrived on its day, until a planner cancels it or records a later day's level without it. It then stays booked, and its card says "Late, and not counted".
+- Today's load can be signed for by itself. An earlier day's is signed for by ticking it in the reading form, which its "Sign for" button opens. It keeps its date, and adds nothing to the level that's entered.
 - A reading says which of today's loads are in, which signs for them, and whether the washing is done. Only the rest of the day is then counted. A second reading that day starts with the washing as the first left it, and a planner can clear that if it was a mistake.
-- Between readings, the level is estimated. Washing that's missed for lack of water isn't made up later.
+- Between readings, the level is estimated, and loads are accepted against that estimate however old the reading is. Washing that's missed for lack of water isn't made up later.
 - A new weekly routine applies from today, and leaves single days that were changed as they are.
 - The tank's size can only be changed on a day when its level has been recorded.
 - A new time zone can't set the date back before a load that's been signed for. Recording the level first lets it through.

@@ -2,7 +2,7 @@
 
 A solar plant's delivery board. Haulers offer loads of washing water, and each offer is marked as preventing a shortage, merely fitting, or overflowing the tank.
 
-- **Planners** record the tank's level and plan the washing. They try an offer on the chart, and accept it, decline it or propose another date. They sign for a load when it arrives.
+- **Planners** record the tank's level and plan the washing. They try an offer on the chart, and accept it, decline it or propose another date. They sign for a load when it arrives, and for an earlier day's load as they record the level.
 - **Haulers** see which days have room, offer loads at their own prices, and answer proposals. They hear of the plant's decisions by mail.
 - Both have a list of each month's loads, with totals.
 
@@ -33,6 +33,7 @@ Proved for every mutation (src/state.stet), and checked again on every save:
 - Only a hauler makes or withdraws their offer. Only a planner decides one or proposes a date, and never for their own. The one way for a hauler to book a load is to take the proposed date.
 - No load is offered, proposed or booked for a day that has passed. An expired offer isn't changed, and a booked load isn't withdrawn after its day.
 - A booked load isn't reopened or declined. Only a booked load is canceled or signed for, and it isn't signed for before its day.
+- A load from an earlier day is only signed for in a save whose reading is today's and names that load. That the level is kept as it was entered is only tested.
 - A load's size, price and hauler never change, no offer is erased, and one that's delivered, declined, withdrawn or canceled stays so.
 - Only a planner changes the tank or the washing, and the currency doesn't change once there's an offer.
 - A new reading is today's, a new size needs today's reading, and no routine or single day is set or removed for a day that has passed.
@@ -44,10 +45,11 @@ Proved about what a hauler is sent (src/privacy.stet, src/access.stet, and the q
 - The compiler checks that one function alone opens a saved price, and that's proved to do so only for its hauler or a planner.
 
 Where the proofs stop:
-- They're about the level that's worked out from what planners enter. If the real tank is fuller, as after a late load, it can still overflow.
+- They're about the level that's worked out from what planners enter. If the real tank is fuller, it can still overflow.
+- A late load holds no room until it's moved or signed for. Once a later day's reading has left it out, other loads can be accepted in its place, and it may not fit when it comes.
 - "Passed" and "expired" go by the plant's date at that moment, which a new time zone can set back.
 - They take the word of Stet's libraries for the store, for who is signed in and with what role, and for the date in a time zone. They say nothing of a call that panics, or of rows that another release saved.
-- That a reading has in it just the loads that are signed for is checked on every save, and isn't proved. The same goes for who may set a name, and for the limit on a hauler's offers for one day.
+- That a reading has in it just those of its own day's loads that are signed for is checked on every save, and isn't proved. The same goes for who may set a name, and for the limit on a hauler's offers for one day.
 - That a mutation saves the amount or the date that was sent is only tested.
 - The proof about prices covers the queries that privacy.stet lists, and a mutation only as far as its lookup of offers. The rest is tested, by comparing all that a hauler is sent in two worlds. Such tests also show that they can't tell whose load is booked, or whether another has an offer waiting. Another checks who is mailed for each step, and that no mail has the price or the note. Nothing covers how long a reply takes.
 

@@ -29,26 +29,28 @@ test "a load that's signed for stays in the tank, and one that never came is tak
     tab.click("Review")
     expect tab.texts(css(".offer .badge"))
       == ["Not signed for yet", "Not signed for yet", "Due today"]
-    tab.click("Sign for 20,000 L on Mon 1 Mar")
-    tab.click("Sign for load")
     tab.click("Cancel 7,000 L on Tue 2 Mar")
     tab.click("Cancel load")
+    expect figures(tab)[0] == "45,000 L"
+    tab.click("Sign for 20,000 L on Mon 1 Mar")
+    tab.type("Level now", "45000")
+    tab.click("Save level")
     expect figures(tab)[0] == "45,000 L" and tab.count(css(".alert")) == 0
   })
 }
 
-test "a planner who signs for a load after its day is told that a late one needs a reading"
-    with test_tabs {
+test "today's load is signed for without a reading, unless midnight comes first" with test_tabs {
   play(() => {
     (planner, ann) = (open_plant(), joined("ann"))
     _ = booked(planner, ann, 1, 50_000)
-    is_late = each(false, true)
-    if is_late { wait(24h) }
+    wait(14h + 55m)
     tab = planner.open_tab("/")
     tab.click("Booked (1)")
     tab.click("Sign for 50,000 L on Mon 1 Mar")
-    advice = "arrived on Mon 1 Mar. If it came later, record the level again"
-    expect tab.screen().contains(advice) == is_late
+    is_late = each(false, true)
+    if is_late { wait(15m) } else { tab.click("Sign for load") }
+    expect not tab.is_visible("Sign for load")
+    expect cards(ann).size == if is_late { 1 } else { 0 }
   })
 }
 

@@ -11,14 +11,14 @@ import ./offer { Offer }
 import ./plant { Plant, Reading }
 import ./state { State }
 
-pub data TodaysLoad { key id: Text, hauler: Text, liters: Int, is_delivered: Bool }
+pub data DueLoad { key id: Text, day: Date, hauler: Text, liters: Int, is_delivered: Bool }
 
 // What a new reading is entered against. It's refused if any of this has changed, as at midnight.
 pub data Today {
   day: Date,
   last_read_on: Date,
   last_level: Int,
-  loads: List<TodaysLoad>,
+  loads: List<DueLoad>,   // today's, and the earlier ones that nobody has signed for
   is_washing_done: Bool,  // by an earlier reading today
 }
 
@@ -40,12 +40,14 @@ export mutation record(
   check_level(entered.level, plant.capacity)
 
   in_tank = current.loads.filter(load => load.is_delivered or entered.arrived.has(load.id))
+  var late_ids = List<Text>()
   for load in in_tank {
     // This and the step below are for the proof of `State.rules`.
     invariant every id: Text {
       db.offers.row(id) == (old db).offers.row(id)
         or ((old db).offers.row(id) is some(was)
           and may_sign_for(was, (old tx).user_id, current.day)
+          and (was.day == current.day or late_ids.has(id))
           and db.offers.row(id) == was.decided(:delivered))
     }
 
@@ -54,13 +56,15 @@ export mutation record(
     prove (old db).offers.row(load.id) == visible.offer
       and may_sign_for(visible.offer, (old tx).user_id, current.day)
     history.save(edit db, edit tx, :confirm_delivery, load.id, visible.offer.decided(:delivered))
+    if visible.offer.day < current.day { late_ids.push(load.id) }
   }
 
   reading = Reading {
     day: current.day,
     liters: entered.level,
-    delivered_so_far: in_tank.sum(load => load.liters),
+    delivered_so_far: in_tank.filter(load => load.day == current.day).sum(load => load.liters),
     is_after_washing: entered.is_after_washing,
+    late_ids,
   }
 
   db.plant = Plant { ..plant, reading }
@@ -73,8 +77,11 @@ spec fn may_sign_for(load: Offer, user_id: Str, today: Date) -> Bool {
 fn Today.new(db: State, now: Moment) -> Today {
   plant = existing_plant(db)
   day = plant.today(now)
-  loads = db.offers.all_with_key(it => it.fills_on, day).to_list().map(((id, offer)) => TodaysLoad {
+  earlier = db.offers.all_by(it => it.due_on).before(day).to_list()
+  todays = db.offers.all_with_key(it => it.fills_on, day).to_list()
+  loads = (earlier + todays).map(((id, offer)) => DueLoad {
     id,
+    day: offer.day,
     hauler: account.name_of(db, offer.hauler_id),
     liters: offer.liters,
     is_delivered: offer.status is :delivered,

@@ -14,8 +14,9 @@ fn at_dawn(level: Liters) -> NewReading {
   NewReading { level, arrived: [], is_after_washing: false }
 }
 
-pub fn read_gauge(planner: TestClient, level: Liters) {
-  planner.send(Server.gauge.record(Seen.of(planner.send(Server.gauge.today())), at_dawn(level)))
+pub fn read_gauge(planner: TestClient, level: Liters, arrived: [Text] = []) {
+  reading = NewReading { ..at_dawn(level), arrived }
+  planner.send(Server.gauge.record(Seen.of(planner.send(Server.gauge.today())), reading))
 }
 
 test "an afternoon's reading counts only the load that's still to come" with test_tabs {

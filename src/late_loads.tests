@@ -1,12 +1,15 @@
 // Booked loads that nobody signed for on their day.
 import calls { Seen }
+import tasks
 import test_tabs { css }
 import server/scenarios { wait }
 import ./account { joined }
 import ./board { charted, figures }
-import ./hauling { offered }
+import ./gauge { NewReading, read_gauge }
+import ./hauling { cards, offered }
 import ./main { play }
-import ./planning { accepting, booked }
+import ./people { invited }
+import ./planning { accepting, booked, latest }
 import ./tank { march, open_plant }
 import ./ledger
 
@@ -64,5 +67,80 @@ test "loads from earlier days are only signed for by saving a reading" {
     expect planner.send(Server.ledger.for_month(none)).entries.map(entry => entry.deal.stage)
       == [:delivered, :delivered]
     expect charted(tab, 1) == "Wed 3 Mar: 10,000 L for washing, 55,000 L left"
+  })
+}
+
+test "a reading signs for just the loads that are ticked, and counts none of them again" {
+  play(() => {
+    (planner, ann) = (open_plant(), joined("ann"))
+    for (day, liters) in [(1, 20_000), (1, 9_000), (2, 4_000), (2, 700), (3, 1)] {
+      _ = booked(planner, ann, day, liters)
+    }
+
+    wait(24h)
+    tab = planner.open_tab("/")
+    tab.click("Review")
+    tab.click("Sign for 20,000 L on Mon 1 Mar")
+    expect tab.texts(css("dialog fieldset label")) == [
+      "4,000 L from ann has arrived", "700 L from ann has arrived", "The washing is done",
+      "20,000 L from ann, due Mon 1 Mar", "9,000 L from ann, due Mon 1 Mar",
+    ]
+
+    tab.click("4,000 L from ann has arrived")
+    tab.type("Level now", "59000")
+    tab.click("Save level")
+    expect cards(ann).map(card => card.deal.liters) == [9_000, 700, 1]
+    expect tab.texts(css(".offer .badge")) == ["Late, and not counted", "Due today", "Booked"]
+    expect charted(tab, 1) == "Tue 2 Mar: 700 L in, 10,000 L for washing, 49,700 L left"
+
+    // The gauge already had the other one, so the same level is entered again.
+    tab.click("Sign for 9,000 L on Mon 1 Mar")
+    tab.type("Level now", "59000")
+    tab.click("Save level")
+    expect cards(ann).map(card => card.deal.liters) == [700, 1]
+    expect charted(tab, 1) == "Tue 2 Mar: 700 L in, 10,000 L for washing, 49,700 L left"
+  })
+}
+
+test "a load that the form opened with can be unticked, and then stays booked" {
+  play(() => {
+    (planner, ann) = (open_plant(), joined("ann"))
+    deal = booked(planner, ann, 1, 20_000)
+    wait(24h)
+    tab = planner.open_tab("/")
+    tab.click("Review")
+    tab.click("Sign for 20,000 L on Mon 1 Mar")
+    tab.click("20,000 L from ann, due Mon 1 Mar")
+    _ = offered(ann, 9, 1)  // so that the board is drawn again
+    wait(1m)
+    tab.type("Level now", "35000")
+    tab.click("Save level")
+    expect latest(ann, deal) == deal and not tab.is_visible("Save level")
+    expect tab.texts(css(".offer .badge")) == ["Late, and not counted"]
+  })
+}
+
+test "a planner can record the level beside their own late load, but can't sign for it" {
+  play(() => {
+    (planner, (ann, ann_id)) = (open_plant(), invited("ann"))
+    deal = booked(planner, ann, 1, 20_000)
+    planner.send(Server.people.set_role(ann_id, :planner))
+    wait(24h)
+    expect read_gauge(ann, 55_000, arrived: [deal.id]) fails e and e.kind is :forbidden
+    read_gauge(ann, 55_000)
+    expect latest(ann, deal) == deal
+  })
+}
+
+test "if two planners sign for a late load at once, the second's reading is refused" {
+  play(() => {
+    (planners, ann) = ([open_plant(), invited("pia", :planner).0], joined("ann"))
+    deal = booked(planners[0], ann, 1, 20_000)
+    wait(24h)
+    seen = Seen.of(planners[0].send(Server.gauge.today()))
+    reading = NewReading { level: 55_000, arrived: [deal.id], is_after_washing: false }
+    replies = tasks.map_index(2, i => planners[i].post_call(Server.gauge.record(seen, reading)))
+    expect replies.count(reply => reply.status() == 200) == 1
+    expect replies.count(reply => reply.contains("changed_elsewhere")) == 1
   })
 }

@@ -3,7 +3,7 @@ import calls { Seen }
 import time { Date }
 import server/backend { Staff, Tx, User }
 import ../share/verdict { Mark }
-import ./checks { allowed_now, check_room, offer_to }
+import ./checks { allowed_now, check_room, existing_plant, offer_to }
 import ./deal { Deal }
 import ./history
 import ./offer { Offer }
@@ -32,8 +32,14 @@ export mutation decline(_: Staff, edit db: State, edit tx: Tx, seen: Seen<Deal>)
   history.save(edit db, edit tx, :decline, seen.value.id, offer.decided(:declined))
 }
 
+// This is for today's loads. An earlier one may have come after the last reading, and so be in no
+// level, which is why `gauge.record` signs for those.
 export mutation confirm_delivery(_: Staff, edit db: State, edit tx: Tx, seen: Seen<Deal>) {
   offer = offer_to(:confirm_delivery, db, tx, seen)
+  if offer.day < existing_plant(db).today(tx.now) {
+    fail calls.invalid("That load was due on an earlier day. Record the level to sign for it.")
+  }
+
   history.save(edit db, edit tx, :confirm_delivery, seen.value.id, offer.decided(:delivered))
 }
 

@@ -238,3 +238,11 @@ test "a load that's been signed for isn't counted again if the date is set back"
     :change_zone,
   ])
 }
+
+test "late loads are left out, signed for and moved as in the plain model" with scenarios {
+  play_steps([
+    :book(:today, :small), :book(:today, :medium), :book(:tomorrow, :medium), :next_day,
+    :sign_for(0), :read_gauge(:low, 0, 0, false), :sign_for(0), :read_gauge(:low, 1, 1, false),
+    :move(0, :tomorrow), :next_day, :next_day, :read_gauge(:high, 0, 1, true),
+  ])
+}

@@ -3,23 +3,25 @@ import calls { Seen }
 import time { Date }
 import widgets/dialog
 import widgets/toasts
-import ../../share/wording { day_text }
 import ../../src/board { Card }
 import ../../src/deal { Deal }
 import ../../src/hauling
 import ../../src/planning
 import ./offer_card { load_text }
 import ./proposals { ProposeButton }
+import ./reading_form { ReadingDialog }
 import ./trial { TryButton }
 
 pub view OfferActions(card: Card, today: Date) {
   <div class="row actions">
     if card.actions.has(:accept) { <AcceptButton card={card}/> }
-    if card.actions.has(:confirm_delivery) {
+    if card.actions.has(:confirm_delivery) and card.deal.day < today {
+      <SignWithReadingButton deal={card.deal}/>
+    } else if card.actions.has(:confirm_delivery) {
       <AskingButton
         deal={card.deal}
         verb="Sign for"
-        detail={signing_detail(card.deal.day, today)}
+        detail="This records that the water has arrived."
         is_destructive={false}
         on.yes={await Server.planning.confirm_delivery(value)}
       />
@@ -53,10 +55,15 @@ pub view OfferActions(card: Card, today: Date) {
   </div>
 }
 
-// A load counts on its own day, so one that came late is in the level only if a reading saw it.
-fn signing_detail(day: Date, today: Date) -> Text {
-  if day == today { return "This records that the water has arrived." }
-  "This records that the water arrived on {day_text(day)}. If it came later, record the level again, or the tank may be fuller than the board shows."
+view SignWithReadingButton(deal: Deal) {
+  var is_open = false
+
+  <button class="small primary" aria-label="Sign for {load_text(deal)}" on.click={@is_open = true}>
+    "Sign for"
+  </button>
+  if @is_open {
+    <ReadingDialog ticked_id={deal.id} on.close={@is_open = false}/>
+  }
 }
 
 view AcceptButton(card: Card) {

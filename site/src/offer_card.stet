@@ -23,15 +23,18 @@ pub view OfferCard(card: Card, board: Board) {
     if not card.note.is_blank() { <p class="note">"“{card.note}”"</p> }
     if card.verdict is some(verdict) { <VerdictLine verdict={verdict} outlook={board.outlook}/> }
     if @deal.stage is :booked {
-      <p><BookedBadge day={@deal.day} today={board.outlook.today}/></p>
+      <p><BookedBadge day={@deal.day} today={board.outlook.today} read_on={board.read_on}/></p>
     }
     <Proposal card={card} outlook={board.outlook}/>
     <OfferActions card={card} today={board.outlook.today}/>
   </li>
 }
 
-view BookedBadge(day: Date, today: Date) {
-  if day < today {
+// A load is taken to have come on its day, until a later day's reading is saved without it.
+view BookedBadge(day: Date, today: Date, read_on: Date) {
+  if day < read_on {
+    <span class="badge warning">"Late, and not counted"</span>
+  } else if day < today {
     <span class="badge warning">"Not signed for yet"</span>
   } else {
     <span class="badge primary">

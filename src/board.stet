@@ -8,6 +8,7 @@ import ./access { Visible }
 import ./account
 import ./deal { Deal }
 import ./projection
+import ./records { move_adds_shortage }
 import ./state { State }
 
 pub data Board {
@@ -33,6 +34,13 @@ export query current(user: User, db: State, now: Now) -> Board? {
   claim if succeeds and result is some(shown) {
     every card in shown.cards {
       access.is_theirs_to_see(db, user.id, user.role, card.deal.id)
+    }
+  }
+
+  // The harm: a move that leaves the plant short is never shown as helpful or harmless.
+  claim if succeeds and result is some(shown) {
+    every card in shown.cards {
+      not (is_reassuring(card.proposal_verdict) and move_adds_shortage(db, card.deal.id, now))
     }
   }
 
@@ -67,4 +75,8 @@ fn judge_proposal(db: State, visible: Visible, now: Moment) -> Verdict? {
   day = try visible.offer.proposed_day
   others = projection.outlook(db, try db.plant, now, without: visible.id)
   others.verdict(day, visible.offer.liters)
+}
+
+spec fn is_reassuring(verdict: Verdict?) -> Bool {
+  verdict is some(shown) and shown.mark() is :prevents_shortage | :fits
 }

@@ -78,6 +78,10 @@ pub spec fn Records.spill(self, day: Int) -> Int {
   max(0, @at_dawn(day) + @arriving(day) - @plant.capacity)
 }
 
+pub spec fn Records.shortage(self, day: Int) -> Int {
+  max(0, @washing(day) - min(@at_dawn(day) + @arriving(day), @plant.capacity))
+}
+
 // The brief's main rule: on no day does more spill than if the load `id` never came.
 pub spec fn Records.spills_nothing_for(self, id: Str) -> Bool {
   every day: Int { @spill(day) <= @without(id).spill(day) }
@@ -102,6 +106,22 @@ pub spec fn can_book(db: State, id: Str, day: Date, liters: Volume, now: Moment)
   plant = db.plant else return false
   0 <= epoch_day(day) - epoch_day(plant.today(now)) < 42
     and records_of(db, plant).without(id).has_room(day, liters)
+}
+
+// Whether the load `id` is booked for today or later, and its proposed date would leave some day
+// shorter of water. The days are from the earlier of its two dates up to the day before the later.
+pub spec fn move_adds_shortage(db: State, id: Str, now: Moment) -> Bool {
+  opaque
+
+  (some(plant), some(load)) = (db.plant, db.offers.row(id)) else return false
+  proposed = load.proposed_day else return false
+  saved = records_of(db, plant)
+  (from, to) = (epoch_day(load.day), epoch_day(proposed))
+  load.status is :accepted
+    and load.day >= plant.today(now)
+    and any day in min(from, to)..max(from, to) {
+      saved.without(id).plus(proposed, load.liters).shortage(day) > saved.shortage(day)
+    }
 }
 
 // Whether a load counts toward the level on a day that it didn't before.

@@ -7,7 +7,6 @@ The brief is silent on these. Each says what the app does until the owner decide
 - **May haulers see the tank?** They see its level, each day's washing and each day's total of booked water, so that they can offer useful dates. That also tells them when the plant is desperate. Anyone with an email address can join as a hauler.
 - **Does agreeing to a date book the load?** Yes. A proposal is the plant's word that it will take the load on that date, if it still fits when the hauler agrees.
 - **What if the tank is already set to overflow?** A higher reading, less washing or a smaller tank is a fact, so it's saved, and the board warns of the overflow. Another load is then refused only if it would add to what spills.
-- **Should moving a booked load warn of the shortage that it leaves?** It doesn't. The new date is marked against the load never coming, and not against its old date. So moving 80,000 L from the 4th to the 12th can be marked "Prevents a shortage", and leave the plant dry from the 5th to the 11th. It could have a mark of its own, or be refused.
 - **Should joining need a planner's approval?** It doesn't. Each account's offers are limited, but the number of accounts isn't, so someone with many addresses could still bury the board or fill the server. They could also take a name that looks like a hauler's, with a Cyrillic А or a capital I for an l, and a card doesn't show the email address. share/joining.stet can close joining to all who aren't invited.
 - **Should a new time zone bring back what has expired?** It does, if it sets the date back. Yesterday's offers can be accepted again, even a disabled hauler's, and yesterday's booked loads can be withdrawn. The change could wait until both zones have the same date.
 - **May a hauler who is made a planner sign for their own load?** No. So once it's in the tank, they can't record a true level until another planner has signed for it.
@@ -26,6 +25,7 @@ The water:
 - No load is accepted if it would overflow the tank on its day or on any later one. The same goes for moving a booked load.
 - Only accepted and delivered loads count toward the level.
 - No load is offered, proposed or accepted for a day that has passed.
+- Moving a booked load that's due today or later is never marked "Prevents a shortage" or "Fits" if it adds to a shortage between its two dates.
 - A load from an earlier day is never signed for without a reading that has it in.
 
 The deal:
@@ -43,6 +43,8 @@ The deal:
 - A hauler can have 50 offers waiting. To change one, they withdraw it and offer again. They can't offer for a day on which 200 of theirs are waiting or withdrawn.
 - An offer expires after its day, unless a later date is proposed, which its hauler can then only agree to or withdraw from. A proposal lapses after its own day.
 - A date can only be proposed if the load fits then. A proposal holds no room, and a booked load keeps its old date until the hauler agrees.
+- A booked load's move is marked against its keeping its date. "Overflows" comes first. Otherwise the days from the earlier date up to the day before the later one are compared, whatever the planning window: more shortage is "Causes a shortage", less is "Prevents a shortage", and the same is "Fits". The card gives the first day that differs and the total liters. "Causes a shortage" refuses nothing.
+- A waiting offer, or a booked load whose day has passed, is marked against its never coming.
 - If a shortage is covered while a planner is accepting a load for it, they're told, and can accept again.
 - A hauler can withdraw a booked load until the end of its day, and the planners are then mailed.
 - A booked load is taken to have arrived on its day, until a planner cancels it or records a later day's level without it. It then stays booked, and its card says "Late, and not counted".

@@ -1,6 +1,6 @@
 # Water for the Mirrors
 
-A solar plant's delivery board. Haulers offer loads of washing water, and each offer is marked as preventing a shortage, merely fitting, or overflowing the tank.
+A solar plant's delivery board. Haulers offer loads of washing water, and each offer is marked as preventing a shortage, merely fitting, or overflowing the tank. Moving a booked load can also be marked as causing a shortage.
 
 - **Planners** record the tank's level and plan the washing. They try an offer on the chart, and accept it, decline it or propose another date. They sign for a load when it arrives, and for an earlier day's load as they record the level.
 - **Haulers** see which days have room, offer loads at their own prices, and answer proposals. They hear of the plant's decisions by mail.
@@ -19,13 +19,15 @@ Open the address that it prints, sign in, and set up the plant. Anyone else who 
 Proved for any tank, deliveries and washing (share/forecast.stet and share/verdict.stet):
 - Each day's level has that day's deliveries in before its washing comes out, and every liter is accounted for.
 - A load is marked as overflowing exactly when it would add to what spills on some day. Any other load never takes a day that was within the brim over it.
-- A load that fits is marked as preventing a shortage exactly when it lessens one within the planning window or on its own day. That's compared with the load never coming, even if it's already booked for another day.
-- The day that comes with a mark is the first that the load spills or helps on, and the liters are all that it spills, or all that it covers within the window and on its own day. That's never a day before the load comes, or more than it brings.
+- An offer that fits is marked as preventing a shortage exactly when it lessens one within the planning window or on its own day. That's compared with its never coming.
+- The day that comes with an offer's mark is the first that the load spills or helps on, and the liters are all that it spills, or all that it covers within the window and on its own day. That's never a day before the load comes, or more than it brings.
+- A booked load's move that doesn't overflow is marked as causing a shortage exactly when it adds to one, and as preventing one exactly when it lessens one. That's compared with its keeping its date, from the earlier date up to the day before the later one, and says nothing of the days after those. The day is the first of them that differs, and the liters are the whole difference.
 - A day's room is exactly the largest load that wouldn't overflow.
 
 Proved about the water, by what src/records.stet says that the saved rows mean:
 - The coming days are worked out from just the last reading, the routines, the single days, and the accepted and delivered loads. No such load is too far ahead to count.
 - No mutation books or moves a load so that more spills, on any day, than if it never came. And `history.save`, which saves each decision, move and withdrawal, never adds to what was already set to spill.
+- No card marks the move of a load that's booked for today or later as preventing a shortage or as fitting, if it adds to a shortage between its two dates. That the calendar marks each day in the same way is only tested.
 - The check for room refuses no load that fits and is dated in the next six weeks.
 
 Proved for every mutation (src/state.stet), and checked again on every save:

@@ -2,7 +2,7 @@
 import time { Date }
 import ./forecast { Load, Plan }
 import ./units { Liters }
-import ./verdict { Verdict, judge }
+import ./verdict { Verdict, judge, judge_move }
 
 // Loads can be dated today or on the days after it, for six weeks in all.
 pub const booking_days = 42
@@ -22,8 +22,11 @@ pub fn Outlook.load(self, day: Date, liters: Liters) -> Load {
   Load { day: time.days_between(@today, day), liters }
 }
 
-// Returns none for a day that has passed, or is too far ahead.
-pub fn Outlook.verdict(self, day: Date, liters: Liters) -> Verdict? {
+// Returns none for a day that has passed, or is too far ahead. With `booked_for`, the load is
+// compared with its keeping that date, and otherwise with its never coming.
+pub fn Outlook.verdict(self, day: Date, liters: Liters, booked_for: Date? = none) -> Verdict? {
   load = @load(day, liters)
-  if 0 <= load.day < booking_days { judge(@plan, load, @window) } else { none }
+  if not (0 <= load.day < booking_days) { return none }
+  kept = booked_for else return judge(@plan, load, @window)
+  judge_move(@plan, load, time.days_between(@today, kept))
 }

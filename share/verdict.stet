@@ -7,19 +7,24 @@ import ./units { Liters }
 pub table Mark      | label: Str {
   prevents_shortage | "Prevents a shortage"
   fits              | "Fits"
+  causes_shortage   | "Causes a shortage"
   overflows         | "Overflows"
 }
 
-// `day` is the first one that the load helps or spills on, and `liters` is the total from then on.
+// `day` is the first one that the load makes a difference to, and `liters` is the total.
 pub type Verdict =
   | prevents_shortage(day: Size, liters: Int)
   | fits
   | overflows(day: Size, liters: Int)
+  // These two are only for moving a booked load.
+  | causes_shortage(day: Size, liters: Int)
+  | makes_no_difference
 
 pub fn Verdict.mark(self) -> Mark {
   match self {
     :prevents_shortage(_, _) => :prevents_shortage
-    :fits => :fits
+    :fits | :makes_no_difference => :fits
+    :causes_shortage(_, _) => :causes_shortage
     :overflows(_, _) => :overflows
   }
 }
@@ -34,6 +39,7 @@ pub fn judge(plan: Plan, load: Load, window: Int) -> Verdict {
 
   claim (result is :overflows(_, _)) == spills
   claim (result is :prevents_shortage(_, _)) == (helps and not spills)
+  claim (result is :fits) == (not helps and not spills)
 
   // The harm: a load that passes never takes a day that was within the brim over it.
   claim if result is not :overflows(_, _) {
@@ -81,6 +87,41 @@ pub fn judge(plan: Plan, load: Load, window: Int) -> Verdict {
   :fits
 }
 
+// Tests moving a load that's booked for the day `booked_for`, against its keeping that day. The
+// plan leaves the load out.
+pub fn judge_move(plan: Plan, load: Load, booked_for: Int) -> Verdict {
+  spec spills = spills_from(plan, load, 0)
+  spec hurts = any day in 0..plan.flows.size { added_shortage(plan, load, booked_for, day) > 0 }
+  spec helps = any day in 0..plan.flows.size { added_shortage(plan, load, booked_for, day) < 0 }
+
+  claim (result is :overflows(_, _)) == spills
+  claim (result is :causes_shortage(_, _)) == (hurts and not spills)
+  claim (result is :prevents_shortage(_, _)) == (helps and not spills)
+  claim (result is :makes_no_difference) == (not hurts and not helps and not spills)
+
+  claim if result is :causes_shortage(first, liters) | :prevents_shortage(first, liters) {
+    first < plan.flows.size
+      and added_shortage(plan, load, booked_for, first) != 0
+      and every day in 0..first { added_shortage(plan, load, booked_for, day) == 0 }
+      and liters == range_list(0, plan.flows.size)
+        .sum(day => added_shortage(plan, load, booked_for, day).abs())
+  }
+
+  alone = judge(plan, load, 0)
+  if alone is :overflows(_, _) { return alone }
+
+  proof only_a_later_day_hurts(plan, load, booked_for)
+  (kept, moved) = (plan.levels(Load { ..load, day: booked_for }), plan.levels(load))
+  (earlier, later) = (min(booked_for, load.day), max(booked_for, load.day))
+  differences = List.filled_by(kept.size, day => {
+    if earlier <= day < later { (moved[day].short - kept[day].short).abs() } else { 0 }
+  })
+
+  first = differences.find_where(liters => liters > 0) else return :makes_no_difference
+  if load.day > booked_for { return :causes_shortage(first, differences.sum()) }
+  :prevents_shortage(first, differences.sum())
+}
+
 // The largest load that would fit on each day. It has to fit under the brim that day, and whatever
 // that day's shortage doesn't use up has to fit on the next one.
 pub fn room(plan: Plan) -> List<Int> {
@@ -123,4 +164,12 @@ pub spec fn added_spill(plan: Plan, load: Load, day: Int) -> Int {
 pub spec fn relief(plan: Plan, load: Load, window: Int, day: Int) -> Int {
   if not (0 <= day < plan.flows.size and (day < window or day == load.day)) { return 0 }
   shortage(plan, no_load, day) - shortage(plan, load, day)
+}
+
+// What moving the load adds to a day's shortage, if that day is from the earlier of its two dates
+// up to the day before the later one.
+pub spec fn added_shortage(plan: Plan, load: Load, booked_for: Int, day: Int) -> Int {
+  if not (0 <= day < plan.flows.size) { return 0 }
+  if not (booked_for <= day < load.day or load.day <= day < booked_for) { return 0 }
+  shortage(plan, load, day) - shortage(plan, Load { day: booked_for, liters: load.liters }, day)
 }

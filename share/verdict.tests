@@ -35,6 +35,20 @@ test "a load isn't blamed for an overflow if it's used up before then" {
   expect judge(plan, Load { day: 0, liters: 21 }, 2) == :overflows(1, 1)
 }
 
+test "a move is compared from the earlier day up to the day before the later one" {
+  plan = plan_of(15, [(0, 10), (0, 10), (0, 10), (0, 10), (0, 10)])
+  expect judge_move(plan, Load { day: 1, liters: 20 }, 0) == :makes_no_difference
+  expect judge_move(plan, Load { day: 3, liters: 20 }, 0) == :causes_shortage(1, 15)
+  expect judge_move(plan, Load { day: 4, liters: 20 }, 2) == :causes_shortage(2, 20)
+  expect judge_move(plan, Load { day: 1, liters: 20 }, 3) == :prevents_shortage(1, 15)
+}
+
+test "a move that would overflow is marked so, whatever it does to a shortage" {
+  plan = plan_of(0, [(0, 10), (90, 10)])
+  expect judge_move(plan, Load { day: 1, liters: 20 }, 0) == :overflows(1, 10)
+  expect judge_move(plan, Load { day: 0, liters: 21 }, 1) == :overflows(1, 1)
+}
+
 type Little = Int where 0 <= it <= 100
 
 test "a load overflows just when it's larger than its day's room" (

@@ -20,6 +20,9 @@ pub fn verdict_text(verdict: Verdict, outlook: Outlook) -> Text {
     :prevents_shortage(day, liters) =>
       "Covers {liters_text(liters)} from {day_text(outlook.date(day))}"
     :fits => "Covers no shortage in the next {outlook.window} days"
+    :causes_shortage(day, liters) =>
+      "Leaves {liters_text(liters)} short from {day_text(outlook.date(day))}"
+    :makes_no_difference => "Changes no shortage between the two dates"
     :overflows(day, liters) => "Spills {liters_text(liters)} from {day_text(outlook.date(day))}"
   }
 }

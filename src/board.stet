@@ -25,6 +25,7 @@ pub data Card {
   hauler: Text,
   note: Text,
   verdict: Verdict?,
+  booked_for: Date?,  // the date that another is marked against, unless that has passed
   proposal_verdict: Verdict?,
   actions: List<Action>,
 }
@@ -64,6 +65,7 @@ fn card_for(db: State, visible: Visible, outlook: Outlook, now: Moment) -> Card 
     hauler: account.name_of(db, offer.hauler_id),
     note: quote.note,
     verdict: if offer.fills_tank() { none } else { outlook.verdict(offer.day, offer.liters) },
+    booked_for: offer.booked_for(outlook.today),
     proposal_verdict: judge_proposal(db, visible, now),
     actions: Action.all.filter(action => {
       action.party == party and offer.refusal(action, outlook.today) is none
@@ -72,9 +74,20 @@ fn card_for(db: State, visible: Visible, outlook: Outlook, now: Moment) -> Card 
 }
 
 fn judge_proposal(db: State, visible: Visible, now: Moment) -> Verdict? {
-  day = try visible.offer.proposed_day
-  others = projection.outlook(db, try db.plant, now, without: visible.id)
-  others.verdict(day, visible.offer.liters)
+  claim if db.offers.row(visible.id) == visible.offer and is_reassuring(result) {
+    not move_adds_shortage(db, visible.id, now)
+  }
+
+  Visible { id, offer, .. } = visible
+  (day, plant) = (try offer.proposed_day, try db.plant)
+  others = projection.outlook(db, plant, now, without: id)
+  booked_for = offer.booked_for(others.today)
+  verdict = try others.verdict(day, offer.liters, booked_for: booked_for)
+  proof if db.offers.row(id) == offer and booked_for is not none {
+    projection.finds_every_added_shortage(others, db, plant, id, offer, day)
+  }
+
+  verdict
 }
 
 spec fn is_reassuring(verdict: Verdict?) -> Bool {

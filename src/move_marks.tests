@@ -1,6 +1,7 @@
 // How a proposed date is marked, in the calendar and on the cards.
 import test_tabs { BrowserTab, css }
 import server/scenarios { TestClient, wait }
+import ../share/verdict { Mark }
 import ./account { joined }
 import ./hauling { offered }
 import ./main { play }
@@ -33,6 +34,7 @@ test "moving a booked load past a shortage is warned of, and can still be agreed
     expect days_marked(office, "Overflows") == ["1 Mar"]
     expect days_marked(office, "Fits") == ["2", "3", "4", "5"] and office.is_disabled("Thu 4 Mar")
     expect days_marked(office, "Causes a shortage") == office.texts(css(".day b"))[5..]
+    expect office.texts(css(".key .badge")) == Mark.all.map(mark => Text(mark.label))
     office.click("Wed 10 Mar")
     office.click("Send proposal")
     expect proposal_mark(planner, ann)
@@ -54,11 +56,33 @@ test "a booked load's move is marked against its keeping its date" {
   })
 }
 
+test "a move's shortage counts even if it's after the planning window" {
+  play(() => {
+    (planner, ann) = (open_plant(), joined("ann"))
+    _ = proposed(planner, booked(planner, ann, 20, 60_000), 23)
+    expect proposal_mark(planner, ann)
+      == ["Causes a shortage", "Leaves 30,000 L short from Sat 20 Mar"]
+  })
+}
+
+test "a move that changes no shortage fits" {
+  play(() => {
+    (planner, ann) = (open_plant(), joined("ann"))
+    _ = proposed(planner, booked(planner, ann, 4, 60_000), each(2, 5))
+    expect proposal_mark(planner, ann) == ["Fits", "Changes no shortage between the two dates"]
+  })
+}
+
 test "a waiting offer's new date is marked against its never coming" {
   play(() => {
     (planner, ann) = (open_plant(), joined("ann"))
     _ = proposed(planner, offered(ann, 4, 60_000), 10)
     expect proposal_mark(planner, ann) == ["Prevents a shortage", "Covers 50,000 L from Wed 10 Mar"]
+    tab = planner.open_tab("/")
+    tab.click("With haulers (1)")
+    tab.click("Propose a date for 60,000 L on Thu 4 Mar")
+    expect days_marked(tab, "Prevents a shortage") == tab.texts(css(".day b"))[1..]
+    expect tab.texts(css(".key .badge")) == ["Prevents a shortage", "Fits", "Overflows"]
   })
 }
 

@@ -40,7 +40,7 @@ test "a booked load keeps its date until its hauler agrees, and isn't in its own
     (planner, ann) = (open_plant(), joined("ann"))
     deal = proposed(planner, booked(planner, ann, 3, 70_000), 4)
     expect deliveries(planner) == [0, 0, 70_000, 0]
-    expect cards(ann)[0].proposal_verdict == some(:prevents_shortage(4, 70_000))
+    expect cards(ann)[0].proposal_verdict == some(:makes_no_difference)
     ann.send(agreeing(deal))
     expect deliveries(planner) == [0, 0, 0, 70_000]
   })

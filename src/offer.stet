@@ -21,6 +21,11 @@ pub data Quote { price: Price, note: Note }
 
 pub fn Offer.fills_tank(self) -> Bool { @status is :accepted | :delivered }
 
+// Returns the load's day, if it's booked for today or later.
+pub fn Offer.booked_for(self, today: Date) -> Date? {
+  if @status is :accepted and @day >= today { @day } else { none }
+}
+
 // A proposal lapses once its day has passed.
 pub fn Offer.proposal(self, today: Date) -> Date? {
   day = try @proposed_day

@@ -61,6 +61,14 @@ pub fn PlainTank.book(edit self, load: PlainLoad) -> Bool {
   true
 }
 
+// How much shorter of water each day from today on is than in `other`, between two days.
+pub fn PlainTank.shorter_than(self, other: PlainTank, one_day: Int, another: Int) -> List<Int> {
+  (ours, theirs) = (@coming_days(), other.coming_days())
+  List.filled_by(max(one_day, another) - @today, ahead => {
+    if @today + ahead < min(one_day, another) { 0 } else { ours[ahead].short - theirs[ahead].short }
+  })
+}
+
 pub fn PlainTank.sign_for(edit self, id: Str) {
   for edit load in @loads {
     if load.id == id { load.is_signed_for = true }

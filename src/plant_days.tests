@@ -3,8 +3,9 @@
 import calls { Edit, Seen }
 import time { Date }
 import server/scenarios { TestClient, wait }
+import ../share/verdict { Verdict }
 import ./account { joined, signed_in }
-import ./board
+import ./board { Card }
 import ./deal { Deal }
 import ./gauge { NewReading }
 import ./hauling { NewOffer, cards }
@@ -78,9 +79,11 @@ type Run {
 
 fn date(day: Int) -> Date { march(1).plus_days(day) else panic("that's too far ahead") }
 
-fn Run.deal(self, id: Str) -> Deal {
-  (cards(@hauler).first_where(card => card.deal.id == id) else panic("it isn't listed")).deal
+fn Run.card(self, id: Str) -> Card {
+  cards(@hauler).first_where(card => card.deal.id == id) else panic("it isn't listed")
 }
+
+fn Run.deal(self, id: Str) -> Deal { @card(id).deal }
 
 fn Run.offer(self, day: Int, liters: Int) -> Text {
   load = NewOffer { day: date(day), liters, price: 1, note: "" }
@@ -101,8 +104,22 @@ fn Run.book(edit self, day: Int, liters: Int) {
 
 fn Run.move(edit self, load: PlainLoad, day: Int) {
   is_proposed = @planner.send(Server.moving.propose(Seen.of(@deal(load.id)), date(day))) succeeds
-  if is_proposed { @hauler.send(agreeing(@deal(load.id))) }
+  before = copy @model
   expect is_proposed == (day != load.day and @model.book(PlainLoad { ..load, day }))
+  if not is_proposed { return }
+
+  card = @card(load.id)
+  if before.loads.has(load) and load.day >= @model.today {
+    expect card.proposal_verdict == verdict_of(@model.shorter_than(before, load.day, day))
+  }
+
+  @hauler.send(agreeing(card.deal))
+}
+
+fn verdict_of(added_shortages: [Int]) -> Verdict {
+  first = added_shortages.find_where(liters => liters != 0) else return :makes_no_difference
+  total = added_shortages.sum()
+  if total > 0 { :causes_shortage(first, total) } else { :prevents_shortage(first, -total) }
 }
 
 fn Run.cancel(edit self, load: PlainLoad) {
@@ -244,5 +261,12 @@ test "late loads are left out, signed for and moved as in the plain model" with 
     :book(:today, :small), :book(:today, :medium), :book(:tomorrow, :medium), :next_day,
     :sign_for(0), :read_gauge(:low, 0, 0, false), :sign_for(0), :read_gauge(:low, 1, 1, false),
     :move(0, :tomorrow), :next_day, :next_day, :read_gauge(:high, 0, 1, true),
+  ])
+}
+
+test "a load that's moved back and forth is marked as in the plain model" with scenarios {
+  play_steps([
+    :read_gauge(:low, 0, 0, false), :book(:today, :medium), :move(0, :tomorrow), :move(0, :later),
+    :move(0, :today), :move(0, :last_bookable), :next_day, :move(0, :soon),
   ])
 }

@@ -19,6 +19,12 @@ pub fn outlook(db: State, plant: Plant, now: Moment, without: Str? = none) -> Ou
   claim result.today == plant.today(now) and result.window == plant.planning_days
   claim follows(result, records_of(db, plant).without(without))
 
+  // It even reaches the day of the load that's left out.
+  claim every (_, load) in db.offers.entries() {
+    load.status is not :accepted
+      or epoch_day(load.day) < epoch_day(result.today) + result.plan.flows.size
+  }
+
   today = plant.today(now)
   days = plant.reading.day.through(last_day(db, today))
   flows = days.map(day => flow_on(db, plant, day, without))

@@ -38,6 +38,17 @@ proof fn load_is_accounted_for(plan: Plan, load: Load, window: Int, days: Int) {
   }
 }
 
+// Between its two dates, the load has come by one of them and not by the other.
+proof fn only_a_later_day_hurts(plan: Plan, load: Load, booked_for: Int) {
+  claim every day in 0..plan.flows.size {
+    added = added_shortage(plan, load, booked_for, day)
+    if load.day > booked_for { added >= 0 } else { added <= 0 }
+  } by {
+    load_only_raises_the_level(plan, load, day)
+    load_only_raises_the_level(plan, Load { day: booked_for, liters: load.liters }, day)
+  }
+}
+
 // What the loop in `room` works out for a day.
 spec fn room_on(plan: Plan, day: Int) -> Int {
   require 0 <= day <= plan.flows.size

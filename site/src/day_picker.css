@@ -9,6 +9,7 @@ fieldset { display: grid; gap: 0.5rem; min-width: 0 }
 
 .prevents_shortage { background: var(--success-soft); color: var(--success) }
 .fits { background: var(--selected); color: var(--primary-text) }
+.causes_shortage { background: var(--warning-soft); color: var(--warning) }
 .overflows { background: var(--destructive-soft); color: var(--destructive) }
 .day:has(:checked) { background: var(--primary); color: var(--primary-foreground) }
 .overflows:has(:checked) { background: var(--destructive-fill); color: var(--destructive-foreground) }

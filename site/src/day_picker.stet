@@ -1,5 +1,6 @@
 // A calendar of the days that can be booked, each marked for a load of the given size. It's the
-// field `day` of the form that it's in.
+// field `day` of the form that it's in. If the load is `booked_for` a day, the others are marked
+// against that.
 import time { Date }
 import ../../share/outlook { Outlook, booking_days }
 import ../../share/units { Volume }
@@ -7,7 +8,13 @@ import ../../share/verdict { Mark, room }
 import ../../share/wording { day_text, liters_text, month_text, weekdays }
 import ./marks { MarkBadge, MarkIcon }
 
-pub view DayPicker(outlook: Outlook, liters: Volume?, must_fit: Bool = false, taken: Date? = none) {
+pub view DayPicker(
+  outlook: Outlook,
+  liters: Volume?,
+  must_fit: Bool = false,
+  taken: Date? = none,
+  booked_for: Date? = none,
+) {
   live rooms = room(outlook.plan)
 
   <fieldset name="day">
@@ -18,7 +25,11 @@ pub view DayPicker(outlook: Outlook, liters: Volume?, must_fit: Bool = false, ta
 
       // Keyed by date, so that the choice stays with its day when the days move up at midnight.
       for index, day in List.filled_by(booking_days, ahead => outlook.date(ahead)) key day {
-        mark = if liters is some(size) { outlook.verdict(day, size)?.mark() } else { none }
+        mark = if liters is some(size) {
+          outlook.verdict(day, size, booked_for: booked_for)?.mark()
+        } else {
+          none
+        }
         <DayChoice
           day={day}
           mark={mark}
@@ -29,7 +40,9 @@ pub view DayPicker(outlook: Outlook, liters: Volume?, must_fit: Bool = false, ta
       }
     </div>
     <div class="row key">
-      for mark in Mark.all key mark { <MarkBadge mark={mark}/> }
+      for mark in Mark.all.filter(it => it != :causes_shortage or booked_for is not none) key mark {
+        <MarkBadge mark={mark}/>
+      }
     </div>
   </fieldset>
 }

@@ -7,6 +7,7 @@ import ../../share/wording { verdict_text }
 pub table tone(mark: Mark) -> Literal {
   :prevents_shortage => "success"
   :fits              => "primary"
+  :causes_shortage   => "warning"
   :overflows         => "danger"
 }
 
@@ -14,6 +15,7 @@ pub view MarkIcon(mark: Mark) {
   match mark {
     :prevents_shortage => <Icon name={icons.shield_check}/>
     :fits => <Icon name={icons.check}/>
+    :causes_shortage => <Icon name={icons.droplet_off}/>
     :overflows => <Icon name={icons.triangle_alert}/>
   }
 }

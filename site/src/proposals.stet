@@ -49,7 +49,13 @@ view OtherDays(card: Card) {
   live others = Server.moving.outlook_without(card.deal.id)
 
   if @others is some(outlook) {
-    <DayPicker outlook={outlook} liters={card.deal.liters} must_fit={true} taken={card.deal.day}/>
+    <DayPicker
+      outlook={outlook}
+      liters={card.deal.liters}
+      must_fit={true}
+      taken={card.deal.day}
+      booked_for={card.booked_for}
+    />
   } else {
     <div class="skeleton" style.height="22rem"></div>
   }

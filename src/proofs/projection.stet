@@ -125,6 +125,64 @@ pub proof fn booked_load_has_room(db: State, plant: Plant, id: Str, load: Offer)
   fewer_loads_spill_no_more(saved, again)
 }
 
+// A move that adds to a shortage by the records also does in the outlook that leaves its load out.
+pub proof fn finds_every_added_shortage(
+  others: Outlook,
+  db: State,
+  plant: Plant,
+  id: Str,
+  load: Offer,
+  proposed: Date,
+) {
+  spec (saved, today) = (records_of(db, plant), epoch_day(others.today))
+  spec (from, to) = (epoch_day(load.day) - today, epoch_day(proposed) - today)
+
+  require db.offers.row(id) == load and load.status is :accepted
+  require follows(others, saved.without(id))
+  require 0 <= from < others.plan.flows.size and 0 <= to < others.plan.flows.size
+
+  claim every day in today + min(from, to)..today + max(from, to) {
+    verdict.added_shortage(others.plan, Load { day: to, liters: load.liters }, from, day - today)
+      == saved.without(id).plus(proposed, load.liters).shortage(day) - saved.shortage(day)
+  } by {
+    put_back_is_as_short(db, plant, id, load, day)
+    rest = saved.without(id)
+    has_the_shortage_with_a_load(others.plan, rest, today, proposed, load.liters, day - today)
+    has_the_shortage_with_a_load(others.plan, rest, today, load.day, load.liters, day - today)
+  }
+}
+
+proof fn has_the_shortage_with_a_load(
+  plan: Plan,
+  saved: Records,
+  first: Int,
+  date: Date,
+  liters: Volume,
+  days: Int,
+) {
+  require has_days_from(plan, saved, first) and 0 <= days < plan.flows.size
+  require first <= epoch_day(date) < first + plan.flows.size
+  claim forecast.shortage(plan, Load { day: epoch_day(date) - first, liters }, days)
+    == saved.plus(date, liters).shortage(first + days)
+
+  has_the_level_with_a_load(plan, saved, first, date, liters, days)
+  adds_one_load(saved, date, liters, first + days)
+}
+
+proof fn put_back_is_as_short(db: State, plant: Plant, id: Str, load: Offer, day: Int) {
+  require db.offers.row(id) == load and load.status is :accepted and day <= Int.max_value()
+
+  spec saved = records_of(db, plant)
+  spec again = saved.without(id).plus(load.day, load.liters)
+  claim again.shortage(day) == saved.shortage(day)
+
+  all_but_has_the_rest(db, id)
+  adds_up(db, saved.without(id).offers, id)
+  adds_one_load(saved.without(id), load.day, load.liters, day)
+  fewer_loads_leave_no_more(again, saved, day)
+  fewer_loads_leave_no_more(saved, again, day)
+}
+
 pub proof fn saving_adds_no_spill(
   after: State,
   before: State,

@@ -3,8 +3,9 @@ import test_tabs { BrowserTab, css }
 import server/scenarios { wait }
 import ./account { joined }
 import ./board { figures }
+import ./hauling { offered }
 import ./main { play }
-import ./planning { booked }
+import ./planning { accepting, booked }
 import ./tank { Setup, march, open_plant, sample_setup }
 
 with scenarios
@@ -54,6 +55,22 @@ test "a new routine doesn't change the water that has already been used" with te
     _ = planner.send(changing_week(5_000))
     expect figures(planner.open_tab("/"))[..3]
       == ["25,000 L", "25% full, last read Mon 1 Mar", "Mon 8 Mar"]
+  })
+}
+
+test "a new routine starts tomorrow, and today can still be changed by itself" with test_tabs {
+  play(() => {
+    (planner, ann) = (open_plant(), joined("ann"))
+    _ = planner.send(changing_week(30_000))
+    tab = planner.open_tab("/washing")
+    expect (row(tab, 1)[3], row(tab, 2)[3]) == ("10,000 L", "30,000 L")
+    expect tab.has_text(css("form"), "A new week starts tomorrow.")
+
+    deal = offered(ann, 2, 80_000)
+    expect planner.send(accepting(deal)) fails e
+      and e.message == "That load would overflow the tank by 15,000 L, starting on Tue 2 Mar."
+    _ = planner.send(changing_day(1, 30_000))
+    planner.send(accepting(deal))
   })
 }
 

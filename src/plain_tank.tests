@@ -82,7 +82,7 @@ pub fn PlainTank.read_gauge(edit self, level: Int, is_after_washing: Bool) {
 }
 
 pub fn PlainTank.set_routine(edit self, week: [Int]) {
-  for day in @today..calendar_days { @usual_needs[day] = week[day % 7] }
+  for day in @today + 1..calendar_days { @usual_needs[day] = week[day % 7] }
 }
 
 // A day that's given its usual amount follows the routine again.

@@ -116,16 +116,21 @@ pub State is saved_state.Stored {
       tx.keeps_rule("a new reading is today's, and a new size needs today's reading", same_past)
     proved require kept_same_past
 
-    same_past_washing = routines.all_changes(
-      before.routines,
+    same_past_washing = special_days.all_changes(
+      before.special_days,
       (day, _, _) => not before.has_passed(day, tx.now),
     )
-      and special_days.all_changes(
-        before.special_days,
-        (day, _, _) => not before.has_passed(day, tx.now),
-      )
     kept_same_past_washing = tx.keeps_rule("a past day's washing doesn't change", same_past_washing)
     proved require kept_same_past_washing
+
+    // Today's washing may be over, and only the plant's first routine has nothing to rewrite.
+    starts_later = routines.all_changes(before.routines, (day, _, _) => {
+      today = before.today(tx.now) else return true
+      day > today
+    })
+
+    kept_starts_later = tx.keeps_rule("a new routine starts after today", starts_later)
+    proved require kept_starts_later
 
     is_counted = plant_rules.counts_what_arrived(before.plant, after)
     tx.guard_rule("a reading has just the loads that are signed for", is_counted)

@@ -62,7 +62,7 @@ test "only a planner can set someone else's name" {
 
 test "only a planner changes the tank or the washing" {
   expect allowed(db => { db.plant = Plant { ..sample_plant, capacity: 200 } }) == ["pia"]
-  expect allowed(db => db.routines.put(monday, List.filled(7, 0))) == ["pia"]
+  expect allowed(db => db.routines.put(march(2), List.filled(7, 0))) == ["pia"]
   expect allowed(db => db.special_days.put(monday, SpecialDay { liters: 0, reason: "" })) == ["pia"]
 }
 
@@ -81,6 +81,12 @@ test "a past day's washing doesn't change" {
   expect allowed(db => db.routines.put(monday, List.filled(7, 0)), today: 2).is_empty()
   no_washing = SpecialDay { liters: 0, reason: "" }
   expect allowed(db => db.special_days.put(monday, no_washing), today: 2).is_empty()
+}
+
+test "a new routine starts after today" {
+  expect allowed(db => db.routines.put(march(3), List.filled(7, 0)), today: 2) == ["pia"]
+  expect allowed(db => db.routines.put(march(2), List.filled(7, 0)), today: 2).is_empty()
+  expect allowed(db => db.routines.remove(monday)).is_empty()
 }
 
 fn may_read_with(delivered_so_far: Size, status: Status) -> List<Text> {

@@ -51,7 +51,7 @@ The deal:
 - Today's load can be signed for by itself. An earlier day's is signed for by ticking it in the reading form, which its "Sign for" button opens. It keeps its date, and adds nothing to the level that's entered.
 - A reading says which of today's loads are in, which signs for them, and whether the washing is done. Only the rest of the day is then counted. A second reading that day starts with the washing as the first left it, and a planner can clear that if it was a mistake.
 - Between readings, the level is estimated, and loads are accepted against that estimate however old the reading is. Washing that's missed for lack of water isn't made up later.
-- A new weekly routine applies from today, and leaves single days that were changed as they are.
+- A new weekly routine starts tomorrow, and leaves single days that were changed as they are. Today can still be changed as a single day.
 - The tank's size can only be changed on a day when its level has been recorded.
 - A new time zone can't set the date back before a load that's been signed for. Recording the level first lets it through.
 - Disabling a hauler declines their waiting offers, and leaves their booked loads.

@@ -38,7 +38,7 @@ Proved for every mutation (src/state.stet), and checked again on every save:
 - A load from an earlier day is only signed for in a save whose reading is today's and names that load. That the level is kept as it was entered is only tested.
 - A load's size, price and hauler never change, no offer is erased, and one that's delivered, declined, withdrawn or canceled stays so.
 - Only a planner changes the tank or the washing, and the currency doesn't change once there's an offer.
-- A new reading is today's, a new size needs today's reading, and no routine or single day is set or removed for a day that has passed.
+- A new reading is today's, a new size needs today's reading, and no single day is set or removed once it has passed. After the plant's first routine, none is set or removed that starts today or earlier.
 
 Proved about what a hauler is sent (src/privacy.stet, src/access.stet, and the queries' own claims):
 - Their board and their month's list have only their own offers, and the events that are picked for their news are only about those. The lookup that mutations use refuses another's offer just as if it didn't exist.

@@ -270,3 +270,10 @@ test "a load that's moved back and forth is marked as in the plain model" with s
     :move(0, :today), :move(0, :last_bookable), :next_day, :move(0, :soon),
   ])
 }
+
+test "a routine that's saved twice in a day leaves that day as it was" with scenarios {
+  play_steps([
+    :set_routine([:heavy; 7]), :set_routine([:light; 7]), :next_day, :set_routine([:skipped; 7]),
+    :set_day(:today, :skipped), :next_day,
+  ])
+}

@@ -45,21 +45,21 @@ export query plan(_: Staff, db: State, now: Now) -> WashingPlan {
   WashingPlan { routine: latest_routine(db), days }
 }
 
-// The new routine applies from today on.
+// The new routine starts tomorrow, since today's washing may be over.
 export mutation set_routine(_: Staff, edit db: State, now: Now, change: Edit<Week>) -> Week {
   today = existing_plant(db).today(now)
   week = change.over(latest_routine(db))
 
-  // There's only a later one if a change of time zone has set the date back.
+  // It replaces any that hasn't started yet.
   for day in db.routines.all().keys() {
-    invariant every past: Date {
-      if past < today { db.routines.row(past) == (old db).routines.row(past) }
+    invariant every begun: Date {
+      if begun <= today { db.routines.row(begun) == (old db).routines.row(begun) }
     }
 
     if day > today { db.routines.remove(day) }
   }
 
-  db.routines.put(today, week)
+  db.routines.put(today.plus_days(1) else panic("the year is over 9999"), week)
   week
 }
 

@@ -54,7 +54,7 @@ test "a new routine doesn't change the water that has already been used" with te
     wait(48h)
     _ = planner.send(changing_week(5_000))
     expect figures(planner.open_tab("/"))[..3]
-      == ["25,000 L", "25% full, last read Mon 1 Mar", "Mon 8 Mar"]
+      == ["25,000 L", "25% full, last read Mon 1 Mar", "Sun 7 Mar"]
   })
 }
 
@@ -64,7 +64,7 @@ test "a new routine starts tomorrow, and today can still be changed by itself" w
     _ = planner.send(changing_week(30_000))
     tab = planner.open_tab("/washing")
     expect (row(tab, 1)[3], row(tab, 2)[3]) == ("10,000 L", "30,000 L")
-    expect tab.has_text(css("form"), "A new week starts tomorrow.")
+    expect tab.has_text(css("form"), "A new routine starts tomorrow.")
 
     deal = offered(ann, 2, 80_000)
     expect planner.send(accepting(deal)) fails e

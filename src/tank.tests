@@ -125,3 +125,20 @@ test "a new time zone doesn't take the plant back before its last reading" {
     expect planner.send(Server.board.current())?.outlook.today == march(1)
   })
 }
+
+test "a time zone that would set the date back waits for today's level" with test_tabs {
+  play(() => {
+    (planner, ann) = (open_plant(), joined("ann"))
+    deal = offered(ann, 1, 20_000)
+    wait(24h)
+    expect change_settings(planner, it => { it.zone = "Pacific/Honolulu" }) fails e
+      and e.message == "Record today's level on the board first."
+      and e.field == "zone"
+
+    read_gauge(planner, 35_000)
+    change_settings(planner, it => { it.zone = "Pacific/Honolulu" })
+    expect planner.send(Server.tank.settings()).zone == "Pacific/Honolulu"
+    expect planner.open_tab("/").is_visible("Delivery board for Tue 2 Mar")
+    expect planner.send(accepting(deal)) fails e and e.message == "That offer's date has passed."
+  })
+}

@@ -183,8 +183,7 @@ fn Run.today_in(self, hawaii: Bool) -> Int {
 fn Run.change_zone(edit self) {
   zone = if @is_in_hawaii { "UTC" } else { "Pacific/Honolulu" }
   is_saved = change_settings(@planner, it => { it.zone = zone }) succeeds
-  new_today = @today_in(not @is_in_hawaii)
-  expect is_saved == @model.loads.all(load => not load.is_signed_for or load.day <= new_today)
+  expect is_saved == (@today_in(not @is_in_hawaii) >= @model.today)
   if is_saved { @is_in_hawaii = not @is_in_hawaii }
 }
 

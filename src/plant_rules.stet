@@ -11,6 +11,11 @@ pub fn keeps_its_past(before: Plant?, after: Plant?, now: Moment) -> Bool {
   is_same_tank or changed.reading.day == previous.today(now)
 }
 
+pub fn keeps_its_date(before: Plant?, after: Plant?, now: Moment) -> Bool {
+  previous = before else return true
+  after is some(changed) and changed.today(now) >= previous.today(now)
+}
+
 // A new reading has in it just those of its day's loads that have been signed for.
 pub fn counts_what_arrived(before: Plant?, after: State) -> Bool {
   reading = after.plant?.reading else return true

@@ -116,6 +116,11 @@ pub State is saved_state.Stored {
       tx.keeps_rule("a new reading is today's, and a new size needs today's reading", same_past)
     proved require kept_same_past
 
+    // Every rule about what has passed or expired depends on this one.
+    same_or_later = plant_rules.keeps_its_date(before.plant, after.plant, tx.now)
+    kept_same_or_later = tx.keeps_rule("the plant's date never goes back", same_or_later)
+    proved require kept_same_or_later
+
     same_past_washing = special_days.all_changes(
       before.special_days,
       (day, _, _) => not before.has_passed(day, tx.now),

@@ -77,6 +77,15 @@ test "a new reading is today's, and a new size needs today's reading" {
   expect allowed(db => { db.plant = Plant { ..sample_plant, capacity: 200 } }, today: 2).is_empty()
 }
 
+// These edits are made at midnight in UTC, when it's still the day before in Hawaii.
+test "the plant's date never goes back" {
+  in_hawaii = Plant { ..sample_plant, zone: "Pacific/Honolulu" }
+  expect allowed(db => { db.plant = in_hawaii }, today: 2).is_empty()
+  expect allowed(db => { db.plant = in_hawaii }, today: 1) == ["pia"]
+  expect allowed(db => { db.plant = Plant { ..sample_plant, zone: "Asia/Tokyo" } }, today: 2)
+    == ["pia"]
+}
+
 test "a past day's washing doesn't change" {
   expect allowed(db => db.routines.put(monday, List.filled(7, 0)), today: 2).is_empty()
   no_washing = SpecialDay { liters: 0, reason: "" }

@@ -8,7 +8,6 @@ The brief is silent on these. Each says what the app does until the owner decide
 - **Does agreeing to a date book the load?** Yes. A proposal is the plant's word that it will take the load on that date, if it still fits when the hauler agrees.
 - **What if the tank is already set to overflow?** A higher reading, less washing or a smaller tank is a fact, so it's saved, and the board warns of the overflow. Another load is then refused only if it would add to what spills.
 - **Should joining need a planner's approval?** It doesn't. Each account's offers are limited, but the number of accounts isn't, so someone with many addresses could still bury the board or fill the server. They could also take a name that looks like a hauler's, with a Cyrillic А or a capital I for an l, and a card doesn't show the email address. share/joining.stet can close joining to all who aren't invited.
-- **Should a new time zone bring back what has expired?** It does, if it sets the date back. Yesterday's offers can be accepted again, even a disabled hauler's, and yesterday's booked loads can be withdrawn. The change could wait until both zones have the same date.
 - **May a hauler who is made a planner sign for their own load?** No. So once it's in the tank, they can't record a true level until another planner has signed for it.
 
 ## Rules that must always hold
@@ -34,6 +33,7 @@ The deal:
 - A booked load is never reopened. Only a booked load is canceled or signed for, and it's never signed for before its day.
 - A load that's delivered, declined, withdrawn or canceled stays that way.
 - The currency doesn't change once there's an offer.
+- No change of settings sets the plant's date back.
 
 ## Other rules that a user would notice
 - Water is in whole liters. A price is for the whole load, with up to two decimals.
@@ -53,6 +53,6 @@ The deal:
 - Between readings, the level is estimated, and loads are accepted against that estimate however old the reading is. Washing that's missed for lack of water isn't made up later.
 - A new weekly routine starts tomorrow, and leaves single days that were changed as they are. Today can still be changed as a single day.
 - The tank's size can only be changed on a day when its level has been recorded.
-- A new time zone can't set the date back before a load that's been signed for. Recording the level first lets it through.
+- A time zone that would set the plant's date back is refused until today's level has been recorded. It's then saved, and the date stays until that zone has caught up.
 - Disabling a hauler declines their waiting offers, and leaves their booked loads.
 - Nobody can choose a name that someone else has, so anyone can find out that a name is in use. Case, extra spaces and invisible characters don't make it another name, and it can't have a control character, such as a line break or one that reverses text.

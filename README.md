@@ -38,6 +38,7 @@ Proved for every mutation (src/state.stet), and checked again on every save:
 - A load from an earlier day is only signed for in a save whose reading is today's and names that load. That the level is kept as it was entered is only tested.
 - A load's size, price and hauler never change, no offer is erased, and one that's delivered, declined, withdrawn or canceled stays so.
 - Only a planner changes the tank or the washing, and the currency doesn't change once there's an offer.
+- No change sets the plant's date back.
 - A new reading is today's, a new size needs today's reading, and no single day is set or removed once it has passed. After the plant's first routine, none is set or removed that starts today or earlier.
 
 Proved about what a hauler is sent (src/privacy.stet, src/access.stet, and the queries' own claims):
@@ -49,7 +50,7 @@ Proved about what a hauler is sent (src/privacy.stet, src/access.stet, and the q
 Where the proofs stop:
 - They're about the level that's worked out from what planners enter. If the real tank is fuller, it can still overflow.
 - A late load holds no room until it's moved or signed for. Once a later day's reading has left it out, other loads can be accepted in its place, and it may not fit when it comes.
-- "Passed" and "expired" go by the plant's date at that moment, which a new time zone can set back.
+- "Passed" and "expired" go by the plant's date at that moment, which follows the server's clock.
 - They take the word of Stet's libraries for the store, for who is signed in and with what role, and for the date in a time zone. They say nothing of a call that panics, or of rows that another release saved.
 - That a reading has in it just those of its own day's loads that are signed for is checked on every save, and isn't proved. The same goes for who may set a name, and for the limit on a hauler's offers for one day.
 - That a mutation saves the amount or the date that was sent is only tested.

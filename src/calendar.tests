@@ -32,18 +32,18 @@ test "a form saves the day that was picked, or nothing if that day has passed" {
     (planner, ann) = (open_plant(), joined("ann"))
     (form, picked) = (each(Form.offer, Form.proposal), march(each(2, 3, 31)))
 
-    // The form opens on Tuesday 2 March: while it's still Monday in Hawaii, or just before
+    // The form opens on Tuesday 2 March: when it's already Wednesday in Kiribati, or just before
     // midnight.
-    goes_back = each(true, false)
-    wait(if goes_back { 24h } else { 38h + 55m })
+    changes_zone = each(true, false)
+    wait(if changes_zone { 26h } else { 38h + 55m })
     tab = opened(form, planner, ann)
     tab.click(day_text(picked))
-    if goes_back {
-      change_settings(planner, it => { it.zone = "Pacific/Honolulu" })
+    if changes_zone {
+      change_settings(planner, it => { it.zone = "Pacific/Kiritimati" })
     }
 
     wait(15m)
-    today = march(if goes_back { 1 } else { 3 })
+    today = march(3)
     expect tab.is_visible("Delivery board for {day_text(today)}")
 
     tab.click("Send {form.name}")

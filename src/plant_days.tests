@@ -248,7 +248,8 @@ test "the server agrees with the plain model after any run of changes" (steps: [
   play_steps(steps)
 }
 
-test "a load that's been signed for isn't counted again if the date is set back" with scenarios {
+test "a load that's been signed for isn't counted again in a time zone that's behind"
+    with scenarios {
   play_steps([
     :next_day, :book(:today, :medium), :sign_for(0), :change_zone, :read_gauge(:high, 0, 0, false),
     :change_zone,

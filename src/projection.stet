@@ -54,7 +54,8 @@ pub fn has_room(db: State, id: Str, day: Date, liters: Volume, now: Moment) -> B
   found.mark() != :overflows
 }
 
-// A booked load can be beyond the booking days if a change of time zone has set the date back.
+// A booked load can be beyond the booking days if an earlier release let a time zone set the date
+// back.
 fn last_day(db: State, today: Date) -> Date {
   claim epoch_day(result) >= epoch_day(today) + booking_days - 1
   claim every (_, load) in db.offers.entries() {

@@ -2,12 +2,14 @@
 import server/scenarios { TestClient, wait }
 import ./account { joined }
 import ./board
+import ./checks { check_room }
 import ./deal { Deal }
 import ./hauling { offered }
 import ./main { play }
 import ./moving { agreeing, proposed }
 import ./planning { accepting }
-import ./tank { open_plant }
+import ./plant { Reading }
+import ./tank { march, open_plant }
 
 type DaysAhead = Int where 0 <= it <= 6
 type Truckloads = Int where 1 <= it <= 16
@@ -57,4 +59,17 @@ test "a load is booked just when the tank would never be over its brim" (steps: 
     expect shown.outlook.plan.levels()[..10].map(level => Int(level.filled))
       == peaks(deliveries)[today..today + 10]
   })
+}
+
+test "a saved load that's beyond the booking days still counts" {
+  reading = Reading { day: march(1), liters: 45_000, is_after_washing: false }
+  var db = State {
+    plant: Plant { name: "Dry Lake", capacity: 100_000, zone: "UTC", currency: "USD", reading },
+  }
+
+  db.routines.put(march(1), List.filled(7, 0))
+  day = Date { year: 2027, month: 4, day: 12 }
+  db.offers.put("far", Offer { hauler_id: "ann", day, liters: 55_000, status: :accepted })
+  expect check_room(db, "new", march(1), 1, march(1).start_of_day()) fails e
+    and e.message.contains("Mon 12 Apr")
 }

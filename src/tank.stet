@@ -63,18 +63,14 @@ export mutation change(_: Staff, edit db: State, now: Now, edited: Edit<Settings
   }
 
   changed = Plant { name, capacity, planning_days, zone, currency, reading: plant.reading }
-  if zone != plant.zone { check_none_signed_for_after(db, changed.today(now)) }
-  db.plant = changed
-  wanted
-}
 
-// If the date were set back past a load that's in the tank, a reading would show its water, and it
-// would then be counted again on its own day. A reading today keeps the date from going back.
-fn check_none_signed_for_after(db: State, day: Date) {
-  later = db.offers.all_by(it => it.fills_on).after(day).values()
-  if later.any(load => load.status is :delivered) {
+  // An earlier date would revive what has expired. A reading today holds the date where it is.
+  if changed.today(now) < plant.today(now) {
     fail calls.invalid("Record today's level on the board first.", field: "zone")
   }
+
+  db.plant = changed
+  wanted
 }
 
 // With an older reading, the days since then would be worked out again for the wrong tank.

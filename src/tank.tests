@@ -1,9 +1,9 @@
-import test_tabs { css }
+import test_tabs { css, role }
 import server/scenarios { TestClient, wait }
 import ./account { joined, signed_in }
 import ./board { figures }
 import ./gauge { read_gauge }
-import ./hauling { NewOffer, cards, offered }
+import ./hauling { offered }
 import ./main { play }
 import ./planning { accepting }
 
@@ -106,18 +106,6 @@ test "a new size needs today's level, and the currency is fixed by the first off
   })
 }
 
-test "the last booked load still counts if a new time zone sets the date back" {
-  play(() => {
-    (planner, ann) = (open_plant(Setup { ..sample_setup, daily_need: 0 }), joined("ann"))
-    wait(24h)
-    day = Date { year: 2027, month: 4, day: 12 }
-    ann.send(Server.hauling.offer_load("USD", NewOffer { day, liters: 55_000, price: 1, note: "" }))
-    planner.send(accepting(cards(ann)[0].deal))
-    change_settings(planner, it => { it.zone = "Pacific/Honolulu" })
-    expect planner.send(accepting(offered(ann, 1, 1))) fails e and e.message.contains("Mon 12 Apr")
-  })
-}
-
 test "a new time zone doesn't take the plant back before its last reading" {
   play(() => {
     planner = open_plant()
@@ -131,14 +119,30 @@ test "a time zone that would set the date back waits for today's level" with tes
     (planner, ann) = (open_plant(), joined("ann"))
     deal = offered(ann, 1, 20_000)
     wait(24h)
-    expect change_settings(planner, it => { it.zone = "Pacific/Honolulu" }) fails e
-      and e.message == "Record today's level on the board first."
-      and e.field == "zone"
+    tab = planner.open_tab("/plant")
+    tab.type("Time zone", "Honolulu")
+    wait(1s)
+    tab.click(role(:option, "Pacific/Honolulu"))
+    tab.click("Save")
+    expect tab.is_visible("Record today's level on the board first.")
+    expect planner.send(Server.tank.settings()).zone == "UTC"
 
     read_gauge(planner, 35_000)
-    change_settings(planner, it => { it.zone = "Pacific/Honolulu" })
+    tab.click("Save")
     expect planner.send(Server.tank.settings()).zone == "Pacific/Honolulu"
     expect planner.open_tab("/").is_visible("Delivery board for Tue 2 Mar")
     expect planner.send(accepting(deal)) fails e and e.message == "That offer's date has passed."
+  })
+}
+
+test "a time zone that keeps the date or puts it forward needs no reading" {
+  play(() => {
+    planner = open_plant()
+    wait(26h)
+    change_settings(planner, it => { it.zone = "Pacific/Honolulu" })
+    expect planner.send(Server.board.current())?.outlook.today == march(2)
+    change_settings(planner, it => { it.zone = "Pacific/Kiritimati" })
+    expect planner.send(Server.board.current())?.outlook.today == march(3)
+    expect change_settings(planner, it => { it.zone = "UTC" }) fails e and e.field == "zone"
   })
 }

@@ -20,7 +20,9 @@ pub view RoutineForm(routine: Week) {
     }
   >
     <h2>"The usual week"</h2>
-    <p class="muted">"A new routine starts tomorrow. Today can be changed by itself, in the table below."</p>
+    <p class="muted">
+      "A new routine starts tomorrow. Today can be changed by itself, in the table below."
+    </p>
     <div class="week">
       for index, weekday in weekdays key index {
         <LitersField label={weekday} value={edit @draft[index]}/>

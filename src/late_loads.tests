@@ -8,6 +8,7 @@ import ./board { charted, figures }
 import ./gauge { NewReading, read_gauge }
 import ./hauling { cards, offered }
 import ./main { play }
+import ./moving { proposed }
 import ./people { invited }
 import ./planning { accepting, booked, latest }
 import ./tank { march, open_plant }
@@ -142,5 +143,19 @@ test "if two planners sign for a late load at once, the second's reading is refu
     replies = tasks.map_index(2, i => planners[i].post_call(Server.gauge.record(seen, reading)))
     expect replies.count(reply => reply.status() == 200) == 1
     expect replies.count(reply => reply.contains("changed_elsewhere")) == 1
+  })
+}
+
+test "the alert counts a late load while another date is proposed for it" {
+  play(() => {
+    (planner, ann) = (open_plant(), joined("ann"))
+    deal = booked(planner, ann, 1, 50_000)
+    wait(24h)
+    _ = proposed(planner, deal, 3)
+    tab = planner.open_tab("/")
+    expect tab.texts(css(".alert")) == ["Nobody has signed for 1 load from earlier days. Review"]
+    tab.click("Review")
+    expect tab.texts(css(".offer h3")) == ["50,000 L on Mon 1 Mar"]
+    expect ann.open_tab("/").count(css(".offer")) == 1
   })
 }

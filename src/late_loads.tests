@@ -3,6 +3,7 @@ import calls { Seen }
 import tasks
 import test_tabs { css }
 import server/scenarios { wait }
+import ../share/wording { day_text }
 import ./account { joined }
 import ./board { charted, figures }
 import ./gauge { NewReading, read_gauge }
@@ -157,5 +158,51 @@ test "the alert counts a late load while another date is proposed for it" {
     tab.click("Review")
     expect tab.texts(css(".offer h3")) == ["50,000 L on Mon 1 Mar"]
     expect ann.open_tab("/").count(css(".offer")) == 1
+  })
+}
+
+type Standing = waiting | booked | canceled
+
+// A load's day in March and any other that's proposed, as they're left on Monday the 1st.
+data DrawnLoad { standing: Standing, day: EarlyDay, proposed_day: EarlyDay? }
+
+type EarlyDay = Int where 1 <= it <= 4
+
+test "the alert counts just the booked loads whose day has passed, and Review shows them all" (
+  loads: [DrawnLoad; 6],
+  is_read: Bool,
+) {
+  set_time_limit(5m)
+  play(() => {
+    (planner, ann) = (open_plant(), joined("ann"))
+    var late = List<Text>()
+    for index, DrawnLoad { standing, day, proposed_day } in loads {
+      liters = index + 1
+      var deal = if standing is :waiting {
+        offered(ann, day, liters)
+      } else {
+        booked(planner, ann, day, liters)
+      }
+
+      if proposed_day is some(other) and other != day { deal = proposed(planner, deal, other) }
+      if standing is :canceled { planner.send(Server.planning.cancel(Seen.of(deal))) }
+      if standing is :booked and day < 3 { late.push("{liters} L on {day_text(march(day))}") }
+    }
+
+    wait(48h)
+    if is_read { read_gauge(planner, 25_000) }
+    tab = planner.open_tab("/")
+    if late.is_empty() {
+      expect tab.count(css(".alert")) == 0
+      return
+    }
+
+    expect tab.has_text(
+      css(".alert"),
+      "for {late.size.with_noun("load", "loads")} from earlier days",
+    )
+    tab.click("Review")
+    shown = tab.texts(css(".offer h3"))
+    expect late.all(heading => shown.has(heading))
   })
 }

@@ -49,6 +49,7 @@ The deal:
 - A hauler can withdraw a booked load until the end of its day, and the planners are then mailed.
 - A booked load is taken to have arrived on its day, until a planner cancels it or records a later day's level without it. It then stays booked, and its card says "Late, and not counted".
 - Today's load can be signed for by itself. An earlier day's is signed for by ticking it in the reading form, which its "Sign for" button opens. It keeps its date, and adds nothing to the level that's entered.
+- The planner's alert counts every booked load from an earlier day, and "Review" opens the Booked tab, which has them all. One that has a proposal is also under "With haulers".
 - A reading says which of today's loads are in, which signs for them, and whether the washing is done. Only the rest of the day is then counted. A second reading that day starts with the washing as the first left it, and a planner can clear that if it was a mistake.
 - Between readings, the level is estimated, and loads are accepted against that estimate however old the reading is. Washing that's missed for lack of water isn't made up later.
 - A new weekly routine starts tomorrow, and leaves single days that were changed as they are. Today can still be changed as a single day.

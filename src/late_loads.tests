@@ -157,6 +157,7 @@ test "the alert counts a late load while another date is proposed for it" {
     expect tab.texts(css(".alert")) == ["Nobody has signed for 1 load from earlier days. Review"]
     tab.click("Review")
     expect tab.texts(css(".offer h3")) == ["50,000 L on Mon 1 Mar"]
+    expect tab.texts(css("[role=tab]")) == ["To decide (0)", "With haulers (1)", "Booked (1)"]
     expect ann.open_tab("/").count(css(".offer")) == 1
   })
 }

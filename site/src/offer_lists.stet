@@ -1,4 +1,5 @@
 // The loads that are still in play, grouped by whose move it is.
+import time { Date }
 import widgets/tabs
 import ../../src/board { Board, Card }
 import ../../src/deal { Deal }
@@ -19,9 +20,18 @@ fn cards_in(lane: Lane, board: Board) -> List<Card> {
   board.cards.filter(card => lane_of(card.deal) == lane)
 }
 
+fn is_overdue(deal: Deal, today: Date) -> Bool { deal.stage is :booked and deal.day < today }
+
+// An overdue load stays under Booked while a date is proposed for it, so that one tab has them all.
+fn cards_in_tab(lane: Lane, board: Board) -> List<Card> {
+  board.cards.filter(card => {
+    lane_of(card.deal) == lane or (lane is :booked and is_overdue(card.deal, board.outlook.today))
+  })
+}
+
 pub view PlannerLists(board: Board) {
   var lane = Lane.undecided
-  live overdue = cards_in(:booked, board).count(card => card.deal.day < board.outlook.today)
+  live overdue = board.cards.count(card => is_overdue(card.deal, board.outlook.today))
 
   if @overdue > 0 {
     <div class="alert warning">
@@ -38,31 +48,29 @@ pub view PlannerLists(board: Board) {
     selected={@lane}
     on.select={@lane = value}
   >
-    view label(tab) { "{tab.title} ({cards_in(tab, board).size})" }
+    view label(tab) { "{tab.title} ({cards_in_tab(tab, board).size})" }
   </tabs.Tabs>
-  <tabs.Panel id="lanes"><Cards lane={@lane} board={board}/></tabs.Panel>
+  <tabs.Panel id="lanes"><Cards cards={cards_in_tab(@lane, board)} board={board} if_empty={@lane.if_empty}/></tabs.Panel>
 }
 
 // A hauler has few loads, so none is put behind a tab.
 pub view HaulerLists(board: Board) {
   if not cards_in(:proposed, board).is_empty() {
     <h2>"Needs your answer"</h2>
-    <Cards lane={:proposed} board={board}/>
+    <Cards cards={cards_in(:proposed, board)} board={board}/>
   }
   <h2>"Waiting for the plant"</h2>
-  <Cards lane={:undecided} board={board} if_empty="You have no offers waiting."/>
+  <Cards cards={cards_in(:undecided, board)} board={board} if_empty="You have no offers waiting."/>
   <h2>"Booked"</h2>
-  <Cards lane={:booked} board={board} if_empty="You have no settled deliveries coming up."/>
+  <Cards cards={cards_in(:booked, board)} board={board} if_empty="You have no settled deliveries coming up."/>
 }
 
-view Cards(lane: Lane, board: Board, if_empty: Str? = none) {
-  live cards = cards_in(lane, board)
-
-  if @cards.is_empty() {
-    <p class="empty">{if_empty else lane.if_empty}</p>
+view Cards(cards: List<Card>, board: Board, if_empty: Str = "") {
+  if cards.is_empty() {
+    <p class="empty">{if_empty}</p>
   } else {
     <ul class="offers" tabindex="-1">
-      for card in @cards key card.deal.id { <OfferCard card={card} board={board}/> }
+      for card in cards key card.deal.id { <OfferCard card={card} board={board}/> }
     </ul>
   }
 }

@@ -1,5 +1,5 @@
-// Both forms that have a calendar, left open while the plant's date changes.
-import test_tabs { BrowserTab }
+// Both forms that have a calendar.
+import test_tabs { BrowserTab, css }
 import server/scenarios { TestClient, wait }
 import ../share/wording { day_text }
 import ./account { joined }
@@ -50,5 +50,24 @@ test "a form saves the day that was picked, or nothing if that day has passed" {
     deal = cards(ann).first()?.deal
     saved = if form is :offer { deal?.day } else { deal?.proposed_day }
     expect saved == if picked < today { none } else { some(picked) }
+  })
+}
+
+// The days whose room figure is more than a pixel to one side of their date.
+fn crooked_days(tab: BrowserTab) -> List<Int> {
+  (dates, rooms) = (tab.bounding_boxes(css(".day b")), tab.bounding_boxes(css(".day span")))
+  List.filled_by(dates.size, index => index).filter(index => {
+    (date, room) = (dates[index], rooms[index])
+    (date.x + date.width / 2.0 - room.x - room.width / 2.0).abs() > 1.0
+  })
+}
+
+test "the room figures are centered under their dates before a size is typed" {
+  set_time_limit(2m)
+  play(() => {
+    _ = open_plant()
+    tab = joined("ann").open_tab("/")
+    tab.click("Offer a load")
+    expect crooked_days(tab).is_empty()
   })
 }

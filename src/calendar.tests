@@ -71,3 +71,20 @@ test "the room figures are centered under their dates before a size is typed" {
     expect crooked_days(tab).is_empty()
   })
 }
+
+test "each calendar's figures are centered, with marks or without, on a desk or a phone" {
+  set_time_limit(2m)
+  play(() => {
+    tab = opened(each(Form.offer, Form.proposal), open_plant(), joined("ann"))
+    for width in [1280, 360] {
+      tab.resize(width, 800)
+      expect crooked_days(tab).is_empty()
+      if tab.is_visible("Load size") {
+        for size in ["", "90000"] {
+          tab.type("Load size", size)
+          expect crooked_days(tab).is_empty()
+        }
+      }
+    }
+  })
+}

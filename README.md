@@ -12,7 +12,7 @@ A solar plant's delivery board. Haulers offer loads of washing water, and each o
 
 Open the address that it prints, sign in, and set up the plant. Anyone else who joins is a hauler, and `stet run` prints the code that it would mail them. An admin makes planners on the People screen, and admins can demote or disable each other. With no settings the server still starts, but nobody can set up the plant.
 
-`stet test` runs the tests, and `stet prove` the proofs. Run `stet accept` after changing a saved type. The tests and `--watch` need Node 22.15 or later.
+`stet test` runs the tests, and `stet prove` the proofs. Run `stet accept` after changing a saved type. The tests and `--watch` need Node 22.15 or later, and the tests of the calendar's layout need Chromium.
 
 ## What's proved, and what's only tested
 

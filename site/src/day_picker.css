@@ -2,9 +2,10 @@ fieldset { display: grid; gap: 0.5rem; min-width: 0 }
 .calendar { display: grid; grid-template-columns: repeat(7, minmax(0, 1fr)); gap: 3px; text-align: center }
 .calendar > small { color: var(--muted-foreground) }
 
-.day { position: relative; display: grid; justify-items: center; gap: 0; padding: 0.25rem 0; border-radius: 6px; background: var(--secondary); font-size: 0.8125rem; line-height: 1.3; white-space: nowrap }
+/* The look lays out a radio button's label in two columns, and a day needs one. */
+.day { position: relative; display: grid; grid-template-columns: minmax(0, 1fr); justify-items: center; gap: 0; padding: 0.25rem 0; border-radius: 6px; background: var(--secondary); font-size: 0.8125rem; line-height: 1.3; white-space: nowrap }
 .day input { position: absolute; inset: 0; width: 100%; height: 100%; margin: 0; opacity: 0; cursor: pointer }
-.day span { display: flex; align-items: center; justify-self: center; gap: 2px; font-size: 0.6875rem; font-weight: 400 }
+.day span { display: flex; align-items: center; gap: 2px; font-size: 0.6875rem; font-weight: 400 }
 .day :global(svg) { width: 0.75rem; height: 0.75rem }
 
 .prevents_shortage { background: var(--success-soft); color: var(--success) }

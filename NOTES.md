@@ -1,34 +1,27 @@
 # Notes
 
 ## Open questions
-The brief is silent on these. Each says what the app does until the owner decides otherwise.
-
-- **How far ahead does a shortage count?** The tank always runs dry in the end, so with no limit every load that fits would "prevent a shortage". It counts within the planning window, which is 14 days unless a planner changes it. A load that's dated after the window counts if its own day is short.
-- **May haulers see the tank?** They see its level, each day's washing and each day's total of booked water, so that they can offer useful dates. That also tells them when the plant is desperate. Anyone with an email address can join as a hauler.
-- **Does agreeing to a date book the load?** Yes. A proposal is the plant's word that it will take the load on that date, if it still fits when the hauler agrees.
-- **What if the tank is already set to overflow?** A higher reading, less washing or a smaller tank is a fact, so it's saved, and the board warns of the overflow. Another load is then refused only if it would add to what spills.
-- **Should joining need a planner's approval?** It doesn't. Each account's offers are limited, but the number of accounts isn't, so someone with many addresses could still bury the board or fill the server. They could also take a name that looks like a hauler's, with a Cyrillic А or a capital I for an l, and a card doesn't show the email address. share/joining.stet can close joining to all who aren't invited.
-- **May a hauler who is made a planner sign for their own load?** No. So once it's in the tank, they can't record a true level until another planner has signed for it.
+None.
 
 ## Rules that must always hold
 Who may do what:
 - A visitor sees nothing but the way to sign in or join.
-- A hauler sees the tank's coming days and their own offers. They never see another hauler's offer, note or price, or whose load is booked. That goes for mail too, by the role that they have when it's sent.
+- A hauler sees the tank's level, each day's washing, each day's total of booked water, and their own offers. They never see another hauler's offer, note or price, or whose load is booked. That goes for mail too, by the role that they have when it's sent.
 - Only a hauler makes an offer, in their own name, and only they can withdraw it.
-- A planner sees every offer. Only a planner accepts, declines or cancels a load, proposes a date, or confirms a delivery, and never for an offer of their own.
+- A planner sees every offer. Only a planner accepts, declines or cancels a load, proposes a date, or confirms a delivery, and never for an offer of their own. So a hauler who is made a planner needs another planner to sign for their load.
 - Only a planner changes the tank, its level or the washing plan.
 - An admin is a planner who also gives out roles.
 
 The water:
 - A day's deliveries go into the tank before that day's washing comes out.
-- No load is accepted if it would overflow the tank on its day or on any later one. The same goes for moving a booked load.
+- No load is accepted if it would overflow the tank on its day or on any later one. The same goes for moving a booked load. If the tank is already set to overflow, a load is refused only if it would add to what spills.
 - Only accepted and delivered loads count toward the level.
 - No load is offered, proposed or accepted for a day that has passed.
 - Moving a booked load that's due today or later is never marked "Prevents a shortage" or "Fits" if it adds to a shortage between its two dates.
 - A load from an earlier day is never signed for without a reading that has it in.
 
 The deal:
-- A load's date moves only when its hauler agrees, and only to the date that a planner proposed.
+- A load's date moves only when its hauler agrees, and only to the date that a planner proposed. Agreeing books the load, if it still fits.
 - A load is taken whole. Its size, its price and its hauler never change, and no offer is ever erased.
 - A booked load is never reopened. Only a booked load is canceled or signed for, and it's never signed for before its day.
 - A load that's delivered, declined, withdrawn or canceled stays that way.
@@ -36,6 +29,7 @@ The deal:
 - No change of settings sets the plant's date back.
 
 ## Other rules that a user would notice
+- Anyone with an email address can join as a hauler, with no planner's approval and no limit on the number of accounts.
 - Water is in whole liters. A price is for the whole load, with up to two decimals.
 - "Today" is in the plant's time zone, and is never before the last reading.
 - A load can be dated up to six weeks ahead, counting today.
@@ -43,8 +37,8 @@ The deal:
 - A hauler can have 50 offers waiting. To change one, they withdraw it and offer again. They can't offer for a day on which 200 of theirs are waiting or withdrawn.
 - An offer expires after its day, unless a later date is proposed, which its hauler can then only agree to or withdraw from. A proposal lapses after its own day.
 - A date can only be proposed if the load fits then. A proposal holds no room, and a booked load keeps its old date until the hauler agrees.
+- A waiting offer, or a booked load whose day has passed, is marked against its never coming. A shortage then counts within the planning window, which is 14 days unless a planner changes it, or on the load's own day.
 - A booked load's move is marked against its keeping its date. "Overflows" comes first. Otherwise the days from the earlier date up to the day before the later one are compared, whatever the planning window: more shortage is "Causes a shortage", less is "Prevents a shortage", and the same is "Fits". The card gives the first day that differs and the total liters. "Causes a shortage" refuses nothing.
-- A waiting offer, or a booked load whose day has passed, is marked against its never coming.
 - If a shortage is covered while a planner is accepting a load for it, they're told, and can accept again.
 - A hauler can withdraw a booked load until the end of its day, and the planners are then mailed.
 - A booked load is taken to have arrived on its day, until a planner cancels it or records a later day's level without it. It then stays booked, and its card says "Late, and not counted".
@@ -52,8 +46,9 @@ The deal:
 - The planner's alert counts every booked load from an earlier day, and "Review" opens the Booked tab, which has them all. One that has a proposal is also under "With haulers".
 - A reading says which of today's loads are in, which signs for them, and whether the washing is done. Only the rest of the day is then counted. A second reading that day starts with the washing as the first left it, and a planner can clear that if it was a mistake.
 - Between readings, the level is estimated, and loads are accepted against that estimate however old the reading is. Washing that's missed for lack of water isn't made up later.
+- A higher reading, less washing or a smaller tank is saved even if the booked loads would then overflow, and the board warns of it.
 - A new weekly routine starts tomorrow, and leaves single days that were changed as they are. Today can still be changed as a single day.
 - The tank's size can only be changed on a day when its level has been recorded.
 - A time zone that would set the plant's date back is refused until today's level has been recorded. It's then saved, and the date stays until that zone has caught up.
 - Disabling a hauler declines their waiting offers, and leaves their booked loads.
-- Nobody can choose a name that someone else has, so anyone can find out that a name is in use. Case, extra spaces and invisible characters don't make it another name, and it can't have a control character, such as a line break or one that reverses text.
+- Nobody can choose a name that someone else has, so anyone can find out that a name is in use. Case, extra spaces and invisible characters don't make it another name, and it can't have a control character, such as a line break or one that reverses text. A look-alike letter, such as a Cyrillic А, does make it another name.

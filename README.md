@@ -21,7 +21,7 @@ Proved for any tank, deliveries and washing (share/forecast.stet and share/verdi
 - A load is marked as overflowing exactly when it would add to what spills on some day. Any other load never takes a day that was within the brim over it.
 - An offer that fits is marked as preventing a shortage exactly when it lessens one within the planning window or on its own day. That's compared with its never coming.
 - The day that comes with an offer's mark is the first that the load spills or helps on, and the liters are all that it spills, or all that it covers within the window and on its own day. That's never a day before the load comes, or more than it brings.
-- A booked load's move that doesn't overflow is marked as causing a shortage exactly when it adds to one, and as preventing one exactly when it lessens one. That's compared with its keeping its date, from the earlier date up to the day before the later one, and says nothing of the days after those. The day is the first of them that differs, and the liters are the whole difference.
+- A booked load's move overflows just as an offer would. One that doesn't is marked as causing a shortage exactly when it adds to one, and as preventing one exactly when it lessens one. That's compared with its keeping its date, from the earlier date up to the day before the later one, and says nothing of the days after those. The day is the first of them that differs, and the liters are the whole difference.
 - A day's room is exactly the largest load that wouldn't overflow.
 
 Proved about the water, by what src/records.stet says that the saved rows mean:

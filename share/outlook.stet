@@ -22,11 +22,16 @@ pub fn Outlook.load(self, day: Date, liters: Liters) -> Load {
   Load { day: time.days_between(@today, day), liters }
 }
 
-// Returns none for a day that has passed, or is too far ahead. With `booked_for`, the load is
-// compared with its keeping that date, and otherwise with its never coming.
-pub fn Outlook.verdict(self, day: Date, liters: Liters, booked_for: Date? = none) -> Verdict? {
+// Returns none for a day that has passed, or is too far ahead.
+pub fn Outlook.verdict(self, day: Date, liters: Liters) -> Verdict? {
+  load = @load(day, liters)
+  if 0 <= load.day < booking_days { judge(@plan, load, @window) } else { none }
+}
+
+// The same, but a load that's `booked_for` a date is compared with its keeping that one.
+pub fn Outlook.move_verdict(self, day: Date, liters: Liters, booked_for: Date?) -> Verdict? {
+  kept = booked_for else return @verdict(day, liters)
   load = @load(day, liters)
   if not (0 <= load.day < booking_days) { return none }
-  kept = booked_for else return judge(@plan, load, @window)
   judge_move(@plan, load, time.days_between(@today, kept))
 }

@@ -98,6 +98,7 @@ pub fn judge_move(plan: Plan, load: Load, booked_for: Int) -> Verdict {
   claim (result is :causes_shortage(_, _)) == (hurts and not spills)
   claim (result is :prevents_shortage(_, _)) == (helps and not spills)
   claim (result is :makes_no_difference) == (not hurts and not helps and not spills)
+  claim if spills { result == judge(plan, load, 0) }
 
   claim if result is :causes_shortage(first, liters) | :prevents_shortage(first, liters) {
     first < plan.flows.size

@@ -82,7 +82,7 @@ fn judge_proposal(db: State, visible: Visible, now: Moment) -> Verdict? {
   (day, plant) = (try offer.proposed_day, try db.plant)
   others = projection.outlook(db, plant, now, without: id)
   booked_for = offer.booked_for(others.today)
-  verdict = try others.verdict(day, offer.liters, booked_for: booked_for)
+  verdict = try others.move_verdict(day, offer.liters, booked_for)
   proof if db.offers.row(id) == offer and booked_for is not none {
     projection.finds_every_added_shortage(others, db, plant, id, offer, day)
   }

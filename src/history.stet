@@ -20,6 +20,8 @@ pub fn save(edit db: State, edit tx: Tx, action: Action, id: Str, offer: Offer) 
     offer.status is :accepted and can_book(db, id, offer.day, offer.liters, tx.now)
   }
 
+  claim db.offers.row(id) == offer
+
   // The harm: whatever is done to a load, no more spills on any day than was already set to.
   claim spills_no_more(db, old db)
 

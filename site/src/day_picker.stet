@@ -26,7 +26,7 @@ pub view DayPicker(
       // Keyed by date, so that the choice stays with its day when the days move up at midnight.
       for index, day in List.filled_by(booking_days, ahead => outlook.date(ahead)) key day {
         mark = if liters is some(size) {
-          outlook.verdict(day, size, booked_for: booked_for)?.mark()
+          outlook.move_verdict(day, size, booked_for)?.mark()
         } else {
           none
         }

@@ -50,7 +50,9 @@ pub view PlannerLists(board: Board) {
   >
     view label(tab) { "{tab.title} ({cards_in_tab(tab, board).size})" }
   </tabs.Tabs>
-  <tabs.Panel id="lanes"><Cards cards={cards_in_tab(@lane, board)} board={board} if_empty={@lane.if_empty}/></tabs.Panel>
+  <tabs.Panel id="lanes">
+    <Cards cards={cards_in_tab(@lane, board)} board={board} if_empty={@lane.if_empty}/>
+  </tabs.Panel>
 }
 
 // A hauler has few loads, so none is put behind a tab.
@@ -62,7 +64,11 @@ pub view HaulerLists(board: Board) {
   <h2>"Waiting for the plant"</h2>
   <Cards cards={cards_in(:undecided, board)} board={board} if_empty="You have no offers waiting."/>
   <h2>"Booked"</h2>
-  <Cards cards={cards_in(:booked, board)} board={board} if_empty="You have no settled deliveries coming up."/>
+  <Cards
+    cards={cards_in(:booked, board)}
+    board={board}
+    if_empty="You have no settled deliveries coming up."
+  />
 }
 
 view Cards(cards: List<Card>, board: Board, if_empty: Str = "") {

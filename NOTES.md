@@ -1,7 +1,7 @@
 # Notes
 
 ## Open questions
-None.
+- Which shortage does a pick "cover"? The ticket doesn't say whether that stops at the planning window. It's taken to be what a card means by "Covers": the shortage within the window, or on a picked load's own day. The two only differ for a pick with a load after the window, which is never suggested.
 
 ## Rules that must always hold
 Who may do what:
@@ -10,6 +10,7 @@ Who may do what:
 - Only a hauler makes an offer, in their own name, and only they can withdraw it.
 - A planner sees every offer. Only a planner accepts, declines or cancels a load, proposes a date, or confirms a delivery, and never for an offer of their own. So a hauler who is made a planner needs another planner to sign for their load.
 - Only a planner changes the tank, its level or the washing plan.
+- Only a planner gets a suggestion or books a pick, and a hauler learns nothing of another's offers or prices from either.
 - An admin is a planner who also gives out roles.
 
 The water:
@@ -19,6 +20,9 @@ The water:
 - No load is offered, proposed or accepted for a day that has passed.
 - Moving a booked load that's due today or later is never marked "Prevents a shortage" or "Fits" if it adds to a shortage between its two dates.
 - A load from an earlier day is never signed for without a reading that has it in.
+- The reserve is never more than the tank's size.
+- A suggested set is allowed, and no allowed set is better. A set is allowed if it adds to no overflow on any day, inside the planning window or after it. The best has the least shortage in the window, then the least below the reserve, added up over the ends of the window's days, then the lowest price, and then the fewest loads.
+- A pick is booked whole or not at all, and booking it never adds to an overflow.
 
 The deal:
 - A load's date moves only when its hauler agrees, and only to the date that a planner proposed. Agreeing books the load, if it still fits.
@@ -40,6 +44,13 @@ The deal:
 - A waiting offer, or a booked load whose day has passed, is marked against its never coming. A shortage then counts within the planning window, which is 14 days unless a planner changes it, or on the load's own day.
 - A booked load's move is marked against its keeping its date. "Overflows" comes first. Otherwise the days from the earlier date up to the day before the later one are compared, whatever the planning window: more shortage is "Causes a shortage", less is "Prevents a shortage", and the same is "Fits". The card gives the first day that differs and the total liters. "Causes a shortage" refuses nothing.
 - If a shortage is covered while a planner is accepting a load for it, they're told, and can accept again.
+- The reserve is the water that should be left after each day's washing, and is 0 until a planner changes it. Everyone's chart draws one above 0. Washing still uses that water, and it changes no mark, no "Still needed", and nothing about what can be accepted.
+- A planner's pick is the offers that they have "Try" on for. It's kept in that tab until it's reloaded, and holds no room. A hauler tries one offer at a time.
+- An offer drops out of the pick once it's no longer waiting, or its own day has passed. One that's given a proposal stays in, on its own date.
+- The pick's summary gives its loads, liters and price, what would still be needed in the window and from which day, the first day in the window that would end below the reserve, and what it would add to an overflow and from which day.
+- A planner's "Try" leaves the screen where it is, so that they can go on picking. On a phone, the summary has a button for the chart.
+- "Suggest loads" replaces the pick, and books nothing. It chooses among the offers under "To decide" that are dated within the window, apart from the planner's own, each whole and on its own date. A tie goes the same way each time. If the best set is empty, the pick is emptied, and it says "No waiting offer would help."
+- "Accept all" books each load as an ordinary acceptance, with its own news and mail, and leaves other offers waiting. It books nothing, and says why, if an offer has changed since it was shown or isn't this planner's to accept, if together they would add to an overflow, or if together they now cover less shortage than was shown. In that last case, the planner can accept again.
 - A hauler can withdraw a booked load until the end of its day, and the planners are then mailed.
 - A booked load is taken to have arrived on its day, until a planner cancels it or records a later day's level without it. It then stays booked, and its card says "Late, and not counted".
 - Today's load can be signed for by itself. An earlier day's is signed for by ticking it in the reading form, which its "Sign for" button opens. It keeps its date, and adds nothing to the level that's entered.

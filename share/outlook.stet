@@ -11,7 +11,7 @@ pub const booking_days = 42
 pub type PlanningDays = Int where 3 <= it <= booking_days, "Choose from 3 to 42 days."
 
 // The plan starts today. It has all the booking days, and every load that's booked.
-pub data Outlook { today: Date, plan: Plan, window: PlanningDays }
+pub data Outlook { today: Date, plan: Plan, window: PlanningDays, reserve: Liters }
   where plan.flows.size >= booking_days
 
 pub fn Outlook.date(self, index: Int) -> Date {

@@ -29,7 +29,8 @@ pub data Plant {
   currency: Currency,
   planning_days: PlanningDays = 14,
   reading: Reading,
-} where reading.liters <= capacity
+  reserve: Liters = 0,  // what should be left after each day's washing
+} where reading.liters <= capacity and reserve <= capacity
 
 // The water that washing takes on each day of an ordinary week, from Monday on.
 pub type Week = List<Liters> where it.size == 7, "Enter an amount for each day of the week."

@@ -17,6 +17,7 @@ import ./state { State }
 // that may already be booked, leave it out by passing its id as `without`.
 pub fn outlook(db: State, plant: Plant, now: Moment, without: Str? = none) -> Outlook {
   claim result.today == plant.today(now) and result.window == plant.planning_days
+  claim result.reserve == plant.reserve
   claim follows(result, records_of(db, plant).without(without))
 
   // It even reaches the day of the load that's left out.
@@ -40,7 +41,7 @@ pub fn outlook(db: State, plant: Plant, now: Moment, without: Str? = none) -> Ou
     flows: since_reading.flows[days_past..],
   }
 
-  Outlook { today, plan, window: plant.planning_days }
+  Outlook { today, plan, window: plant.planning_days, reserve: plant.reserve }
 }
 
 // Whether the load `id` can be booked for `day`, beside all the others.

@@ -39,14 +39,15 @@ export mutation set_up(_: Staff, edit db: State, now: Now, setup: Setup) {
 pub data Settings {
   name: PlantName,
   capacity: Volume,
+  reserve: Liters,
   planning_days: PlanningDays,
   zone: Text?,
   currency: Currency,
 }
 
 fn Settings.new(plant: Plant) -> Settings {
-  Plant { name, capacity, planning_days, zone, currency, .. } = plant
-  Settings { name, capacity, planning_days, zone, currency }
+  Plant { name, capacity, reserve, planning_days, zone, currency, .. } = plant
+  Settings { name, capacity, reserve, planning_days, zone, currency }
 }
 
 export query settings(_: Staff, db: State) -> Settings { Settings(existing_plant(db)) }
@@ -54,15 +55,20 @@ export query settings(_: Staff, db: State) -> Settings { Settings(existing_plant
 export mutation change(_: Staff, edit db: State, now: Now, edited: Edit<Settings>) -> Settings {
   plant = existing_plant(db)
   wanted = edited.over(Settings(plant))
-  Settings { name, capacity, planning_days, currency, .. } = wanted
+  Settings { name, capacity, reserve, planning_days, currency, .. } = wanted
   zone = wanted.zone else ""
   _ = today_in(zone, now)
   if capacity != plant.capacity { check_new_size(plant, capacity, now) }
+  if reserve > capacity {
+    field = if reserve == plant.reserve { "capacity" } else { "reserve" }
+    fail calls.invalid("The reserve can't be more than the tank's size.", field: field)
+  }
+
   if currency != plant.currency and db.offers.size() > 0 {
     fail calls.invalid("Loads have already been priced in {plant.currency}.", field: "currency")
   }
 
-  changed = Plant { name, capacity, planning_days, zone, currency, reading: plant.reading }
+  changed = Plant { name, capacity, reserve, planning_days, zone, currency, reading: plant.reading }
 
   // An earlier date would revive what has expired. A reading today holds the date where it is.
   if changed.today(now) < plant.today(now) {

@@ -3,7 +3,7 @@ import server/scenarios { TestClient, wait }
 import ./account { joined, signed_in }
 import ./board { figures }
 import ./gauge { read_gauge }
-import ./hauling { offered }
+import ./hauling { cards, offered }
 import ./main { play }
 import ./planning { accepting }
 
@@ -144,5 +144,51 @@ test "a time zone that keeps the date or puts it forward needs no reading" {
     change_settings(planner, it => { it.zone = "Pacific/Kiritimati" })
     expect planner.send(Server.board.current())?.outlook.today == march(3)
     expect change_settings(planner, it => { it.zone = "UTC" }) fails e and e.field == "zone"
+  })
+}
+
+pub fn set_reserve(planner: TestClient, liters: Liters) {
+  change_settings(planner, it => { it.reserve = liters })
+}
+
+test "the reserve starts at 0, and is never more than the tank's size" {
+  play(() => {
+    planner = open_plant()
+    expect planner.send(Server.tank.settings()).reserve == 0
+    expect set_reserve(planner, 100_001) fails e
+      and e.field == "reserve"
+      and e.message == "The reserve can't be more than the tank's size."
+    set_reserve(planner, 100_000)
+    set_reserve(planner, 60_000)
+    expect change_settings(planner, it => { it.capacity = 50_000 }) fails e
+      and e.field == "capacity"
+
+    read_gauge(planner, 35_000)
+    change_settings(planner, it => { it.capacity = 60_000 })
+    expect planner.send(Server.tank.settings()).reserve == 60_000
+  })
+}
+
+test "everyone's chart draws the reserve, which changes no mark or figure" with test_tabs {
+  play(() => {
+    // The scale runs from 90,000 L down to 10,000 L short, so each percent is 1,000 L.
+    (planner, ann) = (open_plant(Setup { ..sample_setup, capacity: 90_000 }), joined("ann"))
+    _ = (offered(ann, 4, 60_000), offered(ann, 2, 60_000))
+    (office, cab) = (planner.open_tab("/"), ann.open_tab("/"))
+    (old_figures, old_cards) = (figures(cab), cards(planner))
+    expect cab.count(css(".reserve")) == 0
+
+    office.click("Plant")
+    office.type("Reserve", "20000")
+    office.click("Save")
+    office.click("Board")
+    wait(15s)
+    for tab in [office, cab] {
+      expect tab.texts(css(".reserve")) == ["Reserve 20,000 L"]
+      expect tab.attribute(css(".reserve"), "style") == "top: 70%;"
+      expect figures(tab) == old_figures
+    }
+
+    expect cards(planner) == old_cards
   })
 }

@@ -68,6 +68,11 @@ view Plot(outlook: Outlook, load: Load, day_count: Int) {
         </li>
       }
     </ol>
+    if outlook.reserve > 0 {
+      <div class="reserve" style.top="{@scale.y(outlook.reserve)}%">
+        <span>"Reserve {liters_text(outlook.reserve)}"</span>
+      </div>
+    }
   </div>
 }
 

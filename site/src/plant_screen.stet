@@ -26,6 +26,10 @@ view PlantScreen() at "/plant" in Shell {
     <Field label="Plant's name" value={edit @draft.name} required/>
     <LitersField label="Tank size" value={edit @draft.capacity}/>
     <div>
+      <LitersField label="Reserve" value={edit @draft.reserve}/>
+      <small class="muted">"The water that should be left after each day's washing."</small>
+    </div>
+    <div>
       <Field label="Days to plan ahead" type="number" value={edit @draft.planning_days} required/>
       <small class="muted">
         "A load prevents a shortage if it covers one within this many days."

@@ -50,6 +50,17 @@ pub fn Plan.levels(self, load: Load = no_load) -> List<Level> {
   levels
 }
 
+// The plan as it would be if these loads were booked too.
+pub fn Plan.plus(self, loads: [Load]) -> Plan {
+  flows = List.filled_by(@flows.size, day => Flow {
+    delivered: @flows[day].delivered
+      + loads.sum(load => if load.day == day { Int(load.liters) } else { 0 }),
+    needed: @flows[day].needed,
+  })
+
+  Plan { capacity: @capacity, opening: @opening, flows }
+}
+
 // ## What the claims mean
 // These say what happens in the tank without sharing any code with the functions above.
 

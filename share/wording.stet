@@ -1,6 +1,7 @@
 // How amounts and days are written, so that a refusal from the server matches the screen.
 import time { Date }
 import ./outlook { Outlook }
+import ./pick { Total }
 import ./verdict { Verdict }
 
 pub const weekdays: [Str; 7] = [
@@ -14,6 +15,10 @@ pub fn weekday_text(day: Date) -> Text { weekdays[day.weekday() - 1].first_bytes
 pub fn month_text(day: Date) -> Text { time.month_names[day.month - 1].first_bytes(3) }
 
 pub fn day_text(day: Date) -> Text { "{weekday_text(day)} {day.day} {month_text(day)}" }
+
+pub fn total_text(total: Total, outlook: Outlook) -> Text {
+  "{liters_text(total.liters)} from {day_text(outlook.date(total.from_day))}"
+}
 
 pub fn verdict_text(verdict: Verdict, outlook: Outlook) -> Text {
   match verdict {

@@ -19,6 +19,14 @@ dialog form > p { margin-block-end: 0 }
   .board { grid-template-columns: minmax(0, 1fr) 26rem }
   .outlook { position: sticky; top: 4.5rem }
 }
+/* In one column, the pick's summary stays in view beside the chart as well as the offers. */
+@media (width < 62rem) {
+  .board { display: flex; flex-direction: column; gap: 1rem; align-items: stretch }
+  .board > .loads { display: contents }
+}
+@media (height >= 30rem) {
+  :root:has(.pick) { scroll-padding-bottom: 15rem }
+}
 @media (width < 40rem) {
   .outlook .stats { grid-template-columns: repeat(3, minmax(0, 1fr)); gap: 0.75rem; font-size: 0.8125rem }
   .outlook .stats dd:first-of-type { font-size: 1.125rem }
@@ -26,6 +34,7 @@ dialog form > p { margin-block-end: 0 }
 .stats dd { text-wrap: balance }
 .totals { margin-block-end: 1.5rem }
 .offers { display: grid; gap: 0.75rem; margin: 0; padding: 0; list-style: none }
+.offer:has([aria-pressed=true]) { outline: 2px solid var(--trial); outline-offset: -2px }
 .actions { --gap: 0.375rem }
 .verdict { display: flex; flex-wrap: wrap; align-items: center; gap: 0.25rem 0.5rem; margin: 0; font-size: 0.8125rem }
 .proposal { --gap: 0.5rem; padding: 0.625rem 0.75rem; border-inline-start: 3px solid var(--drought); border-radius: 4px; background: var(--muted) }

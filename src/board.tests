@@ -85,6 +85,7 @@ test "an offer is tried on the chart, and isn't counted twice once it's accepted
     expect drawn(tab, 2, "trial-surface") == "0,55 0,10 10,20"
     expect drawn(tab, 2, "spill") == "0,10 0,0 9,0 9,10"
 
+    tab.click("Clear")
     tab.click("Try 30,000 L on Sat 20 Mar")
     with_load = "Sat 20 Mar: 30,000 L in, 10,000 L for washing, 20,000 L left"
     expect charted(tab, 20) == with_load and tab.count(css(".spill")) == 0

@@ -11,7 +11,7 @@ import ./offer_lists { HaulerLists, PlannerLists }
 import ./reading_form { ReadingDialog }
 import ./setup_form { SetupForm }
 import ./tank_summary { TankSummary }
-import ./trial { tried_deal }
+import ./trial { tried_cards }
 
 view BoardScreen() at "/" in Shell {
   live current = await Server.board.current()
@@ -52,9 +52,9 @@ view DeliveryBoard(board: Board, is_planner: Bool) {
   <div class="board">
     <div class="stack outlook">
       <TankSummary board={board}/>
-      <LevelChart outlook={board.outlook} trial={tried_deal(board)}/>
+      <LevelChart outlook={board.outlook} trials={tried_cards(board).map(card => card.deal)}/>
     </div>
-    <div class="stack">
+    <div class="stack loads">
       if is_planner { <PlannerLists board={board}/> } else { <HaulerLists board={board}/> }
       <NewsList/>
     </div>

@@ -1,18 +1,19 @@
 // The level, day by day. It jumps up with each morning's deliveries, and slopes down with the
 // washing.
-import ../../share/forecast { Level, Load, no_load }
+import ../../share/forecast { Level, Load }
 import ../../share/outlook { Outlook, booking_days }
-import ../../share/verdict { judge }
+import ../../share/pick { effect_of }
 import ../../share/wording { day_text, liters_text, weekday_text }
 import ../../src/deal { Deal }
 import ./chart_scale { Scale, gridlines }
 import ./offer_card { load_text }
+import ./trial { loads_of }
 
-// `trial` is an offer to draw on top of the booked loads.
-pub view LevelChart(outlook: Outlook, trial: Deal? = none) {
+// `trials` are offers to draw on top of the booked loads.
+pub view LevelChart(outlook: Outlook, trials: List<Deal>) {
   var shows_all = false
-  live load = if trial is some(deal) { outlook.load(deal.day, deal.liters) } else { no_load }
-  live day_count = if @shows_all { booking_days } else { days_to_show(outlook, @load) }
+  live loads = loads_of(trials, outlook)
+  live day_count = if @shows_all { booking_days } else { days_to_show(outlook, @loads) }
 
   <figure id="chart" class="card stack">
     <figcaption class="row">
@@ -24,32 +25,32 @@ pub view LevelChart(outlook: Outlook, trial: Deal? = none) {
         <button aria-pressed={@shows_all} on.click={@shows_all = true}>"6 weeks"</button>
       </div>
     </figcaption>
-    <Plot outlook={outlook} load={@load} day_count={@day_count}/>
+    <Plot outlook={outlook} loads={@loads} day_count={@day_count}/>
     <ul class="legend">
       <li class="key-water">"In the tank"</li>
       <li class="key-brim">"Full"</li>
       <li class="key-short">"Shortage"</li>
       <li class="key-spill">"Overflow"</li>
-      if trial is some(deal) { <li class="key-trial">"With {load_text(deal)}"</li> }
+      match trials {
+        [] => {}
+        [deal] => <li class="key-trial">"With {load_text(deal)}"</li>
+        else => <li class="key-trial">"With {trials.size} loads"</li>
+      }
     </ul>
   </figure>
 }
 
-// The planning window, stretched to show the load and the first day that it spills on.
-fn days_to_show(outlook: Outlook, load: Load) -> Int {
-  last = if judge(outlook.plan, load, outlook.window) is :overflows(day, _) {
-    day
-  } else {
-    load.day
-  }
-
-  max(outlook.window, last + 1)
+// The planning window, stretched to show the loads and the first day that they spill on.
+fn days_to_show(outlook: Outlook, loads: [Load]) -> Int {
+  last_load = loads.map(load => load.day).max() else 0
+  first_spill = effect_of(loads, outlook).added_overflow?.from_day else 0
+  max(outlook.window, max(last_load, first_spill) + 1)
 }
 
-view Plot(outlook: Outlook, load: Load, day_count: Int) {
+view Plot(outlook: Outlook, loads: List<Load>, day_count: Int) {
   live capacity = outlook.plan.capacity
   live booked: List<Level> = outlook.plan.levels()[..day_count]
-  live tried: List<Level> = outlook.plan.levels(load)[..day_count]
+  live tried: List<Level> = outlook.plan.plus(loads).levels()[..day_count]
   live scale = Scale.around(@capacity, @booked + @tried)
 
   <div class="plot" class.dense={day_count > 16}>

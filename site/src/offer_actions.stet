@@ -12,7 +12,7 @@ import ./proposals { ProposeButton }
 import ./reading_form { ReadingDialog }
 import ./trial { TryButton }
 
-pub view OfferActions(card: Card, today: Date) {
+pub view OfferActions(card: Card, today: Date, is_planner: Bool) {
   <div class="row actions">
     if card.actions.has(:accept) { <AcceptButton card={card}/> }
     if card.actions.has(:confirm_delivery) and card.deal.day < today {
@@ -51,7 +51,7 @@ pub view OfferActions(card: Card, today: Date) {
         on.yes={await Server.hauling.withdraw(value)}
       />
     }
-    if card.verdict is not none { <TryButton card={card}/> }
+    if card.verdict is not none { <TryButton card={card} is_planner={is_planner}/> }
   </div>
 }
 

@@ -8,7 +8,7 @@ import ./offer_actions { OfferActions }
 import ./prices { price_text, rate }
 import ./proposals { Proposal }
 
-pub view OfferCard(card: Card, board: Board) {
+pub view OfferCard(card: Card, board: Board, is_planner: Bool) {
   live deal = card.deal
 
   <li class="offer card" tabindex="-1">
@@ -26,7 +26,7 @@ pub view OfferCard(card: Card, board: Board) {
       <p><BookedBadge day={@deal.day} today={board.outlook.today} read_on={board.read_on}/></p>
     }
     <Proposal card={card} outlook={board.outlook}/>
-    <OfferActions card={card} today={board.outlook.today}/>
+    <OfferActions card={card} today={board.outlook.today} is_planner={is_planner}/>
   </li>
 }
 

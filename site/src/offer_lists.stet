@@ -4,6 +4,7 @@ import widgets/tabs
 import ../../src/board { Board, Card }
 import ../../src/deal { Deal }
 import ./offer_card { OfferCard }
+import ./pick_summary { PickSummary }
 
 table Lane  | title: Str     | if_empty: Str {
   undecided | "To decide"    | "No offers are waiting. New ones show up here as haulers make them."
@@ -51,8 +52,14 @@ pub view PlannerLists(board: Board) {
     view label(tab) { "{tab.title} ({cards_in_tab(tab, board).size})" }
   </tabs.Tabs>
   <tabs.Panel id="lanes">
-    <Cards cards={cards_in_tab(@lane, board)} board={board} if_empty={@lane.if_empty}/>
+    <Cards
+      cards={cards_in_tab(@lane, board)}
+      board={board}
+      if_empty={@lane.if_empty}
+      is_planner={true}
+    />
   </tabs.Panel>
+  <PickSummary board={board}/>
 }
 
 // A hauler has few loads, so none is put behind a tab.
@@ -71,12 +78,14 @@ pub view HaulerLists(board: Board) {
   />
 }
 
-view Cards(cards: List<Card>, board: Board, if_empty: Str = "") {
+view Cards(cards: List<Card>, board: Board, if_empty: Str = "", is_planner: Bool = false) {
   if cards.is_empty() {
     <p class="empty">{if_empty}</p>
   } else {
     <ul class="offers" tabindex="-1">
-      for card in cards key card.deal.id { <OfferCard card={card} board={board}/> }
+      for card in cards key card.deal.id {
+        <OfferCard card={card} board={board} is_planner={is_planner}/>
+      }
     </ul>
   }
 }

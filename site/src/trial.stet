@@ -1,18 +1,29 @@
-// Trying an offer on the chart, without booking it.
+// Trying offers on the chart, without booking them. Those that a planner is trying are their pick.
 import icons { Icon }
+import ../../share/forecast { Load }
+import ../../share/outlook { Outlook }
 import ../../src/board { Board, Card }
 import ../../src/deal { Deal }
 import ./offer_card { load_text }
 
-var tried_id: Text? = none
+var tried_ids = Set<Text>()
 
 // A load that has since been booked is already in the level, so it's no longer tried on top.
-pub fn tried_deal(board: Board) -> Deal? {
-  board.cards.first_where(card => card.deal.id == @tried_id and card.verdict is not none)?.deal
+pub fn tried_cards(board: Board) -> List<Card> {
+  board.cards.filter(card => @tried_ids.has(card.deal.id) and card.verdict is not none)
 }
 
-pub view TryButton(card: Card) {
-  live is_tried = card.deal.id == @tried_id
+pub fn loads_of(deals: [Deal], outlook: Outlook) -> List<Load> {
+  deals.map(deal => outlook.load(deal.day, deal.liters))
+}
+
+pub action try_only(ids: List<Text>) { @tried_ids = Set.of(ids) }
+
+pub action stop_trying(id: Text) { _ = @tried_ids.swap_remove(id) }
+
+// A planner stays among the offers, to go on picking. A hauler is taken to the chart.
+pub view TryButton(card: Card, is_planner: Bool) {
+  live is_tried = @tried_ids.has(card.deal.id)
 
   <button
     class="small ghost end"
@@ -20,8 +31,14 @@ pub view TryButton(card: Card) {
     aria-pressed={@is_tried}
     data-tip="See it on the chart"
     on.click={
-      @tried_id = if @is_tried { none } else { card.deal.id }
-      if @tried_id is not none { Window.scroll_into_view("chart") }
+      if @is_tried {
+        stop_trying(card.deal.id)
+      } else if is_planner {
+        _ = @tried_ids.add(card.deal.id)
+      } else {
+        try_only([card.deal.id])
+        Window.scroll_into_view("chart")
+      }
     }
   >
     <Icon name={icons.chart_area}/>"Try"

@@ -1,0 +1,73 @@
+// What a planner's pick comes to. It stays in view while they scroll through the offers.
+import icons { Icon }
+import ../../share/outlook { Outlook }
+import ../../share/pick { Effect, effect_of }
+import ../../share/units { Money }
+import ../../share/wording { day_text, liters_text, total_text }
+import ../../src/board { Board, Card }
+import ./offer_card { load_text }
+import ./prices { price_text }
+import ./trial { loads_of, tried_cards }
+
+pub view PickSummary(board: Board) {
+  live cards = tried_cards(board)
+  live deals = @cards.map(card => card.deal)
+  live effect = effect_of(loads_of(@deals, board.outlook), board.outlook)
+
+  if @deals.is_empty() { return }
+
+  <aside class="pick card stack" aria-label="Your pick">
+    <details>
+      <summary>
+        "{@deals.size.with_noun("load", "loads")}, {liters_text(@deals.sum(deal => Int(deal.liters)))}, "
+        {price_text(@deals.sum(deal => Money(deal.price)), board.currency)}
+      </summary>
+      <PickedLoads cards={@cards} currency={board.currency}/>
+    </details>
+    <Findings effect={@effect} outlook={board.outlook}/>
+    <div class="row">
+      <button on.click={trial.try_only([])}>"Clear"</button>
+      <button class="ghost end narrow-only" on.click={Window.scroll_into_view("chart")}>
+        <Icon name={icons.chart_area}/>"Chart"
+      </button>
+    </div>
+  </aside>
+}
+
+view PickedLoads(cards: List<Card>, currency: Str) {
+  <ul>
+    for card in cards key card.deal.id {
+      <li>
+        <div>
+          {load_text(card.deal)}
+          <small class="muted">"{price_text(card.deal.price, currency)} from {card.hauler}"</small>
+        </div>
+        <button
+          class="ghost icon"
+          aria-label="Leave out {load_text(card.deal)}"
+          on.click={trial.stop_trying(card.deal.id)}
+        >
+          <Icon name={icons.x}/>
+        </button>
+      </li>
+    }
+  </ul>
+}
+
+view Findings(effect: Effect, outlook: Outlook) {
+  <div class="findings" role="status">
+    if effect.added_overflow is some(spilled) {
+      <p class="status danger">"Overflows by {total_text(spilled, outlook)}"</p>
+    }
+    if effect.still_needed is some(needed) {
+      <p class="status warning">"Still needed: {total_text(needed, outlook)}"</p>
+    } else {
+      <p class="status success">"Nothing still needed in the next {outlook.window} days"</p>
+    }
+    if effect.below_reserve is some(day) {
+      <p class="status warning">"{day_text(outlook.date(day))} ends below the reserve"</p>
+    } else if outlook.reserve > 0 {
+      <p class="status success">"No day in the next {outlook.window} ends below the reserve"</p>
+    }
+  </div>
+}

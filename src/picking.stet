@@ -1,0 +1,1 @@
+// Choosing several loads at once.

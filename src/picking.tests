@@ -1,0 +1,159 @@
+import calls { Seen }
+import test_tabs { BrowserTab, css }
+import server/scenarios { TestClient, wait }
+import ../share/wording { day_text, liters_text }
+import ./account { joined }
+import ./board { charted, figures }
+import ./deal { Deal }
+import ./hauling { offered }
+import ./main { play }
+import ./moving { proposed }
+import ./people { invited }
+import ./planning { accepting, booked }
+import ./tank { open_plant, set_reserve }
+
+with scenarios, test_tabs
+
+// The sample plant, with five offers waiting.
+pub data Market {
+  planner: TestClient,
+  ann: TestClient,
+  bo: TestClient,
+  a: Deal,
+  b: Deal,
+  c: Deal,
+  d: Deal,
+  e: Deal,
+}
+
+pub fn open_market() -> Market {
+  (planner, ann, bo) = (open_plant(), joined("ann"), joined("bo"))
+  (a, b) = (offered(ann, 4, 60_000, 300), offered(bo, 5, 50_000, 270))
+  (c, d) = (offered(ann, 9, 45_000, 250), offered(bo, 10, 30_000, 140))
+  e = offered(bo, 11, 60_000, 330)
+  Market { planner, ann, bo, a, b, c, d, e }
+}
+
+fn try_label(deal: Deal) -> Text { "Try {liters_text(deal.liters)} on {day_text(deal.day)}" }
+
+pub fn toggle(tab: BrowserTab, deals: [Deal]) {
+  for deal in deals { tab.click(try_label(deal)) }
+}
+
+// The lines of the pick's summary.
+pub fn summary(tab: BrowserTab) -> List<Text> { tab.texts(css(".pick summary, .pick .status")) }
+
+// The cards that have "Try" on, by their letters.
+pub fn tried(tab: BrowserTab) -> Text {
+  letters = Map.of(
+    [("Thu 4", "A"), ("Fri 5", "B"), ("Tue 9", "C"), ("Wed 10", "D"), ("Thu 11", "E")],
+    ((day, letter)) => ("{day} Mar", letter),
+  )
+
+  tab.texts(css(".offer:has([aria-pressed=true]) h3"))
+    .map(title => letters.get(title.cut_text(" on ").1 else "") else "?")
+    .join("")
+}
+
+test "a planner tries several offers at once, and sees what they come to" {
+  play(() => {
+    Market { planner, a, b, d, .. } = open_market()
+    (tab, colleagues) = (planner.open_tab("/"), invited("pia", :planner).0.open_tab("/"))
+    expect summary(tab).is_empty()
+    toggle(tab, [a, b])
+    expect summary(tab) == [
+      "2 loads, 110,000 L, $570.00",
+      "Overflows by 15,000 L from Fri 5 Mar",
+      "Nothing still needed in the next 14 days",
+    ]
+
+    expect charted(tab, 5)
+      == "Fri 5 Mar: 50,000 L in, 15,000 L spilled, 10,000 L for washing, 90,000 L left"
+
+    toggle(tab, [b, d])
+    expect summary(tab) == ["2 loads, 90,000 L, $440.00", "Still needed: 5,000 L from Sun 14 Mar"]
+    expect charted(tab, 14) == "Sun 14 Mar: 10,000 L for washing, 5,000 L short"
+    expect tried(tab) == "AD" and tab.is_visible("With 2 loads") and figures(tab)[4] == "95,000 L"
+    wait(15s)
+    expect tried(colleagues) == "" and summary(colleagues).is_empty()
+
+    tab.click(css(".pick summary"))
+    expect tab.texts(css(".pick li small")) == ["$300.00 from ann", "$140.00 from bo"]
+    tab.click("Leave out 60,000 L on Thu 4 Mar")
+    expect summary(tab) == ["1 load, 30,000 L, $140.00", "Still needed: 65,000 L from Fri 5 Mar"]
+    tab.click("Clear")
+    expect tried(tab) == "" and summary(tab).is_empty() and tab.count(css(".trial")) == 0
+  })
+}
+
+test "the summary names the first day that ends below the reserve" {
+  play(() => {
+    Market { planner, a, c, .. } = open_market()
+    set_reserve(planner, 10_000)
+    tab = planner.open_tab("/")
+    toggle(tab, [a])
+    expect summary(tab).last() == "Wed 10 Mar ends below the reserve"
+    toggle(tab, [c])
+    expect summary(tab).last() == "No day in the next 14 ends below the reserve"
+  })
+}
+
+test "an offer drops out of the pick once it's no longer waiting" {
+  play(() => {
+    Market { planner, ann, a, b, c, d, e, .. } = open_market()
+    wait(86h + 50m)  // until just before the end of A's day
+    tab = planner.open_tab("/")
+    toggle(tab, [a, b, c, d, e])
+    ann.send(Server.hauling.withdraw(Seen.of(c)))
+    planner.send(Server.planning.decline(Seen.of(b)))
+    planner.send(accepting(d))
+    _ = proposed(planner, e, 12)
+    wait(15s)
+    expect summary(tab)[0] == "2 loads, 120,000 L, $630.00"
+    wait(15m)
+    expect summary(tab)[0] == "1 load, 60,000 L, $330.00"
+  })
+}
+
+test "the chart stretches to show the day that a pick overflows on" {
+  play(() => {
+    Market { planner, bo, a, e, .. } = open_market()
+    _ = booked(planner, bo, 16, 90_000)
+    tab = planner.open_tab("/")
+    toggle(tab, [a])
+    expect tab.count(css(".plot li")) == 14
+    toggle(tab, [e])
+    expect tab.count(css(".plot li")) == 16 and tab.count(css(".spill")) == 1
+  })
+}
+
+test "a hauler still tries one offer at a time" {
+  play(() => {
+    Market { ann, a, c, .. } = open_market()
+    tab = ann.open_tab("/")
+    toggle(tab, [a, c])
+    expect tried(tab) == "C" and summary(tab).is_empty()
+    expect charted(tab, 9) == "Tue 9 Mar: 45,000 L in, 10,000 L for washing, 35,000 L left"
+    toggle(tab, [c])
+    expect tab.count(css(".trial")) == 0
+  })
+}
+
+test "on a phone, the summary stays in view, clear of the nav and of the chart" {
+  set_time_limit(2m)
+  play(() => {
+    Market { planner, a, b, .. } = open_market()
+    set_reserve(planner, 20_000)
+    tab = planner.open_tab("/")
+    tab.resize(360, 700)
+    toggle(tab, [a, b])
+    (pick, nav) = (tab.bounding_box(css(".pick")), tab.bounding_box(css("nav")))
+    expect pick.y > 350.0 and pick.y + pick.height <= nav.y
+    expect not tab.overflows_horizontally(css("html"))
+
+    tab.click("Chart")
+    wait(1s)
+    plot = tab.bounding_box(css(".plot"))
+    expect plot.y >= 0.0 and plot.y + plot.height <= tab.bounding_box(css(".pick")).y
+  })
+}

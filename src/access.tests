@@ -11,6 +11,7 @@ import ./moving { agreeing, proposed }
 import ./people { invited }
 import ./planning { accepting, latest }
 import ./tank { march, open_plant }
+import ./picking
 
 // This fails if a user can see or change what's another's, or use what's only for planners. It
 // finds each export by itself. What the app is meant to share is listed here.
@@ -99,6 +100,7 @@ fn try_every_call(outsider: TestClient, deal: Deal) {
   seen = Seen.of(deal)
   for call in [
     accepting(deal),
+    Server.picking.accept_all(Seen.of([deal]), 0),
     Server.planning.decline(seen),
     Server.planning.confirm_delivery(seen),
     Server.planning.cancel(seen),
@@ -153,6 +155,7 @@ fn set_up_users(name: Str) -> Customer {
     staff: [copy admin, copy clerk],  // They may see every user's data.
     staff_only: [
       "/_calls/people/*",
+      "/_calls/picking/*",
       "/_calls/planning/*",
       "/_calls/tank/*",
       "/_calls/washing/*",

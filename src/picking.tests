@@ -1,11 +1,10 @@
-import calls { Seen }
+import calls { ExportCall }
+import tasks
 import test_tabs { BrowserTab, css }
-import server/scenarios { TestClient, wait }
-import ../share/wording { day_text, liters_text }
+import server/scenarios { Checkpoint, TestClient, checkpoint, wait }
 import ./account { joined }
 import ./board { charted, figures }
-import ./deal { Deal }
-import ./hauling { offered }
+import ./hauling { cards, offered }
 import ./main { play }
 import ./moving { proposed }
 import ./people { invited }
@@ -155,5 +154,171 @@ test "on a phone, the summary stays in view, clear of the nav and of the chart" 
     wait(1s)
     plot = tab.bounding_box(css(".plot"))
     expect plot.y >= 0.0 and plot.y + plot.height <= tab.bounding_box(css(".pick")).y
+  })
+}
+
+pub fn accepting_all(deals: List<Deal>, shown_cover: Int = 0) -> ExportCall<()> {
+  Server.picking.accept_all(Seen.of(deals), shown_cover)
+}
+
+pub fn waiting(user: TestClient) -> List<Deal> {
+  cards(user).map(card => card.deal).filter(deal => deal.stage is :offered)
+}
+
+// The first line of each mail to that person.
+pub fn mails(name: Str, since: Checkpoint) -> List<Text> {
+  since.outgoing_calls("MAIL {name}@example.com").map(message => Text(message.body.lines()[0]))
+}
+
+test "accepting all books each load with its own news and mail, and leaves the other offers" {
+  play(() => {
+    Market { planner, a, b, c, d, e, .. } = open_market()
+    (tab, since) = (planner.open_tab("/"), checkpoint())
+    toggle(tab, [a, b, c, a])
+    tab.click("Accept all")
+    expect tab.is_visible("Booked 2 loads.") and summary(tab).is_empty()
+    expect charted(tab, 14) == "Sun 14 Mar: 10,000 L for washing, 0 L left"
+    expect waiting(planner) == [a, d, e]
+
+    wait(1m)
+    (for_ann, for_bo) = (
+      "Admin booked 45,000 L from ann for Tue 9 Mar",
+      "Admin booked 50,000 L from bo for Fri 5 Mar",
+    )
+    expect planner.send(Server.history.latest()).map(news => news.text) == [for_ann, for_bo]
+    expect mails("ann", since) == ["{for_ann}."] and mails("bo", since) == ["{for_bo}."]
+  })
+}
+
+test "a pick that overflows is refused, though each load fits alone" {
+  play(() => {
+    Market { planner, a, b, c, d, e, .. } = open_market()
+    tab = planner.open_tab("/")
+    toggle(tab, [a, b])
+    tab.click("Accept all")
+    expect tab.has_text(
+      css("body"),
+      "Nothing was booked. The pick would overflow the tank by 15,000 L from Fri 5 Mar.",
+    )
+    expect waiting(planner) == [a, b, c, d, e] and tried(tab) == "AB"
+  })
+}
+
+test "a pick is refused if an offer was withdrawn after it was shown" {
+  play(() => {
+    Market { planner, ann, a, b, c, d, e, .. } = open_market()
+    (tab, since) = (planner.open_tab("/"), checkpoint())
+    toggle(tab, [b, c])
+    tab.set_network(:late_request(2s))
+    tab.click("Accept all")
+    ann.send(Server.hauling.withdraw(Seen.of(c)))
+    tab.set_network(:ok)
+    wait(5s)
+    expect tab.has_text(
+      css("body"),
+      "Nothing was booked, because of 45,000 L on Tue 9 Mar. The hauler has withdrawn that load.",
+    )
+
+    wait(1m)
+    expect waiting(planner) == [a, b, d, e] and since.outgoing_calls("MAIL").is_empty()
+    expect tried(tab) == "B"
+    tab.click("Accept all")
+    expect waiting(planner) == [a, d, e]
+  })
+}
+
+test "a planner whose pick has just lost an offer is stopped once, unless they've picked again" {
+  play(() => {
+    Market { planner, ann, b, c, d, .. } = open_market()
+    tab = planner.open_tab("/")
+    toggle(tab, [b, c])
+    ann.send(Server.hauling.withdraw(Seen.of(c)))
+    wait(15s)
+    if each(false, true) {
+      toggle(tab, [d])
+    } else {
+      tab.click("Accept all")
+      expect waiting(planner).has(b) and tried(tab) == "B"
+    }
+
+    tab.click("Accept all")
+    expect not waiting(planner).has(b)
+  })
+}
+
+test "a planner is told if their pick now covers less, and can accept again" {
+  play(() => {
+    Market { planner, bo, a, b, c, d, e, .. } = open_market()
+    (further, tab) = (offered(bo, 12, 20_000), invited("pia", :planner).0.open_tab("/"))
+    toggle(tab, [b, c])
+    tab.set_network(:late_request(2s))
+    tab.click("Accept all")
+    planner.send(accepting(further))
+    tab.set_network(:ok)
+    wait(5s)
+    expect tab.has_text(css("body"), "The pick now covers 75,000 L of shortage, and not 95,000 L.")
+    expect waiting(planner) == [a, b, c, d, e]
+    tab.click("Accept all")
+    expect waiting(planner) == [a, d, e]
+  })
+}
+
+test "a pick that covers more than was shown is booked" {
+  play(() => {
+    Market { planner, a, b, c, d, e, .. } = open_market()
+    expect planner.send(accepting_all([b, c], 95_001)) fails e1 and e1.kind is :invalid
+    planner.send(accepting_all([c, b], 94_999))
+    expect waiting(planner) == [a, d, e]
+  })
+}
+
+test "nothing is booked if an offer has changed, is there twice, or is the planner's own" {
+  play(() => {
+    Market { planner, b, c, d, .. } = open_market()
+    (cy, cy_id) = invited("cy")
+    own = offered(cy, 12, 1_000)
+    planner.send(Server.people.set_role(cy_id, :planner))
+    _ = proposed(planner, c, 8)
+    wait(1m)
+    (before, since) = (waiting(planner), checkpoint())
+
+    for changed in [c, Deal { ..d, price: 1 }] {
+      expect planner.send(accepting_all([b, changed])) fails e and e.code == "changed_elsewhere"
+    }
+
+    expect planner.send(accepting_all([d, d])) fails e
+      and e.message == "That load is already booked."
+    expect cy.send(accepting_all([b, own])) fails e
+      and e.message.ends_with("1,000 L on Fri 12 Mar. You can't decide on your own offer.")
+    wait(1m)
+    expect waiting(planner) == before and since.outgoing_calls("MAIL").is_empty()
+  })
+}
+
+test "planners race to book picks that don't fit together, and just one is booked whole" {
+  play(() => {
+    Market { planner, a, b, c, d, e, .. } = open_market()
+    planners = [planner, invited("pia", :planner).0]
+    picks: List<List<Deal>> = [[d, a], [c, b], [e, a]]
+    var winners = List<Int>()
+    simulate(only: [], () => {
+      replies = tasks.map_index(3, i => planners[i % 2].post_call(accepting_all(picks[i])))
+      winners = [0, 1, 2].filter(i => replies[i].status() == 200)
+    })
+
+    expect winners.size == 1
+    expect waiting(planner) == [a, b, c, d, e].filter(deal => not picks[winners[0]].has(deal))
+  })
+}
+
+test "a pick is booked whole or not at all, even if the server crashes or its disk fails" {
+  set_time_limit(2m)
+  play(() => {
+    Market { planner, a, b, c, d, e, .. } = open_market()
+    same_call = planner.with_header("idempotency-key", "accept-all")
+    _ = simulate(() => same_call.post_call(accepting_all([b, c])))
+    expect waiting(planner) == [a, b, c, d, e] or waiting(planner) == [a, d, e]
+    same_call.send(accepting_all([b, c]))
+    expect waiting(planner) == [a, d, e] and planner.send(Server.history.latest()).size == 2
   })
 }

@@ -11,6 +11,7 @@ import ./ledger
 import ./load_mail
 import ./moving
 import ./people
+import ./picking
 import ./planning
 import ./reset
 import ./state { database }
@@ -33,6 +34,7 @@ pub fn add(edit router: backend.Router) {
   ledger.add_routes(edit router)
   moving.add_routes(edit router)
   people.add_routes(edit router)
+  picking.add_routes(edit router)
   planning.add_routes(edit router)
   reset.add_routes(edit router)
   tank.add_routes(edit router)

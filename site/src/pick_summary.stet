@@ -1,22 +1,27 @@
 // What a planner's pick comes to. It stays in view while they scroll through the offers.
+import calls
 import icons { Icon }
+import widgets/toasts
 import ../../share/outlook { Outlook }
 import ../../share/pick { Effect, effect_of }
 import ../../share/units { Money }
 import ../../share/wording { day_text, liters_text, total_text }
 import ../../src/board { Board, Card }
+import ../../src/deal { Deal }
+import ../../src/picking
 import ./offer_card { load_text }
 import ./prices { price_text }
 import ./trial { loads_of, tried_cards }
 
 pub view PickSummary(board: Board) {
+  var refusals = 0
   live cards = tried_cards(board)
   live deals = @cards.map(card => card.deal)
   live effect = effect_of(loads_of(@deals, board.outlook), board.outlook)
 
   if @deals.is_empty() { return }
 
-  <aside class="pick card stack" aria-label="Your pick">
+  <aside class="pick card stack" aria-label="Your pick" tabindex="-1">
     <details>
       <summary>
         "{@deals.size.with_noun("load", "loads")}, {liters_text(@deals.sum(deal => Int(deal.liters)))}, "
@@ -26,12 +31,39 @@ pub view PickSummary(board: Board) {
     </details>
     <Findings effect={@effect} outlook={board.outlook}/>
     <div class="row">
+      // A change that they didn't make stops their next press. The key forgets that change once
+      // they've picked again, or have just been told of it.
+      <AcceptAllButton
+        key={(@refusals, trial.tried_ids.join(" "))}
+        deals={@deals}
+        covered={@effect.covered}
+        on.refusal={@refusals += 1}
+      />
       <button on.click={trial.try_only([])}>"Clear"</button>
       <button class="ghost end narrow-only" on.click={Window.scroll_into_view("chart")}>
         <Icon name={icons.chart_area}/>"Chart"
       </button>
     </div>
   </aside>
+}
+
+view AcceptAllButton(deals: List<Deal>, covered: Int, on.refusal) {
+  live decision = calls.deciding_on(deals)
+
+  <button
+    class="primary"
+    on.click={
+      news = "Booked {deals.size.with_noun("load", "loads")}."
+      await Server.picking.accept_all(@decision.seen, covered) catch refusal {
+        await on.refusal()
+        fail refusal
+      }
+
+      toasts.show(news, kind: :success)
+    }
+  >
+    "Accept all"
+  </button>
 }
 
 view PickedLoads(cards: List<Card>, currency: Str) {

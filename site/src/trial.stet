@@ -6,7 +6,7 @@ import ../../src/board { Board, Card }
 import ../../src/deal { Deal }
 import ./offer_card { load_text }
 
-var tried_ids = Set<Text>()
+pub var tried_ids = List<Text>()
 
 // A load that has since been booked is already in the level, so it's no longer tried on top.
 pub fn tried_cards(board: Board) -> List<Card> {
@@ -17,9 +17,9 @@ pub fn loads_of(deals: [Deal], outlook: Outlook) -> List<Load> {
   deals.map(deal => outlook.load(deal.day, deal.liters))
 }
 
-pub action try_only(ids: List<Text>) { @tried_ids = Set.of(ids) }
+pub action try_only(ids: List<Text>) { @tried_ids = ids }
 
-pub action stop_trying(id: Text) { _ = @tried_ids.swap_remove(id) }
+pub action stop_trying(id: Text) { @tried_ids.retain(other => other != id) }
 
 // A planner stays among the offers, to go on picking. A hauler is taken to the chart.
 pub view TryButton(card: Card, is_planner: Bool) {
@@ -34,7 +34,7 @@ pub view TryButton(card: Card, is_planner: Bool) {
       if @is_tried {
         stop_trying(card.deal.id)
       } else if is_planner {
-        _ = @tried_ids.add(card.deal.id)
+        @tried_ids.push(card.deal.id)
       } else {
         try_only([card.deal.id])
         Window.scroll_into_view("chart")

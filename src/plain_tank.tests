@@ -93,3 +93,32 @@ pub fn PlainTank.set_day(edit self, day: Int, liters: Int) {
     @single_days[day] = liters
   }
 }
+
+pub data PlainOffer { day: Int, liters: Int, cents: Int }
+
+// The shortage, how far below the reserve, the price and the number of loads. The least is best.
+pub type Score = (Int, Int, Int, Int)
+
+// Returns none if the set adds to an overflow on some day.
+pub fn PlainTank.score(self, set: [PlainOffer], window: Int, reserve: Int) -> Score? {
+  var trial = copy self
+  for offer in set { trial.loads.push(PlainLoad { id: "", day: offer.day, liters: offer.liters }) }
+  (without, days) = (@coming_days(), trial.coming_days())
+  for ahead, day in days {
+    if day.spilled > without[ahead].spilled { return none }
+  }
+
+  (
+    days[..window].sum(day => day.short),
+    days[..window].sum(day => max(0, reserve - day.closing)),
+    set.sum(offer => offer.cents),
+    set.size,
+  )
+}
+
+// Tries every set.
+pub fn PlainTank.best_score(self, offers: [PlainOffer], window: Int, reserve: Int) -> Score? {
+  var sets: List<List<PlainOffer>> = [[]]
+  for offer in offers { sets += sets.map(set => set + [offer]) }
+  sets.filter_map(set => @score(set, window, reserve)).min()
+}

@@ -50,7 +50,9 @@ The deal:
 - The pick's summary gives its loads, liters and price, what would still be needed in the window and from which day, the first day in the window that would end below the reserve, and what it would add to an overflow and from which day.
 - A planner's "Try" leaves the screen where it is, so that they can go on picking. On a phone, the summary has a button for the chart.
 - "Suggest loads" replaces the pick, and books nothing. It chooses among the offers under "To decide" that are dated within the window, apart from the planner's own, each whole and on its own date. A tie goes the same way each time. If the best set is empty, the pick is emptied, and it says "No waiting offer would help."
+- A search that has too many sets to compare is refused with "There are too many offers to compare.", and the pick stays as it was. README.md gives the limit.
 - "Accept all" books each load as an ordinary acceptance, with its own news and mail, and leaves other offers waiting. It books nothing, and says why, if an offer has changed since it was shown or isn't this planner's to accept, if together they would add to an overflow, or if together they now cover less shortage than was shown. In that last case, the planner can accept again.
+- If someone else changes or removes an offer in the pick while it's on the screen, the next "Accept all" is stopped once, unless the planner has changed the pick since.
 - A hauler can withdraw a booked load until the end of its day, and the planners are then mailed.
 - A booked load is taken to have arrived on its day, until a planner cancels it or records a later day's level without it. It then stays booked, and its card says "Late, and not counted".
 - Today's load can be signed for by itself. An earlier day's is signed for by ticking it in the reading form, which its "Sign for" button opens. It keeps its date, and adds nothing to the level that's entered.

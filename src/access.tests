@@ -113,6 +113,7 @@ fn try_every_call(outsider: TestClient, deal: Deal) {
     _ = outsider.post_call(call)
   }
 
+  _ = outsider.post_call(Server.picking.suggest())
   _ = outsider.post_call(Server.moving.outlook_without(deal.id))
   _ = outsider.send(Server.ledger.for_month(deal.day.year_month()))
 }

@@ -25,6 +25,8 @@ pub fn Choices.list(self) -> List<Bool> {
 }
 
 fn unpack(digits: Digits) -> List<Bool> {
+  claim terminates
+
   if digits == 1 { [] } else { unpack(digits / 2) + [digits % 2 == 1] }
 }
 

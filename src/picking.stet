@@ -1,14 +1,46 @@
 // Choosing several loads at once.
 import calls { Seen }
 import time { Date }
-import server/backend { Staff, Tx }
+import server/backend { Now, Staff, Tx, User }
+import ../share/outlook { Outlook }
 import ../share/pick { effect_of }
 import ../share/wording { day_text, liters_text, total_text }
+import ./access
 import ./checks { allowed_now, check_room, existing_plant }
 import ./deal { Deal }
 import ./history
 import ./projection
+import ./search { Bid }
 import ./state { State }
+
+// Returns the ids of the best set of offers, and books nothing.
+export query suggest(staff: Staff, db: State, now: Now) -> List<Text> {
+  outlook = projection.outlook(db, existing_plant(db), now)
+  deals = candidates(db, User.of_staff(staff), outlook)
+  bids = deals.map(deal => Bid { load: outlook.load(deal.day, deal.liters), price: deal.price })
+  taken =
+    search.best_set(bids, outlook) else fail calls.invalid("There are too many offers to compare.")
+
+  var ids = List<Text>()
+  for at, deal in deals {
+    if taken[at] { ids.push(deal.id) }
+  }
+
+  ids
+}
+
+// The offers under "To decide" that are within the window and aren't the planner's own. They're in
+// a fixed order, so that a tie goes the same way each time.
+fn candidates(db: State, planner: User, outlook: Outlook) -> List<Deal> {
+  today = outlook.today
+  access.among(db, planner, db.open_offer_ids(today))
+    .filter(visible => visible.party is :planner)
+    .map(visible => Deal(visible, today))
+    .filter(deal => {
+      deal.proposed_day is none and 0 <= time.days_between(today, deal.day) < outlook.window
+    })
+    .sorted_by(deal => (time.days_between(today, deal.day), deal.id[..]))
+}
 
 // `shown_cover` is how much shortage the pick covered on the planner's screen. Like any mutation,
 // this saves nothing and mails nobody if it fails partway.

@@ -102,7 +102,10 @@ pub type Score = (Int, Int, Int, Int)
 // Returns none if the set adds to an overflow on some day.
 pub fn PlainTank.score(self, set: [PlainOffer], window: Int, reserve: Int) -> Score? {
   var trial = copy self
-  for offer in set { trial.loads.push(PlainLoad { id: "", day: offer.day, liters: offer.liters }) }
+  for offer in set {
+    trial.loads.push(PlainLoad { id: "", day: offer.day, liters: offer.liters })
+  }
+
   (without, days) = (@coming_days(), trial.coming_days())
   for ahead, day in days {
     if day.spilled > without[ahead].spilled { return none }

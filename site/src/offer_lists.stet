@@ -4,7 +4,7 @@ import widgets/tabs
 import ../../src/board { Board, Card }
 import ../../src/deal { Deal }
 import ./offer_card { OfferCard }
-import ./pick_summary { PickSummary }
+import ./pick_summary { PickSummary, SuggestButton }
 
 table Lane  | title: Str     | if_empty: Str {
   undecided | "To decide"    | "No offers are waiting. New ones show up here as haulers make them."
@@ -42,6 +42,7 @@ pub view PlannerLists(board: Board) {
       </span>
     </div>
   }
+  <SuggestButton/>
   <tabs.Tabs
     id="lanes"
     aria-label="Loads"

@@ -1,4 +1,4 @@
-// What a planner's pick comes to. It stays in view while they scroll through the offers.
+// Suggesting a pick, summing it up, and booking it.
 import calls
 import icons { Icon }
 import widgets/toasts
@@ -13,6 +13,19 @@ import ./offer_card { load_text }
 import ./prices { price_text }
 import ./trial { loads_of, tried_cards }
 
+pub view SuggestButton() {
+  <button
+    on.click={
+      ids = await Server.picking.suggest()
+      trial.try_only(ids)
+      if ids.is_empty() { toasts.show("No waiting offer would help.") }
+    }
+  >
+    <Icon name={icons.sparkles}/>"Suggest loads"
+  </button>
+}
+
+// This stays in view while they scroll through the offers.
 pub view PickSummary(board: Board) {
   var refusals = 0
   live cards = tried_cards(board)

@@ -1,41 +1,46 @@
-// A list of yeses and noes that takes the same short time to copy, however long it is. The search
-// copies tens of millions of them.
+// A list of yeses and noes that's only two numbers to copy, however long it is. The search copies
+// tens of millions of them.
 
-// The latest answers are the binary digits that follow a leading 1.
-type Digits = Int where it >= 1
+// Answers are the binary digits that follow a leading 1.
+pub type Digits = Int where it >= 1
 
-const full = 1 << 61
+// After this many answers, the choices have to be shelved.
+pub const answers_per_shelving = 60
 
-pub type Choices { earlier: Frozen<Choices>? = none, latest: Digits = 1 }
-
-pub fn Choices.new() -> Choices { Choices {} }
+// The earlier answers are in item number `shelved` of a shelf, counting from 1, or 0 if there are
+// none. Sharing them by a counted pointer made a search ten times as slow.
+pub data Choices { shelved: Size = 0, latest: Digits = 1 }
 
 pub fn Choices.plus(self, is_taken: Bool) -> Choices {
-  digit = if is_taken { 1 } else { 0 }
-  if @latest >= full {
-    return Choices { earlier: Frozen.of(self), latest: 2 + digit }
-  }
+  Choices { shelved: @shelved, latest: @latest * 2 + if is_taken { 1 } else { 0 } }
+}
 
-  Choices { earlier: @earlier, latest: @latest * 2 + digit }
+// Returns the same answers, with room for more.
+pub fn Choices.put_on(self, edit shelf: List<Choices>) -> Choices {
+  shelf.push(self)
+  Choices { shelved: shelf.size }
 }
 
 // oldest first
-pub fn Choices.list(self) -> List<Bool> {
-  if @earlier is some(earlier) { earlier.value.list() + unpack(@latest) } else { unpack(@latest) }
+pub fn Choices.list(self, shelf: [Choices]) -> List<Bool> {
+  if @shelved == 0 { return unpack(@latest) }
+
+  // allow(may-not-terminate): Each call has less of the shelf, and 60 answers fewer.
+  shelf[@shelved - 1].list(shelf[..@shelved - 1]) + unpack(@latest)
 }
 
 fn unpack(digits: Digits) -> List<Bool> {
-  claim terminates
-
+  // allow(may-not-terminate): Each call drops one of at most 63 digits.
   if digits == 1 { [] } else { unpack(digits / 2) + [digits % 2 == 1] }
 }
 
 test "choices read back in order, however many there are" (noes: List<u8>) {
-  var choices = Choices(), plain = List<Bool>()
-  for at in 0..200 {
-    expect choices.list() == plain
+  var choices = Choices {}, shelf = List<Choices>(), plain = List<Bool>()
+  for at in 1..200 {
+    expect choices.list(shelf) == plain
     is_taken = not noes.has(u8(at))
     choices = choices.plus(is_taken)
     plain.push(is_taken)
+    if at % answers_per_shelving == 0 { choices = choices.put_on(edit shelf) }
   }
 }

@@ -7,7 +7,7 @@
 import ../share/forecast { Flow, Load }
 import ../share/outlook { Outlook }
 import ../share/units { Price }
-import ./choices { Choices }
+import ./choices { Choices, answers_per_shelving }
 
 pub data Bid { load: Load, price: Price }
 
@@ -26,8 +26,8 @@ fn max_routes(bid_count: Int) -> Int { 40_000_000 / max(bid_count, 150) }
 // have to be in the order of their days.
 pub fn best_set(bids: [Bid], outlook: Outlook) -> List<Bool>? {
   plan = outlook.plan
-  var routes: List<Route> = [Route { level: plan.opening, cost: Cost {}, choices: Choices() }]
-  var decided = 0
+  var routes: List<Route> = [Route { level: plan.opening, cost: Cost {}, choices: Choices {} }]
+  var decided = 0, shelf = List<Choices>()
   for day, booked in plan.levels() {
     // Any higher, and more would spill than with the booked loads alone.
     highest = plan.capacity + booked.spilled - plan.flows[day].delivered
@@ -36,12 +36,13 @@ pub fn best_set(bids: [Bid], outlook: Outlook) -> List<Bool>? {
       routes = decide_on(bids[decided], routes, highest)
       if routes.size > max_routes(bids.size) { return none }
       decided += 1
+      if decided % answers_per_shelving == 0 { shelve(edit routes, edit shelf) }
     }
 
     routes = end_day(routes, outlook, day)
   }
 
-  cheapest(routes).choices.list()
+  cheapest(routes).choices.list(shelf)
 }
 
 // Each route goes on both without the bid and with it. Routes are in the order of their levels, so
@@ -70,12 +71,16 @@ fn end_day(routes: [Route], outlook: Outlook, day: Int) -> List<Route> {
 }
 
 // Of two routes to one level, the first stays unless the second is better.
-fn keep(edit kept: List<Route>, take route: Route) {
+fn keep(edit kept: List<Route>, route: Route) {
   if kept.is_empty() or kept[kept.size - 1].level != route.level {
     kept.push(route)
   } else if route.cost.beats(kept[kept.size - 1].cost) {
     kept[kept.size - 1] = route
   }
+}
+
+fn shelve(edit routes: List<Route>, edit shelf: List<Choices>) {
+  for edit route in routes { route.choices = route.choices.put_on(edit shelf) }
 }
 
 fn cheapest(routes: [Route]) -> Route {

@@ -52,6 +52,8 @@ pub fn Plan.levels(self, load: Load = no_load) -> List<Level> {
 
 // The plan as it would be if these loads were booked too.
 pub fn Plan.plus(self, loads: [Load]) -> Plan {
+  claim has_more(result, self, loads)
+
   flows = List.filled_by(@flows.size, day => Flow {
     delivered: @flows[day].delivered
       + loads.sum(load => if load.day == day { Int(load.liters) } else { 0 }),
@@ -82,6 +84,16 @@ pub spec fn at_dawn(plan: Plan, load: Load, day: Int) -> Int {
 
 pub spec fn share_on(load: Load, day: Int) -> Int {
   if day == load.day { load.liters } else { 0 }
+}
+
+pub spec fn brought(loads: [Load], day: Int) -> Int { loads.sum(load => share_on(load, day)) }
+
+pub spec fn has_more(more: Plan, plan: Plan, loads: [Load]) -> Bool {
+  (more.capacity, more.opening, more.flows.size) == (plan.capacity, plan.opening, plan.flows.size)
+    and every day, flow in plan.flows {
+      more.flows[day].delivered == flow.delivered + brought(loads, day)
+        and more.flows[day].needed == flow.needed
+    }
 }
 
 pub spec fn spill(plan: Plan, load: Load, day: Int) -> Int {

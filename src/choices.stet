@@ -23,6 +23,8 @@ pub fn Choices.put_on(self, edit shelf: List<Choices>) -> Choices {
 
 // oldest first
 pub fn Choices.list(self, shelf: [Choices]) -> List<Bool> {
+  claim result == @answers(shelf)
+
   if @shelved == 0 { return unpack(@latest) }
 
   // allow(may-not-terminate): Each call has less of the shelf, and 60 answers fewer.
@@ -30,8 +32,47 @@ pub fn Choices.list(self, shelf: [Choices]) -> List<Bool> {
 }
 
 fn unpack(digits: Digits) -> List<Bool> {
+  claim result == digits_of(digits)
+
   // allow(may-not-terminate): Each call drops one of at most 63 digits.
   if digits == 1 { [] } else { unpack(digits / 2) + [digits % 2 == 1] }
+}
+
+// ## What the claims mean
+
+pub spec fn Choices.answers(self, shelf: [Choices]) -> [Bool] {
+  decreases shelf.size
+
+  if not (0 < @shelved <= shelf.size) { return digits_of(@latest) }
+  shelf[@shelved - 1].answers(shelf[..@shelved - 1]) + digits_of(@latest)
+}
+
+spec fn digits_of(digits: Int) -> [Bool] {
+  if digits <= 1 { [] } else { digits_of(digits / 2) + [digits % 2 == 1] }
+}
+
+pub spec fn Choices.is_after(self, before: Choices, is_taken: Bool) -> Bool {
+  @shelved == before.shelved and @latest == before.latest * 2 + if is_taken { 1 } else { 0 }
+}
+
+pub proof fn adds_an_answer(after: Choices, before: Choices, is_taken: Bool, shelf: [Choices]) {
+  require after.is_after(before, is_taken)
+  claim after.answers(shelf) == before.answers(shelf) + [is_taken]
+}
+
+pub proof fn shelving_keeps_answers(
+  after: Choices,
+  shelf: [Choices],
+  before: Choices,
+  old_shelf: [Choices],
+) {
+  require before.shelved <= old_shelf.size < after.shelved <= shelf.size and after.latest == 1
+  require shelf[..old_shelf.size] == old_shelf and shelf[after.shelved - 1] == before
+  claim after.answers(shelf) == before.answers(old_shelf)
+
+  if before.shelved > 0 {
+    prove shelf[..after.shelved - 1][..before.shelved - 1] == old_shelf[..before.shelved - 1]
+  }
 }
 
 test "choices read back in order, however many there are" (noes: List<u8>) {

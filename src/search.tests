@@ -1,5 +1,4 @@
 import random
-import ../share/forecast { Plan }
 import ../share/pick { outlook_of }
 import ../share/units { Money }
 import ./plain_tank { PlainLoad, PlainOffer, PlainTank }

@@ -45,6 +45,9 @@ pub fn find(db: State, viewer: Viewer, id: Str) -> Visible? {
 pub fn among(db: State, user: User, ids: [Text]) -> List<Visible> {
   claim every visible in result { is_theirs_to_see(db, user.id, user.role, visible.id) }
   claim every visible in result { db.offers.row(visible.id) == visible.offer }
+  claim every visible in result {
+    (visible.party is :hauler) == (visible.offer.hauler_id == user.id)
+  }
 
   // The proof in privacy.stet can follow `map` through the quotes, but not `filter_map`.
   ids.map(id => find(db, Viewer { id: user.id, role: user.role }, id)).filter_map(found => found)

@@ -1,6 +1,6 @@
 // Choosing several loads at once.
 import calls { Seen }
-import time { Date }
+import time { Date, epoch_day }
 import server/backend { Now, Staff, Tx, User }
 import ../share/outlook { Outlook }
 import ../share/pick { effect_of }
@@ -9,7 +9,11 @@ import ./access
 import ./checks { allowed_now, check_room, existing_plant }
 import ./deal { Deal }
 import ./history
+import ./offer { Offer }
+import ./plant { Plant }
 import ./projection
+import ./records { can_book, spills_no_more }
+import ./roles { Role }
 import ./search { Bid }
 import ./state { State }
 
@@ -32,9 +36,18 @@ export query suggest(staff: Staff, db: State, now: Now) -> List<Text> {
 // The offers under "To decide" that are within the window and aren't the planner's own. They're in
 // a fixed order, so that a tie goes the same way each time.
 fn candidates(db: State, planner: User, outlook: Outlook) -> List<Deal> {
+  claim every deal in result {
+    db.offers.row(deal.id) is some(offer)
+      and (deal.day, deal.liters) == (offer.day, offer.liters)
+      and offer.status is :open
+      and offer.proposal(outlook.today) is none
+      and offer.hauler_id != planner.id
+      and 0 <= epoch_day(offer.day) - epoch_day(outlook.today) < outlook.window
+  }
+
   today = outlook.today
   access.among(db, planner, db.open_offer_ids(today))
-    .filter(visible => visible.party is :planner)
+    .filter(visible => visible.party is :planner and visible.offer.status is :open)
     .map(visible => Deal(visible, today))
     .filter(deal => {
       deal.proposed_day is none and 0 <= time.days_between(today, deal.day) < outlook.window
@@ -51,12 +64,49 @@ export mutation accept_all(
   seen: Seen<List<Deal>>,
   shown_cover: Int,
 ) {
+  // The whole pick is booked, and no other offer is touched.
+  claim if succeeds {
+    every deal in seen.value { db.offers.row(deal.id)?.status == :accepted }
+  }
+
+  claim only_books(seen.value, db, old db, old tx)
+
+  // `State.rules` tests each load again, beside the rest of the pick.
+  claim if succeeds {
+    every id: Text {
+      if db.offers.row(id) is some(load) and (old db).offers.row(id) != load {
+        can_book(db, id, load.day, load.liters, tx.now)
+      }
+    }
+  }
+
+  // The harm: no more spills on any day than was already set to.
+  claim spills_no_more(db, old db)
+
   check_together(db, tx, seen, shown_cover)
-  today = existing_plant(db).today(tx.now)
-  for deal in seen.value {
+  plant = existing_plant(db)
+  today = plant.today(tx.now)
+  for done, deal in seen.value {
+    invariant spills_no_more(db, old db)
+    invariant every at in 0..done { db.offers.row(seen.value[at].id)?.status == :accepted }
+    invariant only_books(seen.value, db, old db, old tx)
+
     offer = allowed_now(:accept, db, tx, deal.id, today).offer
+    prove db.offers.row(deal.id) == offer and offer.status is :open
+    prove (old db).offers.row(deal.id) == offer
     _ = check_room(db, deal.id, offer.day, offer.liters, tx.now)
+    prove may_accept(offer, plant, old tx)
     history.save(edit db, edit tx, :accept, deal.id, offer.decided(:accepted))
+  }
+
+  prove every id: Text {
+    if db.offers.row(id) is some(load) and (old db).offers.row(id) != load {
+      can_book(db, id, load.day, load.liters, tx.now)
+    }
+  } by {
+    if db.offers.row(id) is some(load) and (old db).offers.row(id) != load {
+      projection.each_fits_if_all_do(db, old db, plant, id, load)
+    }
   }
 }
 
@@ -87,4 +137,27 @@ fn as_it_stands(shown: Deal, db: State, tx: Tx, today: Date) -> Deal {
   }
 
   Deal(visible, today)
+}
+
+// ## What the claims mean
+
+// Each offer is as it was, unless it's in the pick, was the caller's to accept, and is now booked.
+spec fn only_books(pick: [Deal], after: State, before: State, tx: Tx) -> Bool {
+  every id: Text {
+    after.offers.row(id) == before.offers.row(id)
+      or (before.offers.row(id) is some(was)
+        and before.plant is some(plant)
+        and may_accept(was, plant, tx)
+        and after.offers.row(id) == was.decided(:accepted)
+        and any deal in pick { deal.id == id })
+  }
+}
+
+spec fn may_accept(offer: Offer, plant: Plant, tx: Tx) -> Bool {
+  today = plant.today(tx.now)
+  offer.status is :open
+    and offer.day >= today
+    and epoch_day(offer.day) - epoch_day(today) < 42
+    and offer.hauler_id != tx.user_id
+    and tx.role >= Role.planner.rank()
 }

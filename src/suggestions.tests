@@ -1,7 +1,9 @@
 // "Suggest loads", from the planner's screen to the search and back.
 import calls { Seen }
+import random
 import test_tabs { BrowserTab, css }
 import server/scenarios { anonymous, checkpoint, kill, start, wait }
+import ../share/units { Money }
 import ./account { joined }
 import ./board { charted, figures }
 import ./hauling { cards, offered }
@@ -9,7 +11,8 @@ import ./main { play }
 import ./moving { proposed }
 import ./people { invited }
 import ./picking { Market, accepting_all, mails, open_market, summary, toggle, tried, waiting }
-import ./planning { booked }
+import ./plain_tank { PlainLoad, PlainOffer, PlainTank }
+import ./planning { accepting, booked }
 import ./tank { Setup, change_settings, open_plant, sample_setup, set_reserve }
 import ./history
 
@@ -148,5 +151,38 @@ test "a hauler gets no suggestion and books no pick, and sees nothing of a plann
     wait(15s)
     expect cab.screen() == screen and ann.send(Server.board.current()) == shown
     expect ann.send(Server.history.latest()).is_empty()
+  })
+}
+
+// Some offers are booked, some are with their hauler, and some expire or are after the window.
+test "the server suggests as well as the plain tank does by trying every set" (seed: u32) {
+  set_time_limit(3m)
+  play(() => {
+    var dice = random.new(seed), tank = PlainTank {}, offers = Map<Text, PlainOffer>()
+    (planner, ann) = (open_plant(), joined("ann"))
+    (window, reserve) = (5 + dice.below(8), dice.below(4) * 10_000)
+    change_settings(planner, it => { (it.planning_days, it.reserve) = (window, reserve) })
+    for _ in 0..9 {
+      (day, liters, dollars) = (dice.below(15), 5_000 + dice.below(12) * 5_000, dice.below(6) * 100)
+      deal = offered(ann, day + 1, liters, Money.units(dollars * 100))
+      fate = dice.below(8)
+      if fate == 0 and tank.book(PlainLoad { id: deal.id, day, liters }) {
+        planner.send(accepting(deal))
+      } else if fate == 1 {
+        _ = proposed(planner, deal, 31)
+      } else {
+        offers[deal.id] = PlainOffer { day, liters, cents: dollars * 100 }
+      }
+    }
+
+    tank.today = dice.below(3)
+    wait(24h * tank.today)
+    offers.retain((_, offer) => tank.today <= offer.day < tank.today + window)
+    ids = planner.send(Server.picking.suggest())
+    set = ids.map(id => offers.get(id) else panic("that one can't be suggested"))
+    expect tank.score(set, window, reserve) == tank.best_score(offers.values(), window, reserve)
+
+    planner.send(accepting_all(waiting(planner).filter(deal => ids.has(deal.id))))
+    expect planner.send(Server.picking.suggest()).is_empty()
   })
 }

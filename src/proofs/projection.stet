@@ -214,6 +214,46 @@ pub proof fn saving_adds_no_spill(
   }
 }
 
+// If loads that are booked together add to no overflow, each of them fits beside all the others.
+pub proof fn each_fits_if_all_do(after: State, before: State, plant: Plant, id: Text, load: Offer) {
+  spec (now, was) = (records_of(after, plant), records_of(before, plant))
+
+  require identical(now, Records { ..was, offers: now.offers })
+  require every other: Text {
+    after.offers.row(other) == before.offers.row(other) or before.offers.row(other)?.status == :open
+  }
+
+  require before.offers.row(id)?.status == :open
+  require after.offers.row(id) == load and load.status is :accepted
+  require every day: Int { now.spill(day) <= was.spill(day) }
+
+  claim now.without(id).has_room(load.day, load.liters)
+
+  others = now.without(id)
+  all_but_has_the_rest(after, id)
+  prove every day: Int { booked(was.offers, day) <= booked(others.offers, day) } by {
+    fewer_loads_bring_no_more(was.offers, others.offers, day)
+  }
+
+  fewer_loads_spill_no_more(was, others)
+  booked_load_has_room(after, plant, id, load)
+}
+
+proof fn fewer_loads_bring_no_more(fewer: [(Text, Offer)], more: [(Text, Offer)], day: Int) {
+  require has_each_id_once(fewer)
+  require every row in fewer { brings(row.1, day) == 0 or more.has(row) }
+  decreases fewer.size
+  claim booked(fewer, day) <= booked(more, day)
+
+  last = fewer.last() else return
+  rest = fewer[..fewer.size - 1]
+  if more.find(last) is some(at) {
+    fewer_loads_bring_no_more(rest, more.without(at), day)
+  } else {
+    fewer_loads_bring_no_more(rest, more, day)
+  }
+}
+
 // Whether `rest` is the saved offers, apart from `id`.
 spec fn is_the_rest(rest: [(Text, Offer)], db: State, id: Str) -> Bool {
   has_each_id_once(rest)

@@ -27,6 +27,9 @@ dialog form > p { margin-block-end: 0 }
 @media (height >= 30rem) {
   :root:has(.pick) { scroll-padding-bottom: 15rem }
 }
+/* At the foot of the window, a message would cover the pick's buttons. */
+:root:has(.pick) #notices { top: 4rem; bottom: auto }
+:root:has(.pick) .toasts { --toasts-inset: 4rem 1rem auto auto }
 @media (width < 40rem) {
   .outlook .stats { grid-template-columns: repeat(3, minmax(0, 1fr)); gap: 0.75rem; font-size: 0.8125rem }
   .outlook .stats dd:first-of-type { font-size: 1.125rem }

@@ -138,7 +138,7 @@ test "a hauler still tries one offer at a time" {
   })
 }
 
-test "on a phone, the summary stays in view, clear of the nav and of the chart" {
+test "on a phone, the summary stays in view, clear of the nav, the chart and a refusal" {
   set_time_limit(2m)
   play(() => {
     Market { planner, a, b, .. } = open_market()
@@ -154,6 +154,10 @@ test "on a phone, the summary stays in view, clear of the nav and of the chart" 
     wait(1s)
     plot = tab.bounding_box(css(".plot"))
     expect plot.y >= 0.0 and plot.y + plot.height <= tab.bounding_box(css(".pick")).y
+
+    tab.click("Accept all")
+    refusal = tab.bounding_box(css("#notices"))
+    expect refusal.y >= 0.0 and refusal.y + refusal.height <= tab.bounding_box(css(".pick")).y
   })
 }
 
@@ -259,7 +263,7 @@ test "a planner is told if their pick now covers less, and can accept again" {
     expect tab.has_text(css("body"), "The pick now covers 75,000 L of shortage, and not 95,000 L.")
     expect waiting(planner) == [a, b, c, d, e]
     tab.click("Accept all")
-    expect waiting(planner) == [a, d, e]
+    expect waiting(planner) == [a, d, e] and not tab.has_text(css("body"), "Nothing was booked")
   })
 }
 

@@ -6,7 +6,7 @@ h2 { margin: 0 }
 .gridline span { position: absolute; right: calc(100% + 0.5rem); translate: 0 -50%; white-space: nowrap }
 .brim { border-top: 2px dashed var(--input); color: var(--foreground); font-weight: 600 }
 .reserve { position: absolute; inset-inline: 0; border-top: 2px dotted var(--foreground); pointer-events: none }
-.reserve span { position: absolute; right: 0; bottom: 0.25rem; padding-inline: 0.25rem; border-radius: 4px; background: color-mix(in srgb, var(--card) 85%, transparent); font-weight: 600 }
+.reserve span { position: absolute; right: 0; bottom: 0.25rem; font-weight: 600; text-shadow: 0 0 3px var(--card), 0 0 3px var(--card) }
 
 ol { position: absolute; inset: 0; display: flex; margin: 0; padding: 0; list-style: none }
 ol li { position: relative; flex: 1; min-width: 0; margin: 0 }

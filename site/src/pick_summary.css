@@ -1,4 +1,4 @@
-.pick { --gap: 0.25rem; padding: 0.25rem 1rem 0.75rem; border: 2px solid var(--trial); box-shadow: 0 4px 24px rgb(0 0 0 / 0.25) }
+.pick { --gap: 0.25rem; padding: 0.25rem 1rem 0.75rem; border: 0; background: color-mix(in srgb, var(--trial) 18%, var(--card)); box-shadow: 0 4px 24px rgb(0 0 0 / 0.25) }
 details { margin: 0; padding: 0; border: 0 }
 summary { font-size: 1rem; font-weight: 600 }
 ul { max-height: 30dvh; margin: 0; padding: 0; overflow-y: auto; list-style: none }

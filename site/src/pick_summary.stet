@@ -17,6 +17,7 @@ pub view SuggestButton() {
   <button
     on.click={
       ids = await Server.picking.suggest()
+      Server.refresh()  // A board that's behind would show only part of the set.
       trial.try_only(ids)
       if ids.is_empty() { toasts.show("No waiting offer would help.") }
     }

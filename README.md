@@ -2,7 +2,7 @@
 
 A solar plant's delivery board. Haulers offer loads of washing water, and each offer is marked as preventing a shortage, merely fitting, or overflowing the tank. Moving a booked load can also be marked as causing a shortage.
 
-- **Planners** record the tank's level and plan the washing. They try an offer on the chart, and accept it, decline it or propose another date. They sign for a load when it arrives, and for an earlier day's load as they record the level.
+- **Planners** record the tank's level and plan the washing. They try offers on the chart, and accept one, decline it or propose another date. "Suggest loads" picks the cheapest set that best covers the washing and the plant's reserve, and "Accept all" books a pick together. They sign for a load when it arrives, and for an earlier day's load as they record the level.
 - **Haulers** see which days have room, offer loads at their own prices, and answer proposals. They hear of the plant's decisions by mail.
 - Both have a list of each month's loads, with totals.
 
@@ -12,7 +12,15 @@ A solar plant's delivery board. Haulers offer loads of washing water, and each o
 
 Open the address that it prints, sign in, and set up the plant. Anyone else who joins is a hauler, and `stet run` prints the code that it would mail them. An admin makes planners on the People screen, and admins can demote or disable each other. With no settings the server still starts, but nobody can set up the plant.
 
-`stet test` runs the tests, and `stet prove` the proofs. Run `stet accept` after changing a saved type. The tests and `--watch` need Node 22.15 or later, and the tests of the calendar's layout need Chromium.
+`stet test` runs the tests, and `stet prove` the proofs. Run `stet accept` after changing a saved type. The tests and `--watch` need Node 22.15 or later, and the tests of layout need Chromium.
+
+## How many offers a suggestion can compare
+
+Any 150 offers with a tank of up to 250,000 L, and any 18 offers with any tank. The largest of those take about a second, and test/largest_search.mjs holds the built server to five.
+
+Beyond that, it depends on how many different levels the offers could leave the tank at on one day. The limit is 40 million divided by the number of offers, and 266,666 for 150 offers or fewer. So round amounts go much further. If the level, the loads and the washing are in whole hundreds of liters, 1,000 offers can be compared for a tank of 3 million. Past the limit, the planner is told "There are too many offers to compare." It never guesses.
+
+"Accept all" has no limit of its own, but slows with the square of the pick. It took 0.6 s for 1,000 loads and 5 s for 3,000. The server stops a request after 10 s of work, and nothing is then booked.
 
 ## What's proved, and what's only tested
 
@@ -23,6 +31,12 @@ Proved for any tank, deliveries and washing (share/forecast.stet and share/verdi
 - The day that comes with an offer's mark is the first that the load spills or helps on, and the liters are all that it spills, or all that it covers within the window and on its own day. That's never a day before the load comes, or more than it brings.
 - A booked load's move overflows just as an offer would. One that doesn't is marked as causing a shortage exactly when it adds to one, and as preventing one exactly when it lessens one. That's compared with its keeping its date, from the earlier date up to the day before the later one, and says nothing of the days after those. The day is the first of them that differs, and the liters are the whole difference.
 - A day's room is exactly the largest load that wouldn't overflow.
+
+Proved about a pick and a suggestion (share/pick.stet, src/search.stet and src/picking.stet):
+- Of the offers that it's given, the search returns a set that adds to no overflow on any day, and no other such set is better: by shortage, then the reserve, then price, and then the number of loads. It never refuses within the two limits above. How long it takes is only tested.
+- Each offer that it's given is waiting, has no proposal, is dated within the window, and isn't the planner's own. That none is left out, that each comes with its own price, and that the set is the one that reaches the screen, are only tested.
+- What a pick covers, what's still needed, the first day below the reserve, and what it adds to an overflow are worked out exactly, with their first days. Its totals of liters and price, and the wording, are only tested.
+- When "Accept all" succeeds, every offer in the pick is booked, no other is touched, and no more spills on any day than was already set to. Each offer that it books was waiting, and the caller is a planner and not its hauler. That a refusal saves nothing is the store's word, and is tested with crashes and races. The refusals for a changed offer and for less cover are only tested, and so is that only a planner gets a suggestion.
 
 Proved about the water, by what src/records.stet says that the saved rows mean:
 - The coming days are worked out from just the last reading, the routines, the single days, and the accepted and delivered loads. No such load is too far ahead to count.
@@ -56,15 +70,15 @@ Where the proofs stop:
 - That a mutation saves the amount or the date that was sent is only tested.
 - The proof about prices covers the queries that privacy.stet lists, and a mutation only as far as its lookup of offers. The rest is tested, by comparing all that a hauler is sent in two worlds. Such tests also show that they can't tell whose load is booked, or whether another has an offer waiting. Another checks who is mailed for each step, and that no mail has the price or the note. Nothing covers how long a reply takes.
 
-The server is also tested against a plain model of the tank, over random runs of readings, routines, single days, new sizes and time zones, and loads that are booked, moved, canceled, withdrawn or signed for (src/plant_days.tests).
+The server is also tested against a plain model of the tank, over random runs of readings, routines, single days, new sizes and time zones, and loads that are booked, moved, canceled, withdrawn or signed for (src/plant_days.tests). Its suggestions are tested against that model's trying every set (src/search.tests and src/suggestions.tests).
 
 Everything else is only tested. That includes the page and its chart, that a card or a day in the calendar is given its own mark, wording and room, the totals, the mail, that names are told apart, that nothing is missing from a board or a list, that visitors and haulers are kept from a planner's screens, and that a fair request isn't refused for some other reason.
 
 ## Reading the code
 
-Start with share/forecast.stet and share/verdict.stet, which the server and the page both use. In src/, state.stet has the data and its rules, offer.stet an offer's stages, and access.stet who may see what. records.stet, privacy.stet and the folders called proofs/ are only for the prover. The screens are in site/src/. NOTES.md has the rules in a user's words.
+Start with share/forecast.stet and share/verdict.stet, which the server and the page both use. In src/, state.stet has the data and its rules, offer.stet an offer's stages, access.stet who may see what, and search.stet how the best set is found. records.stet, privacy.stet and the folders called proofs/ are only for the prover. The screens are in site/src/. NOTES.md has the rules in a user's words.
 
-The page uses Stet's look, data table, dialogs, tabs, menus, toasts, tooltips, combobox and icons. The chart and the marked calendar are drawn by hand, since there's no part for either. The news has plain timestamps and not widgets/relative_time, since it's a record of when things were agreed.
+The page uses Stet's look, data table, dialogs, tabs, menus, toasts, tooltips, combobox and icons. The chart and the marked calendar are drawn by hand, since there's no part for either. The pick's summary isn't a sheet from widgets/dialog, since the offers behind it have to stay in use. The news has plain timestamps and not widgets/relative_time, since it's a record of when things were agreed.
 
 ## Putting it online
 Stet's pages are experimental, and `stet doc KNOWN.pages` lists their known bugs.

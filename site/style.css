@@ -24,12 +24,11 @@ dialog form > p { margin-block-end: 0 }
   .board { display: flex; flex-direction: column; gap: 1rem; align-items: stretch }
   .board > .loads { display: contents }
 }
+/* The pick's summary floats at the foot of the window, so messages and scrolling keep above it. */
 @media (height >= 30rem) {
-  :root:has(.pick) { scroll-padding-bottom: 15rem }
+  :root:has(.pick) { --pick-room: 15rem; scroll-padding-bottom: var(--pick-room) }
 }
-/* At the foot of the window, a message would cover the pick's buttons. */
-:root:has(.pick) #notices { top: 4rem; bottom: auto }
-:root:has(.pick) .toasts { --toasts-inset: 4rem 1rem auto auto }
+#notices, .toasts { margin-bottom: var(--pick-room, 0) }
 @media (width < 40rem) {
   .outlook .stats { grid-template-columns: repeat(3, minmax(0, 1fr)); gap: 0.75rem; font-size: 0.8125rem }
   .outlook .stats dd:first-of-type { font-size: 1.125rem }

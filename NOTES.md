@@ -1,7 +1,7 @@
 # Notes
 
 ## Open questions
-- Which shortage does a pick "cover"? The ticket doesn't say whether that stops at the planning window. It's taken to be what a card means by "Covers": the shortage within the window, or on a picked load's own day. The two only differ for a pick with a load after the window, which is never suggested.
+- Should a hauler be told of other haulers' loads that are in the way? The ticket gives a hauler the same list as a planner, with each load's size, hauler and price. But the brief says that haulers see only their own prices, and a rule below keeps another's offer from them, and whose load is booked. Those rules are kept. So a hauler's list has only their own loads, "and 2 more" counts only their own, and they get no list if only other people's loads are in the way. Even a size or a count with no name would tell them more than each day's total does.
 
 ## Rules that must always hold
 Who may do what:
@@ -23,6 +23,7 @@ The water:
 - The reserve is never more than the tank's size.
 - A suggested set is allowed, and no allowed set is better. A set is allowed if it adds to no overflow on any day, inside the planning window or after it. The best has the least shortage in the window, then the least below the reserve, added up over the ends of the window's days, then the lowest price, and then the fewest loads.
 - A pick is booked whole or not at all, and booking it never adds to an overflow.
+- A load is listed as in the way of an offer only if canceling it alone would let the offer be accepted on its own date. The list changes no mark, and nothing about what can be accepted.
 
 The deal:
 - A load's date moves only when its hauler agrees, and only to the date that a planner proposed. Agreeing books the load, if it still fits.
@@ -43,11 +44,15 @@ The deal:
 - A date can only be proposed if the load fits then. A proposal holds no room, and a booked load keeps its old date until the hauler agrees.
 - A waiting offer, or a booked load whose day has passed, is marked against its never coming. A shortage then counts within the planning window, which is 14 days unless a planner changes it, or on the load's own day.
 - A booked load's move is marked against its keeping its date. "Overflows" comes first. Otherwise the days from the earlier date up to the day before the later one are compared, whatever the planning window: more shortage is "Causes a shortage", less is "Prevents a shortage", and the same is "Fits". The card gives the first day that differs and the total liters. "Causes a shortage" refuses nothing.
+- A waiting offer whose own date is marked "Overflows" lists the loads that are "In the way", even while another date is proposed for it. Only a load that's booked for today or later, and isn't signed for, can be in the way. One that has a proposal counts on the date that it's booked for.
+- Each line of that list has a load's size, day, hauler and price. The earliest comes first, then the larger, and then the one that was offered first. Three are shown at most, and the rest are counted. With nothing to list, there's no heading.
+- A planner's list has everyone's loads. A hauler's has, and counts, only their own.
 - If a shortage is covered while a planner is accepting a load for it, they're told, and can accept again.
 - The reserve is the water that should be left after each day's washing, and is 0 until a planner changes it. Everyone's chart draws one above 0. Washing still uses that water, and it changes no mark, no "Still needed", and nothing about what can be accepted.
 - A planner's pick is the offers that they have "Try" on for. It's kept in that tab until it's reloaded, and holds no room. A hauler tries one offer at a time.
 - An offer drops out of the pick once it's no longer waiting, or its own day has passed. One that's given a proposal stays in, on its own date.
 - The pick's summary gives its loads, liters and price, what would still be needed in the window and from which day, the first day in the window that would end below the reserve, and what it would add to an overflow and from which day.
+- A pick covers the shortage within the planning window, or on a picked load's own day.
 - A planner's "Try" leaves the screen where it is, so that they can go on picking. On a phone, the summary has a button for the chart.
 - "Suggest loads" replaces the pick, and books nothing. It chooses among the offers under "To decide" that are dated within the window, apart from the planner's own, each whole and on its own date. A tie goes the same way each time. If the best set is empty, the pick is emptied, and it says "No waiting offer would help."
 - A search that has too many sets to compare is refused with "There are too many offers to compare.", and the pick stays as it was. README.md gives the limit.

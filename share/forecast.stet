@@ -63,6 +63,13 @@ pub fn Plan.plus(self, loads: [Load]) -> Plan {
   Plan { capacity: @capacity, opening: @opening, flows }
 }
 
+// The plan as it would be if one of its loads were canceled.
+pub fn Plan.minus(self, load: Load) -> Plan {
+  var flows = copy @flows
+  flows[load.day].delivered -= load.liters
+  Plan { capacity: @capacity, opening: @opening, flows }
+}
+
 // ## What the claims mean
 // These say what happens in the tank without sharing any code with the functions above.
 

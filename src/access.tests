@@ -9,9 +9,9 @@ import ./ledger
 import ./main { play }
 import ./moving { agreeing, proposed }
 import ./people { invited }
-import ./planning { accepting, latest }
+import ./planning { accepting, booked, latest }
 import ./tank { march, open_plant }
-import ./picking
+import ./picking { accepting_all }
 
 // This fails if a user can see or change what's another's, or use what's only for planners. It
 // finds each export by itself. What the app is meant to share is listed here.
@@ -77,6 +77,30 @@ test "a hauler can't tell whose load has been booked" with scenarios {
     deal = cards(planner)[0].deal
     planner.send(accepting(deal))
     try_every_call(bo, latest(planner, deal))
+    go_about_business(planner, bo)
+  })
+}
+
+test "a hauler can't tell how many of another's loads are in their way, or their sizes or prices"
+    with scenarios {
+  set_time_limit(5m)
+  two_worlds.run(play, worlds => {
+    (planner, ann, bo) = (open_plant(), joined("ann"), joined("bo"))
+    _ = (booked(planner, bo, 2, 10_000), booked(planner, bo, 2, 10_000))
+    _ = (booked(planner, bo, 3, 10_000), offered(bo, 5, 50_000))
+    whole = offered(ann, 4, 20_000, 50)
+    halves = [offered(ann, 4, 10_000, 900), offered(ann, 4, 10_000, 900)]
+
+    // The day's total is the same in both worlds.
+    _ = worlds.secretly_either(
+      owner: planner,
+      outsiders: [bo, anonymous()],
+      () => planner.post_call(accepting_all([whole])),
+      () => planner.post_call(accepting_all(halves)),
+    )
+
+    expect cards(bo).map(card => card.in_the_way.listed.size) == [0, 0, 0, 3]
+    try_every_call(bo, whole)
     go_about_business(planner, bo)
   })
 }

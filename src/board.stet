@@ -7,6 +7,7 @@ import ../share/verdict { Verdict }
 import ./access { Visible }
 import ./account
 import ./deal { Deal }
+import ./obstacles { Booking, InTheWay }
 import ./projection
 import ./records { move_adds_shortage }
 import ./state { State }
@@ -25,6 +26,7 @@ pub data Card {
   hauler: Text,
   note: Text,
   verdict: Verdict?,
+  in_the_way: InTheWay,  // empty unless that verdict is an overflow
   booked_for: Date?,  // the date that another is marked against, unless that has passed
   proposal_verdict: Verdict?,
   actions: List<Action>,
@@ -48,7 +50,9 @@ export query current(user: User, db: State, now: Now) -> Board? {
   plant = try db.plant
   outlook = projection.outlook(db, plant, now)
   ids = db.open_offer_ids(outlook.today) + db.offers.all_by(it => it.due_on).keys()
-  cards = access.among(db, user, ids).map(visible => card_for(db, visible, outlook, now))
+  offers = access.among(db, user, ids)
+  booked = obstacles.bookings(db, offers, outlook)
+  cards = offers.map(visible => card_for(db, visible, booked, outlook, now))
   Board {
     plant_name: plant.name,
     currency: plant.currency,
@@ -58,13 +62,19 @@ export query current(user: User, db: State, now: Now) -> Board? {
   }
 }
 
-fn card_for(db: State, visible: Visible, outlook: Outlook, now: Moment) -> Card {
+fn card_for(db: State, visible: Visible, booked: [Booking], outlook: Outlook, now: Moment) -> Card {
   Visible { offer, quote, party, .. } = visible
+  verdict = if offer.fills_tank() { none } else { outlook.verdict(offer.day, offer.liters) }
   Card {
     deal: Deal(visible, outlook.today),
     hauler: account.name_of(db, offer.hauler_id),
     note: quote.note,
-    verdict: if offer.fills_tank() { none } else { outlook.verdict(offer.day, offer.liters) },
+    verdict,
+    in_the_way: if verdict?.mark() == :overflows {
+      obstacles.in_the_way(outlook.load(offer.day, offer.liters), booked)
+    } else {
+      InTheWay {}
+    },
     booked_for: offer.booked_for(outlook.today),
     proposal_verdict: judge_proposal(db, visible, now),
     actions: Action.all.filter(action => {

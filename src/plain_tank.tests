@@ -61,6 +61,22 @@ pub fn PlainTank.book(edit self, load: PlainLoad) -> Bool {
   true
 }
 
+// The loads whose canceling would let `offer` be booked, in the order that they're listed in.
+pub fn PlainTank.in_the_way(self, offer: PlainLoad) -> List<PlainLoad> {
+  var as_it_is = copy self
+  if offer.day < @today or as_it_is.book(offer) { return [] }
+  var found = @loads.filter(load => {
+    var trial = copy self
+    trial.drop(load.id)
+    load.day >= @today and not load.is_signed_for and trial.book(offer)
+  })
+
+  found.sort_by(load => load.id)
+  found.sort_by(load => -load.liters)
+  found.sort_by(load => load.day)
+  found
+}
+
 // How much shorter of water each day from today on is than in `other`, between two days.
 pub fn PlainTank.shorter_than(self, other: PlainTank, one_day: Int, another: Int) -> List<Int> {
   (ours, theirs) = (@coming_days(), other.coming_days())

@@ -230,6 +230,15 @@ fn Run.compare(self) {
   unsigned = cards(@hauler).filter(card => card.deal.stage is :booked).map(card => card.deal.id)
   expect unsigned.sorted()
     == @model.loads.filter(load => not load.is_signed_for).map(load => load.id).sorted()
+
+  // An offer that was refused is still waiting, while the loads around it come and go.
+  for card in cards(@planner) {
+    Deal { id, day, liters, stage, .. } = card.deal
+    offer = PlainLoad { id, day: time.days_between(date(0), day), liters }
+    expected = if stage is :offered { @model.in_the_way(offer).map(load => load.id) } else { [] }
+    expect card.in_the_way.listed.map(load => load.deal.id) == expected.first_items(3)
+    expect card.in_the_way.more == max(0, expected.size - 3)
+  }
 }
 
 fn play_steps(steps: [Step]) {
@@ -268,6 +277,15 @@ test "a load that's moved back and forth is marked as in the plain model" with s
   play_steps([
     :read_gauge(:low, 0, 0, false), :book(:today, :medium), :move(0, :tomorrow), :move(0, :later),
     :move(0, :today), :move(0, :last_bookable), :next_day, :move(0, :soon),
+  ])
+}
+
+test "loads get in an offer's way, and out of it, as in the plain model" with scenarios {
+  play_steps([
+    :book(:today, :small), :book(:tomorrow, :small), :book(:tomorrow, :small), :book(:soon, :small),
+    :book(:soon, :small), :book(:soon, :small), :book(:later, :small), :book(:later, :huge),
+    :book(:later, :small), :set_day(:today, :light), :book(:later, :small), :sign_for(0),
+    :move(0, :last_bookable), :next_day, :read_gauge(:full, 0, 0, false), :cancel(1),
   ])
 }
 

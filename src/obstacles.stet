@@ -22,7 +22,8 @@ pub data Booking { load: Obstacle, room_without: List<Int> }
 // Returns those of `offers` that could be in the way, in the order that they're listed in. Only
 // what the user may see goes in, so a hauler's list neither names nor counts another's load.
 pub fn bookings(db: State, offers: [Visible], outlook: Outlook) -> List<Booking> {
-  offers.filter(visible => visible.offer.booked_for(outlook.today) is not none)
+  offers
+    .filter(visible => visible.offer.booked_for(outlook.today) is not none)
     .sorted_by(visible => (visible.offer.day, -visible.offer.liters, visible.id[..]))
     .map(visible => booking_for(db, visible, outlook))
 }

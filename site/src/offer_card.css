@@ -6,3 +6,7 @@ small, .note { color: var(--muted-foreground) }
 .price, .rate { text-align: end; font-variant-numeric: tabular-nums }
 .hauler, .note { overflow-wrap: anywhere }
 .note { font-size: 0.8125rem }
+.in-the-way { display: grid; gap: 0.125rem; font-size: 0.8125rem; overflow-wrap: anywhere }
+h4 { margin: 0; font-size: inherit }
+ul { margin: 0; padding-inline-start: 1.125rem; list-style: disc }
+ul > li { margin: 0 }

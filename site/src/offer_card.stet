@@ -3,6 +3,7 @@ import time { Date }
 import ../../share/wording { day_text, liters_text }
 import ../../src/board { Board, Card }
 import ../../src/deal { Deal }
+import ../../src/obstacles { InTheWay }
 import ./marks { VerdictLine }
 import ./offer_actions { OfferActions }
 import ./prices { price_text, rate }
@@ -22,12 +23,31 @@ pub view OfferCard(card: Card, board: Board, is_planner: Bool) {
     </div>
     if not card.note.is_blank() { <p class="note">"“{card.note}”"</p> }
     if card.verdict is some(verdict) { <VerdictLine verdict={verdict} outlook={board.outlook}/> }
+    <InTheWayList loads={card.in_the_way} currency={board.currency}/>
     if @deal.stage is :booked {
       <p><BookedBadge day={@deal.day} today={board.outlook.today} read_on={board.read_on}/></p>
     }
     <Proposal card={card} outlook={board.outlook}/>
     <OfferActions card={card} today={board.outlook.today} is_planner={is_planner}/>
   </li>
+}
+
+view InTheWayList(loads: InTheWay, currency: Str) {
+  if loads.listed.is_empty() { return }
+  <div class="in-the-way">
+    <h4>"In the way"</h4>
+    <ul>
+      for load in loads.listed key load.deal.id {
+        // A name that reads from right to left would otherwise take the price along with it.
+        <li>
+          "{load_text(load.deal)} from "
+          <bdi>{load.hauler}</bdi>
+          ", {price_text(load.deal.price, currency)}"
+        </li>
+      }
+    </ul>
+    if loads.more > 0 { <p class="muted">"and {loads.more.with_commas()} more"</p> }
+  </div>
 }
 
 // A load is taken to have come on its day, until a later day's reading is saved without it.

@@ -5,49 +5,7 @@
 // The tank starts empty, nothing is washed, and the reserve is the whole tank. So the best set is
 // the cheapest that's fullest, and every level stays in play for all six weeks.
 import assert from "node:assert/strict";
-import { spawn } from "node:child_process";
-import { randomUUID } from "node:crypto";
-import { once } from "node:events";
-import { setTimeout as sleep } from "node:timers/promises";
-
-const { PROGRAM, URL } = process.env;
-const password = "a-password";
-
-// Returns a function that calls the server, and keeps its own session.
-function client() {
-  let cookie = "";
-  return async (name, args = {}) => {
-    const reply = await fetch(`${URL}/_calls/${name}`, {
-      method: "POST",
-      headers: { "content-type": "application/json", "idempotency-key": randomUUID(), origin: URL, cookie },
-      body: JSON.stringify(args),
-    });
-
-    const text = await reply.text();
-    assert.equal(reply.status, 200, `${name}: ${text}`);
-    cookie = reply.headers.get("set-cookie")?.split(";")[0] ?? cookie;
-    return JSON.parse(text);
-  };
-}
-
-async function until(what, attempt) {
-  for (let tries = 0; tries < 600; tries++) {
-    const found = await attempt();
-    if (found) return found;
-    await sleep(50);
-  }
-
-  assert.fail(`gave up waiting for ${what}`);
-}
-
-async function join(name, printed) {
-  const call = client();
-  const [person, from] = [{ name, email: `${name}@example.com`, password }, printed().length];
-  await call("account/join", { ...person, code: null });
-  const code = await until("a mailed code", () => printed().slice(from).match(/^mail: +([\w-]+)$/m)?.[1]);
-  await call("account/join", { ...person, code });
-  return call;
-}
+import { timed, withServer } from "./support/server.mjs";
 
 // The liters and the price of the best set, by the textbook's knapsack. Every load is a whole number
 // of steps.
@@ -64,26 +22,8 @@ function fullest(offers, capacity) {
   return [best * step, prices[best]];
 }
 
-async function timed(what, work) {
-  const start = performance.now();
-  const result = await work();
-  const ms = Math.round(performance.now() - start);
-  console.log(`${what}: ${ms} ms`);
-  assert.ok(ms < 5000, `${what} took over five seconds`);
-  return result;
-}
-
 async function play(title, capacity, offers) {
-  const settings = { DATA: title, SMTP: "log", ADMIN_EMAIL: "admin@example.com", ADMIN_PASSWORD: password };
-  const server = spawn(PROGRAM, { env: { ...process.env, ...settings }, timeout: 120_000 });
-  const ended = once(server, "exit");
-  let printed = "";
-  for (const stream of [server.stdout, server.stderr]) stream.on("data", text => (printed += text));
-
-  try {
-    await until("the server", () => fetch(`${URL}/healthz`).then(reply => reply.ok, () => false));
-    const planner = client();
-    await planner("account/sign_in", { email: settings.ADMIN_EMAIL, password });
+  await withServer(title, async (planner, join) => {
     const plant = { name: "Dry Lake Solar", capacity, zone: "UTC", currency: "USD" };
     await planner("tank/set_up", { setup: { ...plant, level: 0, is_after_washing: false, daily_need: 0 } });
     const was = await planner("tank/settings");
@@ -93,7 +33,7 @@ async function play(title, capacity, offers) {
     const day = new Date(Date.now() + 86_400_000).toISOString().slice(0, 10);
     let hauler;
     for (const [at, offer] of offers.entries()) {
-      if (at % 50 === 0) hauler = await join(`hauler${at}`, () => printed);
+      if (at % 50 === 0) hauler = await join(`hauler${at}`);
       await hauler("hauling/offer_load", { currency: "USD", load: { ...offer, day, note: "" } });
     }
 
@@ -104,13 +44,7 @@ async function play(title, capacity, offers) {
 
     await timed(`${title}, booking ${deals.length}`, () => planner("picking/accept_all", { seen: deals, shown_cover: 0 }));
     assert.deepEqual(await planner("picking/suggest"), []);
-  } catch (failure) {
-    console.error(printed.slice(-2000));
-    throw failure;
-  } finally {
-    server.kill();
-    await ended;
-  }
+  });
 }
 
 let seed = 1;

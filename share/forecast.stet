@@ -65,6 +65,8 @@ pub fn Plan.plus(self, loads: [Load]) -> Plan {
 
 // The plan as it would be if one of its loads were canceled.
 pub fn Plan.minus(self, load: Load) -> Plan {
+  claim has_more(self, result, [load])
+
   var flows = copy @flows
   flows[load.day].delivered -= load.liters
   Plan { capacity: @capacity, opening: @opening, flows }

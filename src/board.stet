@@ -27,7 +27,7 @@ pub data Card {
   note: Text,
   verdict: Verdict?,
   in_the_way: InTheWay,  // empty unless that verdict is an overflow
-  booked_for: Date?,  // the date that another is marked against, unless that has passed
+  booked_for: Date?,     // the date that another is marked against, unless that has passed
   proposal_verdict: Verdict?,
   actions: List<Action>,
 }
@@ -47,19 +47,51 @@ export query current(user: User, db: State, now: Now) -> Board? {
     }
   }
 
+  // A card that overflows lists three of the board's loads that are in its way, or all of them if
+  // there are fewer, and counts the rest. Any other card lists none.
+  claim if succeeds and result is some(shown) {
+    db.plant?.today(now) == shown.outlook.today and every card in shown.cards {
+      lists_its_obstacles(card, shown.cards.map(other => other.deal.id), db, shown.outlook.today)
+    }
+  }
+
   plant = try db.plant
   outlook = projection.outlook(db, plant, now)
   ids = db.open_offer_ids(outlook.today) + db.offers.all_by(it => it.due_on).keys()
-  offers = access.among(db, user, ids)
-  booked = obstacles.bookings(db, offers, outlook)
-  cards = offers.map(visible => card_for(db, visible, booked, outlook, now))
   Board {
     plant_name: plant.name,
     currency: plant.currency,
     read_on: plant.reading.day,
     outlook,
-    cards: cards.sorted_by(card => card.deal.day),
+    cards: cards_for(db, access.among(db, user, ids), outlook, now),
   }
+}
+
+fn cards_for(db: State, offers: [Visible], outlook: Outlook, now: Moment) -> List<Card> {
+  proved require obstacles.is_current(outlook, db)
+  proved require every visible in offers { db.offers.row(visible.id) == visible.offer }
+
+  claim every card in result {
+    lists_its_obstacles(card, result.map(other => other.deal.id), db, outlook.today)
+  }
+
+  booked = obstacles.bookings(db, offers, outlook)
+  cards = offers.map(visible => card_for(db, visible, booked, outlook, now))
+  spec unsorted = cards
+  by_day = cards.sorted_by(card => card.deal.day)
+
+  spec (ids, shown_ids) = (offers.map(visible => visible.id), by_day.map(card => card.deal.id))
+  proof permutation_map(by_day, unsorted, card => card.deal.id)
+  prove unsorted.map(card => card.deal.id) == ids
+  proof obstacles.in_any_order(booked, ids, shown_ids, db, outlook.today)
+  prove every card in by_day { lists_its_obstacles(card, shown_ids, db, outlook.today) } by {
+    if card.verdict is some(:overflows(_, _)) {
+      (today, day, liters) = (outlook.today, card.deal.day, card.deal.liters)
+      obstacles.short_list_is_right(card.in_the_way, booked, shown_ids, db, day, liters, today)
+    }
+  }
+
+  by_day
 }
 
 fn card_for(db: State, visible: Visible, booked: [Booking], outlook: Outlook, now: Moment) -> Card {
@@ -102,4 +134,9 @@ fn judge_proposal(db: State, visible: Visible, now: Moment) -> Verdict? {
 
 spec fn is_reassuring(verdict: Verdict?) -> Bool {
   verdict is some(shown) and shown.mark() is :prevents_shortage | :fits
+}
+
+spec fn lists_its_obstacles(card: Card, ids: [Text], db: State, today: Date) -> Bool {
+  if card.verdict is not some(:overflows(_, _)) { return card.in_the_way == InTheWay {} }
+  card.in_the_way.is_right(ids, db, card.deal.day, card.deal.liters, today)
 }

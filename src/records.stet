@@ -108,6 +108,24 @@ pub spec fn can_book(db: State, id: Str, day: Date, liters: Volume, now: Moment)
     and records_of(db, plant).without(id).has_room(day, liters)
 }
 
+// Whether the load `id` is booked for today or later, and `liters` could be booked for `day` if it
+// never came.
+pub spec fn canceling_makes_room(
+  db: State,
+  id: Str,
+  day: Date,
+  liters: Volume,
+  today: Date,
+) -> Bool {
+  opaque
+
+  (some(plant), some(load)) = (db.plant, db.offers.row(id)) else return false
+  load.status is :accepted
+    and load.day >= today
+    and 0 <= epoch_day(day) - epoch_day(today) < 42
+    and records_of(db, plant).without(id).has_room(day, liters)
+}
+
 // Whether the load `id` is booked for today or later, and its proposed date would leave some day
 // shorter of water. The days are from the earlier of its two dates up to the day before the later.
 pub spec fn move_adds_shortage(db: State, id: Str, now: Moment) -> Bool {

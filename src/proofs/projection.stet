@@ -125,6 +125,79 @@ pub proof fn booked_load_has_room(db: State, plant: Plant, id: Str, load: Offer)
   fewer_loads_spill_no_more(saved, again)
 }
 
+// Taking a booked load out of the outlook gives the outlook of the records without it.
+pub proof fn follows_without(
+  rest: Outlook,
+  coming: Outlook,
+  db: State,
+  plant: Plant,
+  id: Str,
+  load: Offer,
+) {
+  spec saved = records_of(db, plant)
+  spec today = epoch_day(coming.today)
+
+  require db.offers.row(id) == load and load.status is :accepted and epoch_day(load.day) >= today
+  require follows(coming, saved) and rest.today == coming.today
+  require forecast.has_more(coming.plan, rest.plan, [
+    Load { day: epoch_day(load.day) - today, liters: load.liters },
+  ])
+
+  claim follows(rest, saved.without(id))
+
+  again = saved.without(id).plus(load.day, load.liters)
+  all_but_has_the_rest(db, id)
+  adds_up(db, saved.without(id).offers, id)
+  prove every day: Int { booked(again.offers, day) == booked(saved.offers, day) }
+  prove every i, flow in rest.plan.flows {
+    flow.delivered == saved.without(id).arriving(today + i)
+  } by {
+    prove forecast.brought([Load { day: epoch_day(load.day) - today, liters: load.liters }], i)
+      == brings(load, today + i)
+    prove coming.plan.flows[i].delivered == saved.arriving(today + i)
+  }
+
+  fewer_loads_leave_no_more(again, saved, today)
+  fewer_loads_leave_no_more(saved, again, today)
+  changes_no_earlier_day(saved.without(id), load.day, load.liters, today)
+}
+
+// The harm: nobody cancels a load that's listed as in the way, only to have the offer refused for
+// lack of room. `checks.check_room` refuses just what `can_book` does.
+pub proof fn canceling_lets_the_offer_in(
+  after: State,
+  before: State,
+  plant: Plant,
+  id: Text,
+  load: Offer,
+  offer_id: Text,
+  offer: Offer,
+  now: Moment,
+) {
+  spec (canceled, was) = (records_of(after, plant), records_of(before, plant))
+
+  require before.plant == plant and after.plant == plant
+  require identical(canceled, Records { ..was, offers: canceled.offers })
+  require before.offers.row(id) == load and after.offers.row(id) == load.decided(:canceled)
+  require after.offers.differs_only_at(before.offers, id)
+  require before.offers.row(offer_id) == offer and offer.status is :open
+  require records.canceling_makes_room(before, id, offer.day, offer.liters, plant.today(now))
+
+  claim can_book(after, offer_id, offer.day, offer.liters, now)
+
+  (expected, found) = (was.without(id), canceled.without(offer_id))
+  all_but_has_the_rest(before, id)
+  prove is_the_rest(expected.offers, after, id)
+  adds_up(after, expected.offers, id)
+  all_but_has_the_rest(after, offer_id)
+  adds_up(after, found.offers, offer_id)
+  fewer_loads_spill_no_more(expected, found)
+  fewer_loads_spill_no_more(
+    found.plus(offer.day, offer.liters),
+    expected.plus(offer.day, offer.liters),
+  )
+}
+
 // A move that adds to a shortage by the records also does in the outlook that leaves its load out.
 pub proof fn finds_every_added_shortage(
   others: Outlook,

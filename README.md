@@ -1,6 +1,6 @@
 # Water for the Mirrors
 
-A solar plant's delivery board. Haulers offer loads of washing water, and each offer is marked as preventing a shortage, merely fitting, or overflowing the tank. Moving a booked load can also be marked as causing a shortage.
+A solar plant's delivery board. Haulers offer loads of washing water, and each offer is marked as preventing a shortage, merely fitting, or overflowing the tank. Moving a booked load can also be marked as causing a shortage. An offer that overflows lists the booked loads that are in its way: everyone's for a planner, and only their own for a hauler.
 
 - **Planners** record the tank's level and plan the washing. They try offers on the chart, and accept one, decline it or propose another date. "Suggest loads" picks the cheapest set that best covers the washing and the plant's reserve, and "Accept all" books a pick together. They sign for a load when it arrives, and for an earlier day's load as they record the level.
 - **Haulers** see which days have room, offer loads at their own prices, and answer proposals. They hear of the plant's decisions by mail.
@@ -44,6 +44,11 @@ Proved about the water, by what src/records.stet says that the saved rows mean:
 - No card marks the move of a load that's booked for today or later as preventing a shortage or as fitting, if it adds to a shortage between its two dates. That the calendar marks each day in the same way is only tested.
 - The check for room refuses no load that fits and is dated in the next six weeks.
 
+Proved about the loads that are in the way (src/board.stet and src/obstacles.stet):
+- A load is only listed if it's booked for today or later, isn't signed for, and canceling it alone would leave room for the offer on its own date. If it's then canceled, the check for room passes that offer.
+- A card whose own date overflows lists three such loads from that person's board, or as many as there are, and counts the rest. Any other card lists none. So a hauler's list names and counts only their own loads.
+- Only tested: that no booked load is missing from the board, that none is listed twice, which three come first, and the size, day, name and price on each line. test/largest_board.mjs runs 1,000 overflowing offers beside 1,000 booked loads.
+
 Proved for every mutation (src/state.stet), and checked again on every save:
 - A load's date only moves by its hauler's hand, and only to the date that was proposed, which books it.
 - Only a hauler makes or withdraws their offer. Only a planner decides one or proposes a date, and never for their own. The one way for a hauler to book a load is to take the proposed date.
@@ -68,15 +73,15 @@ Where the proofs stop:
 - They take the word of Stet's libraries for the store, for who is signed in and with what role, and for the date in a time zone. They say nothing of a call that panics, or of rows that another release saved.
 - That a reading has in it just those of its own day's loads that are signed for is checked on every save, and isn't proved. The same goes for who may set a name, and for the limit on a hauler's offers for one day.
 - That a mutation saves the amount or the date that was sent is only tested.
-- The proof about prices covers the queries that privacy.stet lists, and a mutation only as far as its lookup of offers. The rest is tested, by comparing all that a hauler is sent in two worlds. Such tests also show that they can't tell whose load is booked, or whether another has an offer waiting. Another checks who is mailed for each step, and that no mail has the price or the note. Nothing covers how long a reply takes.
+- The proof about prices covers the queries that privacy.stet lists, and a mutation only as far as its lookup of offers. The rest is tested, by comparing all that a hauler is sent in two worlds. Such tests also show that they can't tell whose load is booked, how many of another's loads are in their way, or whether another has an offer waiting. Another checks who is mailed for each step, and that no mail has the price or the note. Nothing covers how long a reply takes.
 
-The server is also tested against a plain model of the tank, over random runs of readings, routines, single days, new sizes and time zones, and loads that are booked, moved, canceled, withdrawn or signed for (src/plant_days.tests). Its suggestions are tested against that model's trying every set (src/search.tests and src/suggestions.tests).
+The server is also tested against a plain model of the tank, over random runs of readings, routines, single days, new sizes and time zones, and loads that are booked, moved, canceled, withdrawn or signed for (src/plant_days.tests). That includes the loads in the way of each waiting offer. Its suggestions are tested against that model's trying every set (src/search.tests and src/suggestions.tests).
 
 Everything else is only tested. That includes the page and its chart, that a card or a day in the calendar is given its own mark, wording and room, the totals, the mail, that names are told apart, that nothing is missing from a board or a list, that visitors and haulers are kept from a planner's screens, and that a fair request isn't refused for some other reason.
 
 ## Reading the code
 
-Start with share/forecast.stet and share/verdict.stet, which the server and the page both use. In src/, state.stet has the data and its rules, offer.stet an offer's stages, access.stet who may see what, and search.stet how the best set is found. records.stet, privacy.stet and the folders called proofs/ are only for the prover. The screens are in site/src/. NOTES.md has the rules in a user's words.
+Start with share/forecast.stet and share/verdict.stet, which the server and the page both use. In src/, state.stet has the data and its rules, offer.stet an offer's stages, access.stet who may see what, obstacles.stet which loads are in an offer's way, and search.stet how the best set is found. records.stet, privacy.stet and the folders called proofs/ are only for the prover. The screens are in site/src/. NOTES.md has the rules in a user's words.
 
 The page uses Stet's look, data table, dialogs, tabs, menus, toasts, tooltips, combobox and icons. The chart and the marked calendar are drawn by hand, since there's no part for either. The pick's summary isn't a sheet from widgets/dialog, since the offers behind it have to stay in use. The news has plain timestamps and not widgets/relative_time, since it's a record of when things were agreed.
 

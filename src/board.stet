@@ -72,6 +72,14 @@ fn cards_for(db: State, offers: [Visible], outlook: Outlook, now: Moment) -> Lis
   proved require every visible in offers { db.offers.row(visible.id) == visible.offer }
 
   claim every card in result {
+    any visible in offers { visible.id == card.deal.id }
+  }
+
+  claim every card in result {
+    not (is_reassuring(card.proposal_verdict) and move_adds_shortage(db, card.deal.id, now))
+  }
+
+  claim every card in result {
     lists_its_obstacles(card, result.map(other => other.deal.id), db, outlook.today)
   }
 

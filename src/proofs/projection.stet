@@ -189,13 +189,22 @@ pub proof fn canceling_lets_the_offer_in(
   all_but_has_the_rest(before, id)
   prove is_the_rest(expected.offers, after, id)
   adds_up(after, expected.offers, id)
-  all_but_has_the_rest(after, offer_id)
-  adds_up(after, found.offers, offer_id)
+  waiting_offer_brings_nothing(after, offer_id)
   fewer_loads_spill_no_more(expected, found)
   fewer_loads_spill_no_more(
     found.plus(offer.day, offer.liters),
     expected.plus(offer.day, offer.liters),
   )
+}
+
+proof fn waiting_offer_brings_nothing(db: State, id: Str) {
+  require db.offers.row(id)?.status == :open
+
+  spec all = db.offers.entries()
+  claim every day: Int { booked(all_but(all, id), day) == booked(all, day) }
+
+  all_but_has_the_rest(db, id)
+  adds_up(db, all_but(all, id), id)
 }
 
 // A move that adds to a shortage by the records also does in the outlook that leaves its load out.

@@ -24,60 +24,76 @@ Beyond that, it depends on how many different levels the offers could leave the 
 
 ## What's proved, and what's only tested
 
-Proved for any tank, deliveries and washing (share/forecast.stet and share/verdict.stet):
-- Each day's level has that day's deliveries in before its washing comes out, and every liter is accounted for.
-- A load is marked as overflowing exactly when it would add to what spills on some day. Any other load never takes a day that was within the brim over it.
-- An offer that fits is marked as preventing a shortage exactly when it lessens one within the planning window or on its own day. That's compared with its never coming.
-- The day that comes with an offer's mark is the first that the load spills or helps on, and the liters are all that it spills, or all that it covers within the window and on its own day. That's never a day before the load comes, or more than it brings.
-- A booked load's move overflows just as an offer would. One that doesn't is marked as causing a shortage exactly when it adds to one, and as preventing one exactly when it lessens one. That's compared with its keeping its date, from the earlier date up to the day before the later one, and says nothing of the days after those. The day is the first of them that differs, and the liters are the whole difference.
+"Proved" means that a rule holds for every input. The proofs cover the arithmetic, what the server saves, and part of what it sends. **What the screens show is only tested.** That includes giving each card, calendar day and chart its own figures and mark.
+
+Below, "the window" is the days that the plant plans ahead, which is 14 unless a planner changes it.
+
+Proved about levels and marks (share/forecast.stet and share/verdict.stet):
+- Each day's deliveries go in before its washing comes out, and every liter is accounted for.
+- A load is marked "Overflows" exactly when it would add to what spills on some day. No other load makes a day spill that otherwise wouldn't.
+- An offer that doesn't overflow is marked "Prevents a shortage" exactly when it lessens one within the window or on its own day, compared with its never coming.
+- An offer's mark gives the first day that it spills or helps on, and all the liters that it spills or covers. That's never a day before it comes, or more than it brings.
+- Moving a booked load is marked "Overflows" just as an offer would be. Otherwise it's compared with keeping its date: more shortage is "Causes a shortage", and less is "Prevents a shortage". The mark gives the first day that differs, and the whole difference. Only the days from the earlier date up to the day before the later one are compared.
 - A day's room is exactly the largest load that wouldn't overflow.
 
-Proved about a pick and a suggestion (share/pick.stet, src/search.stet and src/picking.stet):
-- Of the offers that it's given, the search returns a set that adds to no overflow on any day, and no other such set is better: by shortage, then the reserve, then price, and then the number of loads. It never refuses within the two limits above. How long it takes is only tested.
-- Each offer that it's given is waiting, has no proposal, is dated within the window, and isn't the planner's own. That none is left out, that each comes with its own price, and that the set is the one that reaches the screen, are only tested.
-- What a pick covers, what's still needed, the first day below the reserve, and what it adds to an overflow are worked out exactly, with their first days. Its totals of liters and price, and the wording, are only tested.
-- When "Accept all" succeeds, every offer in the pick is booked, no other is touched, and no more spills on any day than was already set to. Each offer that it books was waiting, and the caller is a planner and not its hauler. That a refusal saves nothing is the store's word, and is tested with crashes and races. The refusals for a changed offer and for less cover are only tested, and so is that only a planner gets a suggestion.
+Proved about booking (against src/records.stet, which says what the saved data means):
+- The coming days are worked out from just the last reading, the washing plan, and the booked and delivered loads. No such load is too far ahead to count.
+- No load is booked or moved so that more spills, on any day, than if it never came. Saving a decision, a move or a withdrawal never adds to what was already set to spill.
+- If a load is booked for today or later, and its proposed date adds to a shortage between the two dates, its card never says "Prevents a shortage" or "Fits".
+- The check for room passes every load that fits and is dated in the next six weeks.
 
-Proved about the water, by what src/records.stet says that the saved rows mean:
-- The coming days are worked out from just the last reading, the routines, the single days, and the accepted and delivered loads. No such load is too far ahead to count.
-- No mutation books or moves a load so that more spills, on any day, than if it never came. And `history.save`, which saves each decision, move and withdrawal, never adds to what was already set to spill.
-- No card marks the move of a load that's booked for today or later as preventing a shortage or as fitting, if it adds to a shortage between its two dates. That the calendar marks each day in the same way is only tested.
-- The check for room refuses no load that fits and is dated in the next six weeks.
+Proved about a suggestion and a pick (src/search.stet, src/picking.stet and share/pick.stet):
+- The search returns the best set of the offers that it's given, unless it refuses them as too many. That set adds to no overflow on any day. No other such set is better: by shortage, then the reserve, then price, and then the number of loads.
+- The search never refuses 18 offers or fewer, or up to 150 with a tank of up to 250,000 L.
+- Each offer that it considers is waiting, has no proposal, is dated within the window, and isn't the planner's own.
+- Four things about a pick are worked out exactly: the shortage that it covers, what's still needed and from when, the first day below the reserve, and what it adds to an overflow and from when.
+- When "Accept all" succeeds, the whole pick is booked, no other offer is touched, and no more spills on any day than was already set to. Each offer that it books was waiting, and is booked by a planner who isn't its hauler.
+- Only tested: that the search is given the plant's coming days and every such offer, with the right day, size and price, and that the planner gets the set that it found. So are its speed, that only a planner can ask for it, and a pick's totals of liters and price.
+- Also only tested: that "Accept all" refuses a pick that has changed or covers less, and that a refusal or a crash never leaves part of one booked.
 
-Proved about the loads that are in the way (src/board.stet and src/obstacles.stet):
-- A load is only listed if it's booked for today or later, isn't signed for, and canceling it alone would leave room for the offer on its own date. If it's then canceled, the check for room passes that offer.
-- A card whose own date overflows lists three such loads from that person's board, or as many as there are, and counts the rest. Any other card lists none. So a hauler's list names and counts only their own loads.
-- Only tested: that no booked load is missing from the board, that none is listed twice, which three come first, and the size, day, name and price on each line. test/largest_board.mjs runs 1,000 overflowing offers beside 1,000 booked loads.
+Proved about the loads that are "In the way" (src/board.stet and src/obstacles.stet):
+- A load is listed only if it's booked for today or later, isn't signed for, and canceling it alone would leave room for the offer on its own date. If it's canceled and nothing else changes, the offer passes the check for room.
+- A card whose own date is marked "Overflows" lists three such loads, or as many as there are, and counts the rest. Any other card lists none.
+- Only the loads on that person's board are listed or counted, so a hauler's list has just their own.
+- Only tested: that no load is listed twice, which three come first, and the size, day, name and price on each line. test/largest_board.mjs runs 1,000 overflowing offers beside 1,000 booked loads.
 
-Proved for every mutation (src/state.stet), and checked again on every save:
-- A load's date only moves by its hauler's hand, and only to the date that was proposed, which books it.
-- Only a hauler makes or withdraws their offer. Only a planner decides one or proposes a date, and never for their own. The one way for a hauler to book a load is to take the proposed date.
+Proved about every change that's saved, and checked again on each save (src/state.stet):
+- Only its hauler moves a load's date, and only to the date that was proposed, which books it. That's the one way for a hauler to book a load.
+- Only a hauler makes an offer, and only they can withdraw it. Only a planner decides on one or proposes a date, and never for their own.
 - No load is offered, proposed or booked for a day that has passed. An expired offer isn't changed, and a booked load isn't withdrawn after its day.
 - A booked load isn't reopened or declined. Only a booked load is canceled or signed for, and it isn't signed for before its day.
-- A load from an earlier day is only signed for in a save whose reading is today's and names that load. That the level is kept as it was entered is only tested.
-- A load's size, price and hauler never change, no offer is erased, and one that's delivered, declined, withdrawn or canceled stays so.
+- A load from an earlier day is signed for only with a reading of today's that names it.
+- A load's size, price and hauler never change, and no offer is erased. One that's delivered, declined, withdrawn or canceled stays so.
 - Only a planner changes the tank or the washing, and the currency doesn't change once there's an offer.
 - No change sets the plant's date back.
-- A new reading is today's, a new size needs today's reading, and no single day is set or removed once it has passed. After the plant's first routine, none is set or removed that starts today or earlier.
+- A new reading is always today's, and the tank's size only changes on a day that has a reading.
+- A past day's washing doesn't change, and a change to the weekly routine starts after today.
 
-Proved about what a hauler is sent (src/privacy.stet, src/access.stet, and the queries' own claims):
-- Their board and their month's list have only their own offers, and the events that are picked for their news are only about those. The lookup that mutations use refuses another's offer just as if it didn't exist.
-- Changing another hauler's price or note makes no difference to their board, list or news, or to the lookup that compares a price that they send with the saved one.
-- An event is only put into words, in the news or in a mail, for its hauler or a planner. That the mail is addressed to that person is only tested.
-- The compiler checks that one function alone opens a saved price, and that's proved to do so only for its hauler or a planner.
+Proved about what a hauler can see (src/privacy.stet and src/access.stet):
+- Their board, their month's list and their news have only their own offers.
+- Changing another hauler's saved price or note makes no difference to their board, list or news.
+- The check before acting on an offer refuses another hauler's just as if it didn't exist, even if they guess its price.
+- A saved price is opened only for its hauler or a planner.
+- The line about a load, in the news or in a mail, is written only for its hauler or a planner.
+- Only tested: that every action makes that check, that no copy of a price or a note reaches another hauler in some other way, and that each mail goes to the right address. So is that a hauler can't tell whose load is booked, how many of another's loads are in their way, or whether another has an offer waiting.
+- Not hidden: a hauler sees each day's total of booked water, and so the size of a load that has a day to itself. Nothing covers what they could learn from how long a reply takes.
 
 Where the proofs stop:
 - They're about the level that's worked out from what planners enter. If the real tank is fuller, it can still overflow.
+- A higher reading, less washing or a smaller tank can make loads overflow that are already booked. The board's warning of that is only tested.
 - A late load holds no room until it's moved or signed for. Once a later day's reading has left it out, other loads can be accepted in its place, and it may not fit when it comes.
 - "Passed" and "expired" go by the plant's date at that moment, which follows the server's clock.
-- They take the word of Stet's libraries for the store, for who is signed in and with what role, and for the date in a time zone. They say nothing of a call that panics, or of rows that another release saved.
-- That a reading has in it just those of its own day's loads that are signed for is checked on every save, and isn't proved. The same goes for who may set a name, and for the limit on a hauler's offers for one day.
-- That a mutation saves the amount or the date that was sent is only tested.
-- The proof about prices covers the queries that privacy.stet lists, and a mutation only as far as its lookup of offers. The rest is tested, by comparing all that a hauler is sent in two worlds. Such tests also show that they can't tell whose load is booked, how many of another's loads are in their way, or whether another has an offer waiting. Another checks who is mailed for each step, and that no mail has the price or the note. Nothing covers how long a reply takes.
+- They trust Stet's libraries to keep the data, to say who is signed in and with what role, and to give the date in a time zone. They say nothing of a request that crashes, or of data that another release saved.
 
-The server is also tested against a plain model of the tank, over random runs of readings, routines, single days, new sizes and time zones, and loads that are booked, moved, canceled, withdrawn or signed for (src/plant_days.tests). That includes the loads in the way of each waiting offer. Its suggestions are tested against that model's trying every set (src/search.tests and src/suggestions.tests).
+Three rules are checked on every save, and aren't proved: that a reading includes just those of its day's loads that are signed for, who may set a name, and the limit on a hauler's offers for one day.
 
-Everything else is only tested. That includes the page and its chart, that a card or a day in the calendar is given its own mark, wording and room, the totals, the mail, that names are told apart, that nothing is missing from a board or a list, that visitors and haulers are kept from a planner's screens, and that a fair request isn't refused for some other reason.
+Everything else is only tested. That includes:
+- that a level, an amount or a date is saved as it was entered, and that a decision is refused if the offer has changed since it was shown
+- that nothing is missing from a board or a list, and that a fair request isn't refused for some other reason
+- that visitors and haulers are kept from a planner's screens
+- the month's totals, the mail, and that names are told apart
+
+The server is also tested against a plain model of the tank, over random runs of readings, washing plans, new sizes and time zones, and loads that are booked, moved, canceled, withdrawn or signed for (src/plant_days.tests). That includes the loads in the way of each waiting offer. Its suggestions are compared with trying every set (src/search.tests and src/suggestions.tests).
 
 ## Reading the code
 

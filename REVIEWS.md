@@ -29,3 +29,44 @@ README.md, NOTES.md or a claim allows each of these, but it could hurt someone. 
 6. **A move that would lessen an overflow is refused.** Book 60,000 L for Tue 2 Mar and record 80,000 L, so that 30,000 L will spill. Proposing Thu 4 Mar, when 10,000 L would, is refused.
 7. **A wrong time zone can't be undone.** At 11:00 UTC, choose Pacific/Kiritimati. Today's waiting offers expire for good. Going back to UTC takes a reading, which is dated tomorrow, so today's booked load becomes "Late, and not counted".
 8. **A look-alike letter makes another name.** "Desert Water" with a Cyrillic "а" is accepted. So mending the bug above won't by itself keep one hauler from passing for another.
+
+## 2027-01-09, a second review, of 7cc5fa5
+
+The code is the same as above, so that review's bug still stands. I found four more, in what the mail and the screens tell people. I found no wrong level or mark, no lost booking, and no leak of a price.
+
+### What I tried
+- **Mail, through an SMTP relay of my own:** an outage, a kill with mail still queued, 60 mails to refused or full mailboxes ahead of a good one, and a name with Arabic and markup in it.
+- **Data saved by three earlier commits** (35e4338, 24e3594 and a0c6c74), with a tab left open through each upgrade. Levels, offers, totals and news all came through. I also gave ADMIN_EMAIL a hauler's address, and then a new one.
+- **The page in Chromium:** boards left open over a real midnight, double clicks and double taps, two planners in the same settings and washing forms, bad settings, a reload inside a form, signing out and going Back, and a planner demoted with tabs open. Also eight locales, odd names and notes on a phone, the Loads search, and a month of 32,000 withdrawn offers, which opened in about a second.
+- **Scenes:** a lost reply to an offer, a lost reply and a kill during "Accept all", and a reading that arrives after a colleague has signed for a load.
+- **Not tried:** backups, since this copy of Stet can't run `stet deploy docker`, and a relay with TLS or a login.
+
+### Bugs
+Each was seen on Sat 9 Jan, with a 100,000 L tank or a larger one.
+
+**1. A hauler's last mail says "booked" for a load that's been canceled.**
+- Input: while the mail relay is down, accept ann's 5,000 L for Wed 13 Jan. Twenty seconds later the relay is back, and the planner cancels the load.
+- Right answer: her newest mail says that it's canceled. README.md says that haulers hear of the plant's decisions by mail, and one who goes by it would bring water that the plant has kept no room for.
+- What it did, three times out of three: it sent "Admin canceled 5,000 L from ann for Wed 13 Jan.", and 11 seconds later "Admin booked 5,000 L from ann for Wed 13 Jan." Each is dated when it was sent, and neither says when the decision was made, so it reads as booked again. Both do end with a link to the board.
+- A proposal and its taking back also came after a later acceptance and canceling. A mail that the relay puts off with 452 waits five minutes, so the outage needn't be long.
+
+**2. One hauler's note pushes every offer's price off the planner's screen.**
+- Input: ann offers 20,000 L for $100, and bo offers 20,000 L for $9,000. In the form, bo then offers 1 L for a month ahead, with a note of 100 🚚 joined by U+200D, which is 199 characters. U+1100 repeated 200 times does the same, and so does a name of 50 joined trucks.
+- Right answer: each card shows its price, whatever another offer's note says. Anyone can join, and "Accept" books in one press without naming the price.
+- What it did: every card in the list grew wider than the screen. At 390 px, no card shows a price, while each "Accept" stays in view. At 1366 × 768, the only amount that shows on bo's $9,000 card is "$450.00", which is its rate with "per 1,000 L" cut off. Accepting booked it for $9,000. The prices can be reached by scrolling sideways.
+
+**3. A planner is told that a disabled hauler will hear of a change, and they never do.**
+- Input: book 50,000 L from a hauler, and disable them, which leaves the load booked. Propose another date for it, and then cancel it.
+- Right answer: the hauler is told, or the planner learns that they won't be. Otherwise the truck comes for a load that's no longer counted.
+- What it did: the page said that the hauler "has been asked about the new date", and then that they "will see that it's off". No mail went out, even once they were enabled again, and they couldn't use the board. Nothing on the card says that they're disabled.
+
+**4. The Loads search doesn't find a day or a price as the table shows it.**
+- Input: with a row that reads "Sun 17 Jan, ann, Booked, 1,000 L, $260.00", search for "Sun 17 Jan", or for "$260.00".
+- Right answer: that row. Someone who is checking an invoice would conclude that there was no such load.
+- What it did: "No results" for both, though "17 Jan" and "260.00" find it. "7 Jan", a day with no load, lists all four of the month's rows, of 10, 11, 17 and 18 Jan.
+
+### For the owner to decide
+1. **A new offer can slide under the pointer, and be booked in another's place.** Point at "Accept" on ann's 20,000 L for $100. bo offers 20,000 L for $9,000, a day earlier, and his card takes that spot. A click a tenth of a second later books his, and the message names neither the hauler nor the price. A double click or a double tap is safe, and books just one load.
+2. **"Keep mine" on the usual week undoes a colleague's change to another day.** One planner types a new Monday, while another saves 50,000 L for Friday. The first is stopped and asked, but the form never shows what changed. "Keep mine" then puts Friday back to 10,000 L. The form for a single day keeps both people's changes.
+3. **"Disable" asks nothing, and can't be fully undone.** One press declines all of a hauler's waiting offers for good, though declining just one asks first. "Enable" doesn't bring them back, and no mail says that they were declined.
+4. **An admin who is added by a new ADMIN_EMAIL is named "Admin", even if someone has that name.** The news and the mail then can't tell the two apart.

@@ -1,5 +1,7 @@
 import calls { ExportCall, Seen }
-import server/scenarios { Checkpoint, checkpoint, last_as_reply, set_peer, wait }
+import server/scenarios {
+  Behavior, Checkpoint, checkpoint, kill, last_as_reply, set_peer, set_peer_behavior, start, wait,
+}
 import ../share/stages { Action }
 import ./account { joined }
 import ./hauling { cards, offered, offering }
@@ -15,6 +17,20 @@ with scenarios
 fn last_mail(name: Str, since: Checkpoint) -> Text {
   copy last_as_reply(since.outgoing_calls("MAIL {name}@example.com")).body.lines()[0]
 }
+
+// The first line of each mail that the relay has taken for them, oldest first.
+pub fn mails(name: Str, since: Checkpoint) -> List<Text> {
+  since.outgoing_calls("MAIL {name}@example.com")
+    .map(message => Text(message.body.cut('\n').0.trim()))
+}
+
+// Has the relay answer mail to one person with an SMTP code, and take everyone else's.
+fn answer_mail_to(name: Str, code: Int) {
+  to_them = Behavior { response: :status(code), path: "{name}@example.com" }
+  set_peer_behavior("smtp", to_them, optional: true)
+}
+
+const put_off = 452
 
 test "a proposal is mailed to the load's hauler, and to nobody else" {
   play(() => {
@@ -83,5 +99,52 @@ test "each step is mailed to just those who need it, and never with the price or
     sent = since.outgoing_calls("MAIL")
     expect sent.map(message => Text(message.header("To").cut('@').0)) == readers
     expect not sent.any(message => message.contains("777.77") or message.contains("Cash only"))
+  })
+}
+
+test "a load that's booked in an outage and then canceled is mailed in that order" {
+  play(() => {
+    (planner, ann, since) = (open_plant(), joined("ann"), checkpoint())
+    (outage, is_restarted) = (each(20s, 1h), each(false, true))
+    set_peer("smtp", :down)
+    deal = booked(planner, ann, 3, 5_000)
+    wait(outage)
+    if is_restarted {
+      kill()
+      start([])
+    }
+
+    set_peer("smtp", :ok)
+    planner.send(Server.planning.cancel(Seen.of(deal)))
+    wait(15m)
+    expect mails("ann", since) == [
+      "Admin booked 5,000 L from ann for Wed 3 Mar.",
+      "Admin canceled 5,000 L from ann for Wed 3 Mar.",
+    ]
+  })
+}
+
+test "two proposals arrive in order, and hold up nobody else's mail while they wait" {
+  play(() => {
+    (planner, ann, bo, since) = (open_plant(), joined("ann"), joined("bo"), checkpoint())
+    is_down = each(true, false)
+    if is_down { set_peer("smtp", :down) } else { answer_mail_to("ann", put_off) }
+    deal = proposed(planner, offered(ann, 3, 5_000), 5)
+    wait(2m)
+    if is_down { set_peer("smtp", :ok) }
+    _ = proposed(planner, deal, 6)
+    if not is_down {
+      _ = booked(planner, bo, 4, 1_000)
+      wait(2s)
+      expect mails("bo", since) == ["Admin booked 1,000 L from bo for Thu 4 Mar."]
+      expect mails("ann", since).is_empty()
+      set_peer("smtp", :ok)
+    }
+
+    wait(15m)
+    expect mails("ann", since) == [
+      "Admin proposed Fri 5 Mar for 5,000 L from ann.",
+      "Admin proposed Sat 6 Mar for 5,000 L from ann.",
+    ]
   })
 }

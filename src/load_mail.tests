@@ -25,12 +25,12 @@ pub fn mails(name: Str, since: Checkpoint) -> List<Text> {
 }
 
 // Has the relay answer mail to one person with an SMTP code, and take everyone else's.
-fn answer_mail_to(name: Str, code: Int) {
+pub fn answer_mail_to(name: Str, code: Int) {
   to_them = Behavior { response: :status(code), path: "{name}@example.com" }
   set_peer_behavior("smtp", to_them, optional: true)
 }
 
-const put_off = 452
+pub const put_off = 452
 
 test "a proposal is mailed to the load's hauler, and to nobody else" {
   play(() => {

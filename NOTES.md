@@ -33,6 +33,9 @@ The deal:
 - The currency doesn't change once there's an offer.
 - No change of settings sets the plant's date back.
 
+What people are told:
+- Nobody is mailed a decision about a load after being mailed a later one about it.
+
 ## Other rules that a user would notice
 - Anyone with an email address can join as a hauler, with no planner's approval and no limit on the number of accounts.
 - Water is in whole liters. A price is for the whole load, with up to two decimals.
@@ -68,5 +71,6 @@ The deal:
 - A new weekly routine starts tomorrow, and leaves single days that were changed as they are. Today can still be changed as a single day.
 - The tank's size can only be changed on a day when its level has been recorded.
 - A time zone that would set the plant's date back is refused until today's level has been recorded. It's then saved, and the date stays until that zone has caught up.
+- Each person's mails about one load go out in the order of the decisions, also across a restart, and none is skipped. Each waits for the one before it, and for no other mail. A mail is given up on if the relay refuses it, or once it has failed for three days, and the next then goes out. One can arrive twice in a row.
 - Disabling a hauler declines their waiting offers, and leaves their booked loads.
 - Nobody can choose a name that someone else has, so anyone can find out that a name is in use. Case, extra spaces and invisible characters don't make it another name, and it can't have a control character, such as a line break or one that reverses text. A look-alike letter, such as a Cyrillic А, does make it another name.

@@ -41,7 +41,7 @@ pub fn save(edit db: State, edit tx: Tx, action: Action, id: Str, offer: Offer) 
   }
 
   event_id = tx.new_id()
-  load_mail.queue(edit tx, event_id, happened)
+  load_mail.queue(edit db.outbox, edit tx, id, event_id, happened)
   db.events.insert(event_id, happened)
   db.offers.put(id, offer)
   prove if offer.status is :accepted {

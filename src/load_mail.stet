@@ -1,5 +1,7 @@
 // Mail about the changes that someone mustn't miss because they aren't looking at the board.
+import error
 import json { Json }
+import logging
 import smtp
 import server/backend { Tx }
 import server/jobs
@@ -10,22 +12,41 @@ import ./event { Event }
 import ./history
 import ./mail_settings
 import ./roles { Role }
-import ./state { database }
+import ./state { Outbox, database }
 
-data Notice { event_id: Text, recipient_id: Text }
-Notice is Json { is_saved = true }
+// One person's mail about one load. Jobs run in any order, so a line that has mail waiting has just
+// one job, which sends the oldest and then adds a job for the next.
+data Line { recipient_id: Text, offer_id: Text }
+Line is Json { is_saved = true }
 
-data Notices {}
+data Lines {}
 
-Notices is jobs.Queue {
-  name = "load_notices"
-  Value = Notice
+Lines is jobs.Queue {
+  name = "load_mail"
+  Value = Line
+}
+
+// Returns the id of the event that's to be mailed next.
+fn Line.first(self, outbox: Outbox) -> Text? {
+  outbox.all().under((@recipient_id, @offer_id)).limit(1).keys().first().map(key => key.2)
+}
+
+fn Line.add(self, edit outbox: Outbox, edit tx: Tx, event_id: Str) {
+  if @first(outbox) is none { Lines {}.add(edit tx, @recipient_id, self) }
+  outbox.insert((@recipient_id, @offer_id, event_id), ())
+}
+
+fn Line.move_past(self, edit outbox: Outbox, edit tx: Tx, event_id: Str) {
+  outbox.remove((@recipient_id, @offer_id, event_id))
+  if @first(outbox) is not none { Lines {}.add(edit tx, @recipient_id, self) }
 }
 
 // The mail is queued in the same change as the event, so neither is saved without the other.
-pub fn queue(edit tx: Tx, event_id: Str, happened: Event) {
+pub fn queue(edit outbox: Outbox, edit tx: Tx, offer_id: Str, event_id: Str, happened: Event) {
   for recipient_id in recipients(tx, happened) {
-    Notices {}.add(edit tx, recipient_id, Notice { event_id, recipient_id })
+    carried = carried_line(recipient_id)
+    line = if carried.first(outbox) is none { Line { recipient_id, offer_id } } else { carried }
+    line.add(edit outbox, edit tx, event_id)
   }
 }
 
@@ -42,15 +63,28 @@ fn recipients(tx: Tx, happened: Event) -> List<Text> {
 
 // Sends what's queued until the server stops.
 pub fn send_queued() {
-  Notices {}.run_calls(database, :one_peer, job => send(job.value, job.idempotency_key))
+  Lines {}.run(database, :one_peer, send_first, (db, tx, line, event_id) => {
+    line.move_past(edit db.outbox, edit tx, event_id)
+  })
 }
 
-// If this fails, it's called again later.
-fn send(notice: Notice, key: Str) {
-  member = database.members().get(notice.recipient_id) else return
+// Returns the event whose mail is done with. If this fails, it's called again later. A mail is
+// given up on here, and not by the queue, which would leave the rest of its line without a job.
+fn send_first(job: jobs.Job<Line>) -> Text {
+  event_id = job.value.first(database.state().outbox) else panic("a line with a job has mail")
+  send(job.value.recipient_id, event_id, job.idempotency_key) catch failure {
+    if not job.is_last_try { fail failure }
+    log_given_up(event_id, failure)
+  }
+
+  event_id
+}
+
+fn send(recipient_id: Str, event_id: Str, key: Str) {
+  member = database.members().get(recipient_id) else return
   if member.disabled or member.invited { return }
   address = smtp.Address.parse_international(member.name) else return
-  happened = database.state().events.get(notice.event_id) else return
+  happened = database.state().events.get(event_id) else return
   if not access.may_be_mailed(member, happened) { return }
   news = history.describe(database.state(), happened, member.id, member.role)
 
@@ -62,5 +96,39 @@ fn send(notice: Notice, key: Str) {
     text: "{news}.\n\nThe board shows how things stand now: {mail_settings.site_url()}\n",
   }
 
-  with mail.Transport = mailer.relay { jobs.require_sent(mail.try_send(key, message)) }
+  verdict = with mail.Transport = mailer.relay { mail.try_send(key, message) }
+  if verdict is :give_up(refusal, _) { return log_given_up(event_id, refusal) }
+  jobs.require_sent(verdict)
+}
+
+fn log_given_up(event_id: Str, reason: error.Error) {
+  logging.error("mail: gave up on a mail about event {event_id}: {reason}")
+}
+
+// ## Mail that an earlier release left waiting
+
+data Notice { event_id: Text, recipient_id: Text }
+Notice is Json { is_saved = true }
+
+data Notices {}
+
+Notices is jobs.Queue {
+  name = "load_notices"
+  Value = Notice
+}
+
+// A Notice doesn't say which load it's about. So all of a person's go in this line, and so does any
+// later mail of theirs until it's empty.
+fn carried_line(recipient_id: Str) -> Line { Line { recipient_id, offer_id: "" } }
+
+// This has to come before any new mail is queued.
+pub fn carry_over(edit outbox: Outbox, edit tx: Tx) {
+  for member in tx.members.list().items {
+    while Notices {}.first_for(tx, member.id) is some(job) {
+      carried_line(member.id).add(edit outbox, edit tx, job.value.event_id)
+      Notices {}.cancel(edit tx, job)
+    }
+
+    Notices {}.remove_for(edit tx, member.id)  // those that were given up on
+  }
 }

@@ -1,4 +1,7 @@
 import calls { ExportCall, Seen }
+import server/members
+import server/saved_state
+import server/store
 import server/scenarios {
   Behavior, Checkpoint, checkpoint, kill, last_as_reply, set_peer, set_peer_behavior, start, wait,
 }
@@ -26,11 +29,13 @@ pub fn mails(name: Str, since: Checkpoint) -> List<Text> {
 
 // Has the relay answer mail to one person with an SMTP code, and take everyone else's.
 pub fn answer_mail_to(name: Str, code: Int) {
+  set_peer("smtp", :ok, optional: true)
   to_them = Behavior { response: :status(code), path: "{name}@example.com" }
   set_peer_behavior("smtp", to_them, optional: true)
 }
 
 pub const put_off = 452
+const no_such_mailbox = 550
 
 test "a proposal is mailed to the load's hauler, and to nobody else" {
   play(() => {
@@ -147,4 +152,91 @@ test "two proposals arrive in order, and hold up nobody else's mail while they w
       "Admin proposed Sat 6 Mar for 5,000 L from ann.",
     ]
   })
+}
+
+test "however much of one person's mail is stuck, another's goes out at once" {
+  set_time_limit(2m)
+  play(() => {
+    (planner, ann, bo, since) = (open_plant(), joined("ann"), joined("bo"), checkpoint())
+    answer_mail_to("ann", each(421, 450, 451, put_off))
+    for _ in 0..20 { _ = proposed(planner, booked(planner, ann, 3, 10), 5) }
+    _ = booked(planner, bo, 4, 1_000)
+    wait(2s)
+    expect mails("bo", since) == ["Admin booked 1,000 L from bo for Thu 4 Mar."]
+  })
+}
+
+test "stuck mail about one load doesn't hold up the same person's mail about another" {
+  play(() => {
+    (planner, ann, since) = (open_plant(), joined("ann"), checkpoint())
+    answer_mail_to("ann", put_off)
+    _ = booked(planner, ann, 3, 5_000)
+    wait(1s)
+    set_peer("smtp", :ok)
+    _ = booked(planner, ann, 4, 1_000)
+    wait(2s)
+    expect mails("ann", since) == ["Admin booked 1,000 L from ann for Thu 4 Mar."]
+  })
+}
+
+test "mail that the relay refuses is given up on, and doesn't stop later mail" {
+  play(() => {
+    (planner, ann, since) = (open_plant(), joined("ann"), checkpoint())
+    set_peer("smtp", :down)
+    deal = proposed(planner, booked(planner, ann, 3, 5_000), 5)
+    wait(1m)
+    answer_mail_to("ann", no_such_mailbox)
+    wait(5m)
+    set_peer("smtp", :ok)
+    planner.send(Server.planning.cancel(Seen.of(deal)))
+    wait(30m)
+    expect mails("ann", since) == ["Admin canceled 5,000 L from ann for Wed 3 Mar."]
+    expect since.log_lines().count(line => line.contains("gave up on a mail")) == 2
+  })
+}
+
+test "a mail that has failed for three days is given up on, and the next one then goes out" {
+  set_time_limit(2m)
+  play(() => {
+    (planner, ann, since) = (open_plant(), joined("ann"), checkpoint())
+    if each(true, false) { set_peer("smtp", :down) } else { answer_mail_to("ann", put_off) }
+    planner.send(Server.planning.cancel(Seen.of(booked(planner, ann, 20, 5_000))))
+    wait(71h)
+    expect not since.was_logged("gave up on a mail")
+    wait(2h)
+    expect since.was_logged("gave up on a mail")
+    set_peer("smtp", :ok)
+    wait(30m)
+    expect mails("ann", since) == ["Admin canceled 5,000 L from ann for Sat 20 Mar."]
+  })
+}
+
+test "mail that an earlier release left waiting goes out in order, before any that's new" {
+  var outbox: Outbox = store.Table()
+  var tx = saved_state.fake_tx("pia", march(1).start_of_day(), Role.planner.rank())
+  ann = members.add_account(edit tx, "ann@example.com", members.no_password(), database).id
+  for event_id in ["2", "1"] {
+    Notices {}.add(edit tx, ann, Notice { event_id, recipient_id: ann })
+  }
+
+  carry_over(edit outbox, edit tx)
+  canceled = Event {
+    at: tx.now,
+    actor_id: "pia",
+    hauler_id: ann,
+    action: :cancel,
+    liters: 1,
+    day: march(3),
+    was_booked: true,
+  }
+
+  queue(edit outbox, edit tx, "a load", "3", canceled)
+  expect (Notices {}.count_for(tx, ann), Lines {}.count_for(tx, ann)) == (0, 1)
+  for event_id in ["1", "2", "3"] {
+    expect carried_line(ann).first(outbox) == event_id
+    carried_line(ann).move_past(edit outbox, edit tx, event_id)
+  }
+
+  queue(edit outbox, edit tx, "a load", "4", canceled)
+  expect outbox.all().keys() == [(ann, "a load", "4")]
 }

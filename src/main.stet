@@ -11,10 +11,12 @@ import server/config
 import server/earlier_pages
 import server/http
 import server/private_rows
+import server/rules
 import server/saved_state
 import ./access
 import ./event
 import ./history
+import ./load_mail
 import ./people
 import ./privacy
 import ./routes
@@ -36,6 +38,7 @@ fn main() {
     // After a deploy, a returning visitor then downloads only what has changed in the scripts.
     earlier_pages.remember(edit page, database.upload_folder().path)
     people.add_first_admin()
+    database.change(rules.no_caller(), (db, tx) => load_mail.carry_over(edit db.outbox, edit tx))
 
     // Up to four cores serve requests. They share what's provided above, and each has its own
     // copy of anything that's created inside this call (stet doc SERVICE.cores).

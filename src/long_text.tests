@@ -1,12 +1,13 @@
 // No note or name may hide a price or a button, or make a page scroll sideways.
 import calls { Edit }
 import test_tabs { BrowserTab, css }
-import server/scenarios { TestClient }
+import server/scenarios { TestClient, wait }
 import ./account { UserName, joined }
 import ./hauling { offered, offering }
 import ./main { play }
 import ./offer { Note }
-import ./tank { open_plant }
+import ./planning { booked }
+import ./tank { Setup, open_plant, sample_setup }
 
 with scenarios, test_tabs
 
@@ -56,5 +57,90 @@ test "one hauler's long note or name leaves every price and button on the planne
         expect is_within(tab, screen, css(target))
       }
     }
+  })
+}
+
+// Text that's hard to fit in a box is one of these, over and over.
+table Filler | piece: Str {
+  trucks     | "🚚\u{200d}"
+  jamo       | "\u{1100}"
+  conjunct   | "\u{915}\u{94d}"
+  letters    | "W"
+  ligature   | "\u{fdfd}"
+  words      | "مياه "
+  accents    | "\u{30d}"
+}
+
+// Returns text of the greatest length that's allowed.
+fn Filler.after(self, start: Str, length: Size) -> Text {
+  "{start}{@piece.repeat((length - start.char_count()) / @piece.char_count())}"
+}
+
+// Every price, rate, total and button. A dialog is checked by itself too, since it can scroll.
+const must_show =
+  "button, .button, .price, .rate, .stats dd, .pick small, tbody td:nth-last-child(-n + 2)"
+
+fn fits(tab: BrowserTab) -> Bool {
+  Screen.all.all(screen => {
+    tab.resize(screen.width, screen.height)
+    is_within(tab, screen, css(must_show))
+      and not tab.overflows_horizontally(css("dialog[open], html"))
+  })
+}
+
+test "no note or name hides a price or a button, on any screen or in any dialog" {
+  set_time_limit(5m)
+  filler = Filler.all[each(0..Filler.all.size)]
+  play(() => {
+    planner = open_plant(Setup { ..sample_setup, name: filler.after("Plant ", 60) })
+    (ann, bo) = (joined("ann"), joined("b".repeat(60)))
+    rename(planner, filler.after("Admin", 100))
+    rename(bo, filler.after("bo", 100))
+    _ = (booked(planner, bo, 1, 1_000), booked(planner, bo, 2, 2_000))
+    _ = (booked(planner, bo, 4, 50_000, 1_000_000), offered(ann, 5, 60_000))
+    bo.send(offering(6, 3_000, 9_000, filler.after("Note", 200)))
+    wait(24h)
+
+    tab = planner.open_tab("/")
+    tab.click("Try 3,000 L on Sat 6 Mar")
+    tab.click(css(".pick summary"))
+    expect fits(tab)
+    tab.click("Clear")
+    for opener in ["Account", "Record the level", "Decline 3,000 L on Sat 6 Mar"] {
+      tab.click(opener)
+      expect fits(tab)
+      tab.press("escape")
+    }
+
+    tab.click("Booked (3)")
+    tab.click("Cancel 50,000 L on Thu 4 Mar")
+    expect fits(tab)
+    tab.press("escape")
+    tab.click("Propose a date for 50,000 L on Thu 4 Mar")
+    expect fits(tab)
+    tab.click(css("input[value='2027-03-05']"))
+    tab.click("Send proposal")
+    expect fits(tab)
+
+    tab.visit("/washing")
+    tab.click("Change Wed 3 Mar")
+    tab.type(css("dialog input:not([type])"), filler.after("Dust", 60))
+    tab.click(css("dialog .primary"))
+    expect fits(tab)
+    for address in ["/plant", "/people", "/account", "/loads"] {
+      tab.visit(address)
+      expect fits(tab)
+    }
+
+    tab.click(css("button:not(th *)", showing: "Hauler"))
+    expect fits(tab)
+    tab.click(css("label", showing: "bo"))
+    tab.press("escape")
+    expect fits(tab)
+
+    haulers_tab = bo.open_tab("/")
+    expect fits(haulers_tab)
+    haulers_tab.visit("/loads")
+    expect fits(haulers_tab)
   })
 }

@@ -35,6 +35,7 @@ The deal:
 
 What people are told:
 - Nobody is mailed a decision about a load after being mailed a later one about it.
+- No note or name hides a price or a button, or makes a page scroll sideways. The text itself wraps, or is cut off.
 
 ## Other rules that a user would notice
 - Anyone with an email address can join as a hauler, with no planner's approval and no limit on the number of accounts.

@@ -5,6 +5,16 @@
 
 :root { --water: light-dark(#1580bd, #4fb3ea); --drought: #e8a02c; --trial: light-dark(#7a4fd0, #b79bf5) }
 
+/* A line never breaks inside what the browser takes for one character, which can be any width or
+   height. So give .typed to any element whose text has a name or a note in it. It then asks for no
+   least width, and cuts off what doesn't fit. The other selectors are for Stet's own parts. */
+.typed, .toast > span, #confirm-detail, .table-choices span {
+  display: inline-grid; grid-template-columns: minmax(0, auto); max-width: 100%; overflow: clip; overflow-wrap: anywhere;
+}
+.table-choices span { max-width: 14rem }
+.avatar { overflow: clip }
+.own-name { max-width: 12vw; overflow: clip; text-overflow: ellipsis; white-space: nowrap }
+
 .short-form { max-width: 30rem }
 .week { display: grid; grid-template-columns: repeat(auto-fit, minmax(8rem, 1fr)); gap: 0.75rem }
 form:has(.week) { max-width: none }
@@ -34,7 +44,8 @@ dialog form > p { margin-block-end: 0 }
   .outlook .stats dd:first-of-type { font-size: 1.125rem }
 }
 .stats dd { text-wrap: balance }
-.totals { margin-block-end: 1.5rem }
+.totals { display: flex; flex-wrap: wrap; margin-block-end: 1.5rem }
+.totals > div { flex: 1 1 9rem; min-width: min-content }
 .offers { display: grid; gap: 0.75rem; margin: 0; padding: 0; list-style: none }
 .offer:has([aria-pressed=true]) { outline: 2px solid var(--trial); outline-offset: -2px }
 .actions { --gap: 0.375rem }

@@ -13,6 +13,7 @@ with scenarios, test_tabs
 
 table Screen | width: Int | height: Int {
   phone      | 390        | 800
+  tablet     | 700        | 900
   laptop     | 1366       | 768
 }
 

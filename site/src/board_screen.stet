@@ -33,7 +33,7 @@ view DeliveryBoard(board: Board, is_planner: Bool) {
 
   <header>
     <hgroup>
-      <h1>{board.plant_name}</h1>
+      <h1 class="typed">{board.plant_name}</h1>
       <p>"Delivery board for {day_text(board.outlook.today)}"</p>
     </hgroup>
     if is_planner {

@@ -55,7 +55,7 @@ view LoadTable(shown: Ledger) {
   live stages = Stage.all.map(stage => FilterOption { value: stage.name, label: stage.label })
   live columns = [
     data_table.column("deal.day", "Day"),
-    data_table.column("hauler", "Hauler", filter: true),
+    data_table.column("hauler", "Hauler", filter: true, cell_class: "wrap"),
     data_table.column(
       "deal.stage",
       "Status",
@@ -80,7 +80,7 @@ view LoadTable(shown: Ledger) {
       deal = entry.deal
       match field {
         "deal.day" => "{day_text(deal.day)}"
-        "hauler" => "{entry.hauler}"
+        "hauler" => <span class="typed">{entry.hauler}</span>
         "deal.stage" => <span class="badge {tone(deal.stage)}">{deal.stage.label}</span>
         "deal.liters" => "{liters_text(deal.liters)}"
         "deal.price" => "{price_text(deal.price, shown.currency)}"

@@ -9,7 +9,10 @@ pub view NewsList() {
     <h2>"Latest"</h2>
     <ul class="news">
       for index, news in items key index {
-        <li><span>{news.text}</span><small class="muted">{locale.date_time(news.at)}</small></li>
+        <li>
+          <span class="typed">{news.text}</span>
+          <small class="muted">{locale.date_time(news.at)}</small>
+        </li>
       }
     </ul>
   }

@@ -4,7 +4,6 @@ h3, p { margin: 0 }
 h3, .price { font-size: 1rem }
 small, .note { color: var(--muted-foreground) }
 .price, .rate { text-align: end; font-variant-numeric: tabular-nums }
-.hauler, .note { overflow-wrap: anywhere }
 .note { font-size: 0.8125rem }
 .in-the-way { display: grid; gap: 0.125rem; font-size: 0.8125rem; overflow-wrap: anywhere }
 h4 { margin: 0; font-size: inherit }

@@ -16,12 +16,12 @@ pub view OfferCard(card: Card, board: Board, is_planner: Bool) {
     <div class="terms">
       <h3>{load_text(@deal)}</h3>
       <strong class="price">{price_text(@deal.price, board.currency)}</strong>
-      <small class="hauler">{card.hauler}</small>
+      <small class="hauler typed">{card.hauler}</small>
       <small class="rate">
         "{price_text(rate(@deal.price, @deal.liters), board.currency)} per 1,000 L"
       </small>
     </div>
-    if not card.note.is_blank() { <p class="note">"“{card.note}”"</p> }
+    if not card.note.is_blank() { <p class="note typed">"“{card.note}”"</p> }
     if card.verdict is some(verdict) { <VerdictLine verdict={verdict} outlook={board.outlook}/> }
     <InTheWayList loads={card.in_the_way} currency={board.currency}/>
     if @deal.stage is :booked {
@@ -41,7 +41,7 @@ view InTheWayList(loads: InTheWay, currency: Str) {
         // A name that reads from right to left would otherwise take the price along with it.
         <li>
           "{load_text(load.deal)} from "
-          <bdi>{load.hauler}</bdi>
+          <bdi class="typed">{load.hauler}</bdi>
           ", {price_text(load.deal.price, currency)}"
         </li>
       }

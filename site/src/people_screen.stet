@@ -49,7 +49,7 @@ view PeopleScreen() at "/people" in Shell {
 view PersonRow(person: Person, is_admin: Bool) {
   <li tabindex="-1">
     <div>
-      "{person.name} ({person.email})"
+      <span class="typed">"{person.name} ({person.email})"</span>
       <small>
         {person.role.name}
         if person.is_invited { ", invited" }

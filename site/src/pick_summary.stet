@@ -86,7 +86,9 @@ view PickedLoads(cards: List<Card>, currency: Str) {
       <li>
         <div>
           {load_text(card.deal)}
-          <small class="muted">"{price_text(card.deal.price, currency)} from {card.hauler}"</small>
+          <small class="muted">
+            "{price_text(card.deal.price, currency)} from " <bdi class="typed">{card.hauler}</bdi>
+          </small>
         </div>
         <button
           class="ghost icon"

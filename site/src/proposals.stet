@@ -32,7 +32,7 @@ pub view ProposeButton(card: Card) {
         }
       >
         <h2>"Propose another date"</h2>
-        <p class="muted">
+        <p class="muted typed">
           "{card.hauler} has {load_text(card.deal)}. If they agree, it's booked for the new day at the same price."
         </p>
         <OtherDays card={card}/>

@@ -38,10 +38,16 @@ view ReadingForm(today: Today, ticked_id: Str?, on.close) {
       for load in today.loads if load.day == today.day {
         water = "{liters_text(load.liters)} from {load.hauler}"
         if load.is_delivered {
-          <label><input type="checkbox" checked disabled/> "{water} was signed for"</label>
+          <label>
+            <input type="checkbox" checked disabled/> <span class="typed">
+              "{water} was signed for"
+            </span>
+          </label>
         } else {
           <label>
-            <input type="checkbox" name="arrived" value={load.id}/> "{water} has arrived"
+            <input type="checkbox" name="arrived" value={load.id}/> <span class="typed">
+              "{water} has arrived"
+            </span>
           </label>
         }
       }
@@ -56,7 +62,9 @@ view ReadingForm(today: Today, ticked_id: Str?, on.close) {
         for load in @earlier {
           <label>
             <input type="checkbox" name="arrived" value={load.id} checked={load.id == ticked_id}/>
-            "{liters_text(load.liters)} from {load.hauler}, due {day_text(load.day)}"
+            <span class="typed">
+              "{liters_text(load.liters)} from {load.hauler}, due {day_text(load.day)}"
+            </span>
           </label>
         }
         <small class="muted">

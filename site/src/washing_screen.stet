@@ -58,7 +58,7 @@ view DayTable(days: List<WashingDay>, on.edit: Date) {
 
 view Reason(washing: WashingDay) {
   if not washing.need.reason.is_blank() {
-    <strong>{washing.need.reason}</strong>
+    <strong class="typed">{washing.need.reason}</strong>
   } else if washing.need.liters != washing.usual {
     <strong>"Changed"</strong>
   } else {

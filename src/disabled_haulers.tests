@@ -1,0 +1,89 @@
+// A disabled hauler gets no mail and can't sign in, and the planner has to know that.
+import calls { Seen }
+import test_tabs { BrowserTab, css }
+import server/scenarios { checkpoint, wait }
+import ./board { figures }
+import ./load_mail { mails }
+import ./main { play }
+import ./moving { proposed }
+import ./people
+import ./people { invited }
+import ./planning { booked, latest }
+import ./tank { open_plant }
+
+with scenarios, test_tabs
+
+const load = "50,000 L on Thu 4 Mar"
+const no_answer = "ann is disabled, and can't answer."
+const wont_be_told = "ann is disabled and won't be told, so let them know yourself."
+
+fn runs_short(tab: BrowserTab) -> Text { copy figures(tab)[2] }
+
+fn choose_day(tab: BrowserTab, day: Int) {
+  tab.click("Propose a date for {load}")
+  tab.click(css("input[value='2027-03-{day.zero_pad(2)}']"))
+}
+
+test "a disabled hauler's load can't be moved, and canceling it says that they won't be told" {
+  play(() => {
+    (planner, (ann, ann_id)) = (open_plant(), invited("ann"))
+    deal = booked(planner, ann, 4, 50_000)
+    tab = planner.open_tab("/")
+    tab.click("Booked (1)")
+    choose_day(tab, 5)
+    planner.send(Server.people.set_disabled(ann_id, true))
+    wait(5s)
+    since = checkpoint()
+    tab.click("Send proposal")
+    expect tab.is_visible(no_answer) and latest(planner, deal).proposed_day is none
+    tab.press("escape")
+    expect tab.texts(css(".offer .badge")) == ["Booked", "Hauler disabled"]
+    expect tab.texts(css(".offer button")) == ["Cancel"]
+    expect runs_short(tab) == "Wed 10 Mar"
+
+    tab.click("Cancel {load}")
+    expect tab.texts(css("dialog p"))
+      == ["It will no longer count toward the level. {wont_be_told}"]
+    tab.click("Cancel load")
+    expect runs_short(tab) == "Fri 5 Mar"
+    wait(15m)
+    expect mails("ann", since).is_empty()
+  })
+}
+
+test "an earlier proposal can be taken back, and enabling the hauler puts everything back" {
+  play(() => {
+    (planner, (ann, ann_id)) = (open_plant(), invited("ann"))
+    deal = proposed(planner, booked(planner, ann, 4, 50_000), 5)
+    planner.send(Server.people.set_disabled(ann_id, true))
+    tab = planner.open_tab("/")
+    tab.click("With haulers (1)")
+    expect tab.is_visible("Hauler disabled")
+    tab.click("Take back the proposal for {load}")
+    expect latest(planner, deal).proposed_day is none
+
+    tab.click("Booked (1)")
+    wait(5s)
+    since = checkpoint()
+    planner.send(Server.people.set_disabled(ann_id, false))
+    wait(5s)
+    expect not tab.is_visible("Hauler disabled")
+    choose_day(tab, 5)
+    tab.click("Send proposal")
+    wait(5s)
+    expect mails("ann", since) == ["Admin proposed Fri 5 Mar for 50,000 L from ann."]
+  })
+}
+
+test "a disabled hauler's load can be signed for" {
+  play(() => {
+    (planner, (ann, ann_id)) = (open_plant(), invited("ann"))
+    _ = booked(planner, ann, 1, 50_000)
+    planner.send(Server.people.set_disabled(ann_id, true))
+    tab = planner.open_tab("/")
+    tab.click("Booked (1)")
+    tab.click("Sign for 50,000 L on Mon 1 Mar")
+    tab.click("Sign for load")
+    expect tab.is_visible("Booked (0)") and runs_short(tab) == "Wed 10 Mar"
+  })
+}

@@ -3,6 +3,7 @@ import calls { Seen }
 import test_tabs { BrowserTab, css }
 import server/scenarios { checkpoint, wait }
 import ./board { figures }
+import ./hauling { cards }
 import ./load_mail { mails }
 import ./main { play }
 import ./moving { proposed }
@@ -86,4 +87,48 @@ test "a disabled hauler's load can be signed for" {
     tab.click("Sign for load")
     expect tab.is_visible("Booked (0)") and runs_short(tab) == "Wed 10 Mar"
   })
+}
+
+type Change = propose | cancel
+type Disabled = not_at_all | beforehand | while_asked | and_enabled
+
+test "after any change, either the hauler is mailed or the planner is told that they won't be" {
+  set_time_limit(2m)
+  play(() => {
+    (planner, (ann, ann_id)) = (open_plant(), invited("ann"))
+    (change, disabled) = (Change.all[each(0..2)], Disabled.all[each(0..Disabled.all.size)])
+    (has_proposal, is_late) = (each(false, true), each(false, true))
+    deal = booked(planner, ann, 4, 50_000)
+    if has_proposal { _ = proposed(planner, deal, 8) }
+    wait(if is_late { 96h } else { 5s })
+    if disabled is :beforehand | :and_enabled {
+      planner.send(Server.people.set_disabled(ann_id, true))
+    }
+
+    if disabled is :and_enabled { planner.send(Server.people.set_disabled(ann_id, false)) }
+    (tab, since, before) = (planner.open_tab("/"), checkpoint(), latest(planner, deal))
+    tab.click(if has_proposal { "With haulers (1)" } else { "Booked (1)" })
+    if change is :propose and disabled is :beforehand {
+      expect not tab.is_visible("Propose a date for {load}")
+      return
+    }
+
+    if change is :propose { choose_day(tab, 9) } else { tab.click("Cancel {load}") }
+    question = tab.screen()
+    if disabled is :while_asked { planner.send(Server.people.set_disabled(ann_id, true)) }
+    tab.click(if change is :propose { "Send proposal" } else { "Cancel load" })
+    answer = tab.screen()
+    wait(1m)
+
+    can_hear = disabled is :not_at_all | :and_enabled
+    expect mails("ann", since).size == if can_hear { 1 } else { 0 }
+    expect "{question}{answer}".contains("ann is disabled") == not can_hear
+    expect promises(if disabled is :while_asked { answer } else { question + answer }) == can_hear
+    is_changed = not cards(planner).any(card => card.deal == before)
+    expect is_changed == (can_hear or change is :cancel)
+  })
+}
+
+fn promises(screen: Str) -> Bool {
+  screen.contains("will see") or screen.contains("has been asked")
 }

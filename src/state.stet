@@ -160,6 +160,16 @@ pub State is saved_state.Stored {
     kept_is_agreed = tx.keeps_rule("a date only moves when the hauler agrees to it", is_agreed)
     proved require kept_is_agreed
 
+    can_answer = offers.all_changes(before.offers, (_, old_offer, new_offer) => {
+      offer = new_offer else return true
+      offer.proposed_day is none
+        or offer.proposed_day == old_offer?.proposed_day
+        or tx.members.get(offer.hauler_id)?.disabled != true
+    })
+
+    kept_can_answer = tx.keeps_rule("no date is proposed to a disabled hauler", can_answer)
+    proved require kept_can_answer
+
     same_terms = quotes.all_old_rows(before.quotes, _ => false)
       and offers.all_changes(before.offers, (_, old_offer, new_offer) => {
         offer_rules.keeps_terms(old_offer, new_offer)

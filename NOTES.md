@@ -36,6 +36,7 @@ The deal:
 What people are told:
 - Nobody is mailed a decision about a load after being mailed a later one about it.
 - No note or name hides a price or a button, or makes a page scroll sideways. The text itself wraps, or is cut off.
+- The page never promises that a disabled hauler will hear of a change, and no date is proposed to one.
 
 ## Other rules that a user would notice
 - Anyone with an email address can join as a hauler, with no planner's approval and no limit on the number of accounts.
@@ -73,5 +74,7 @@ What people are told:
 - The tank's size can only be changed on a day when its level has been recorded.
 - A time zone that would set the plant's date back is refused until today's level has been recorded. It's then saved, and the date stays until that zone has caught up.
 - Each person's mails about one load go out in the order of the decisions, also across a restart, and none is skipped. Each waits for the one before it, and for no other mail. A mail is given up on if the relay refuses it, or once it has failed for three days, and the next then goes out. One can arrive twice in a row.
-- Disabling a hauler declines their waiting offers, and leaves their booked loads.
+- Disabling a hauler declines their waiting offers, and leaves their booked loads, which still count and can be signed for. They get no mail while they're disabled, even about an earlier decision.
+- A planner's card for a disabled hauler's load says "Hauler disabled", and has no "Propose a date". A proposal is refused with "ann is disabled, and can't answer.", and an earlier one can still be taken back. Enabling them puts this back as it was.
+- Canceling a disabled hauler's load works, and its question says "ann is disabled and won't be told, so let them know yourself." If they were disabled after the question was asked, that's said afterward, and stays until it's dismissed.
 - Nobody can choose a name that someone else has, so anyone can find out that a name is in use. Case, extra spaces and invisible characters don't make it another name, and it can't have a control character, such as a line break or one that reverses text. A look-alike letter, such as a Cyrillic А, does make it another name.

@@ -8,7 +8,7 @@
 /* A line never breaks inside what the browser takes for one character, which can be any width or
    height. So give .typed to any element whose text has a name or a note in it. It then asks for no
    least width, and cuts off what doesn't fit. The other selectors are for Stet's own parts. */
-.typed, .toast > span, #confirm-detail, .table-choices span {
+.typed, .toast > span, #confirm-detail, form > [role=alert], .table-choices span {
   display: inline-grid; grid-template-columns: minmax(0, auto); max-width: 100%; overflow: clip; overflow-wrap: anywhere;
 }
 .table-choices span { max-width: 14rem }

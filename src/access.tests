@@ -127,7 +127,6 @@ fn try_every_call(outsider: TestClient, deal: Deal) {
     Server.picking.accept_all(Seen.of([deal]), 0),
     Server.planning.decline(seen),
     Server.planning.confirm_delivery(seen),
-    Server.planning.cancel(seen),
     Server.moving.propose(seen, march(6)),
     Server.moving.retract(seen),
     agreeing(deal),
@@ -137,6 +136,7 @@ fn try_every_call(outsider: TestClient, deal: Deal) {
     _ = outsider.post_call(call)
   }
 
+  _ = outsider.post_call(Server.planning.cancel(seen))
   _ = outsider.post_call(Server.picking.suggest())
   _ = outsider.post_call(Server.moving.outlook_without(deal.id))
   _ = outsider.send(Server.ledger.for_month(deal.day.year_month()))

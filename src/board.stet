@@ -24,6 +24,7 @@ pub data Board {
 pub data Card {
   deal: Deal,
   hauler: Text,
+  is_hauler_disabled: Bool,
   note: Text,
   verdict: Verdict?,
   in_the_way: InTheWay,  // empty unless that verdict is an overflow
@@ -105,9 +106,11 @@ fn cards_for(db: State, offers: [Visible], outlook: Outlook, now: Moment) -> Lis
 fn card_for(db: State, visible: Visible, booked: [Booking], outlook: Outlook, now: Moment) -> Card {
   Visible { offer, quote, party, .. } = visible
   verdict = if offer.fills_tank() { none } else { outlook.verdict(offer.day, offer.liters) }
+  is_hauler_disabled = db.disabled_ids.has(offer.hauler_id)
   Card {
     deal: Deal(visible, outlook.today),
     hauler: account.name_of(db, offer.hauler_id),
+    is_hauler_disabled,
     note: quote.note,
     verdict,
     in_the_way: if verdict?.mark() == :overflows {
@@ -119,6 +122,7 @@ fn card_for(db: State, visible: Visible, booked: [Booking], outlook: Outlook, no
     proposal_verdict: judge_proposal(db, visible, now),
     actions: Action.all.filter(action => {
       action.party == party and offer.refusal(action, outlook.today) is none
+        and not (action is :propose and is_hauler_disabled)
     }),
   }
 }

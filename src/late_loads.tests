@@ -186,7 +186,7 @@ test "the alert counts just the booked loads whose day has passed, and Review sh
       }
 
       if proposed_day is some(other) and other != day { deal = proposed(planner, deal, other) }
-      if standing is :canceled { planner.send(Server.planning.cancel(Seen.of(deal))) }
+      if standing is :canceled { _ = planner.send(Server.planning.cancel(Seen.of(deal))) }
       if standing is :booked and day < 3 { late.push("{liters} L on {day_text(march(day))}") }
     }
 

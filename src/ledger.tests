@@ -14,7 +14,7 @@ test "a month's totals leave out what fell through, and a hauler's have only the
   play(() => {
     (planner, ann, bo) = (open_plant(), joined("ann"), joined("bo"))
     planner.send(Server.planning.confirm_delivery(Seen.of(booked(planner, ann, 1, 20_000, 150))))
-    planner.send(Server.planning.cancel(Seen.of(booked(planner, ann, 2, 1_000, 999))))
+    _ = planner.send(Server.planning.cancel(Seen.of(booked(planner, ann, 2, 1_000, 999))))
     _ = (booked(planner, ann, 9, 30_000, 200.50), booked(planner, bo, 31, 10_000, 99.50))
     _ = (offered(bo, 1, 5_000, 40), offered(bo, 5, 8_000, 64))
     wait(24h)

@@ -1,4 +1,4 @@
-import calls { ExportCall, Seen }
+import calls { Seen }
 import server/members
 import server/saved_state
 import server/store
@@ -87,19 +87,24 @@ test "each step is mailed to just those who need it, and never with the price or
     deal = proposed(planner, cards(ann)[0].deal, 3)
     wait(1m)
     (seen, since) = (Seen.of(deal), checkpoint())
-    (call, readers): (ExportCall<()>, List<Text>) = match action {
-      :accept => (accepting(deal), ["ann"])
-      :decline => (Server.planning.decline(seen), ["ann"])
-      :propose => (Server.moving.propose(seen, march(4)), ["ann"])
-      :retract => (Server.moving.retract(seen), ["ann"])
-      :confirm_delivery => (Server.planning.confirm_delivery(seen), [])
-      :cancel => (Server.planning.cancel(seen), ["ann"])
-      :agree => (Server.moving.agree(seen), [])
-      :keep_date => (Server.moving.keep_date(seen), [])
-      :withdraw => (Server.hauling.withdraw(seen), ["admin"])
+    match action {
+      :accept => planner.send(accepting(deal))
+      :decline => planner.send(Server.planning.decline(seen))
+      :propose => planner.send(Server.moving.propose(seen, march(4)))
+      :retract => planner.send(Server.moving.retract(seen))
+      :confirm_delivery => planner.send(Server.planning.confirm_delivery(seen))
+      :cancel => _ = planner.send(Server.planning.cancel(seen))
+      :agree => ann.send(Server.moving.agree(seen))
+      :keep_date => ann.send(Server.moving.keep_date(seen))
+      :withdraw => ann.send(Server.hauling.withdraw(seen))
     }
 
-    (if action.party is :planner { planner } else { ann }).send(call)
+    readers: List<Text> = match action {
+      :accept | :decline | :propose | :retract | :cancel => ["ann"]
+      :confirm_delivery | :agree | :keep_date => []
+      :withdraw => ["admin"]
+    }
+
     wait(1m)
     sent = since.outgoing_calls("MAIL")
     expect sent.map(message => Text(message.header("To").cut('@').0)) == readers
@@ -120,7 +125,7 @@ test "a load that's booked in an outage and then canceled is mailed in that orde
     }
 
     set_peer("smtp", :ok)
-    planner.send(Server.planning.cancel(Seen.of(deal)))
+    _ = planner.send(Server.planning.cancel(Seen.of(deal)))
     wait(15m)
     expect mails("ann", since) == [
       "Admin booked 5,000 L from ann for Wed 3 Mar.",
@@ -188,7 +193,7 @@ test "mail that the relay refuses is given up on, and doesn't stop later mail" {
     answer_mail_to("ann", no_such_mailbox)
     wait(5m)
     set_peer("smtp", :ok)
-    planner.send(Server.planning.cancel(Seen.of(deal)))
+    _ = planner.send(Server.planning.cancel(Seen.of(deal)))
     wait(30m)
     expect mails("ann", since) == ["Admin canceled 5,000 L from ann for Wed 3 Mar."]
     expect since.log_lines().count(line => line.contains("gave up on a mail")) == 2
@@ -200,7 +205,7 @@ test "a mail that has failed for three days is given up on, and the next one the
   play(() => {
     (planner, ann, since) = (open_plant(), joined("ann"), checkpoint())
     if each(true, false) { set_peer("smtp", :down) } else { answer_mail_to("ann", put_off) }
-    planner.send(Server.planning.cancel(Seen.of(booked(planner, ann, 20, 5_000))))
+    _ = planner.send(Server.planning.cancel(Seen.of(booked(planner, ann, 20, 5_000))))
     wait(71h)
     expect not since.was_logged("gave up on a mail")
     wait(2h)

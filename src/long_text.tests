@@ -6,6 +6,8 @@ import ./account { UserName, joined }
 import ./hauling { offered, offering }
 import ./main { play }
 import ./offer { Note }
+import ./people
+import ./people { id_of }
 import ./planning { booked }
 import ./tank { Setup, open_plant, sample_setup }
 
@@ -143,5 +145,14 @@ test "no note or name hides a price or a button, on any screen or in any dialog"
     expect fits(haulers_tab)
     haulers_tab.visit("/loads")
     expect fits(haulers_tab)
+
+    // A refusal can have a name in it too.
+    tab.visit("/")
+    tab.click("Booked (2)")
+    tab.click("Propose a date for 2,000 L on Tue 2 Mar")
+    tab.click(css("input[value='2027-03-09']"))
+    planner.send(Server.people.set_disabled(id_of(planner, "b".repeat(60)), true))
+    tab.click("Send proposal")
+    expect tab.screen().contains("is disabled, and can't answer.") and fits(tab)
   })
 }

@@ -47,7 +47,7 @@ fn decide(planner: TestClient, card: Card, decision: Decision, new_day: Int) -> 
   (seen, load) = (Seen.of(card.deal), "{card.deal.liters} L from {card.hauler}")
   match decision {
     :book_or_cancel if card.deal.stage is :booked => {
-      planner.send(Server.planning.cancel(seen))
+      _ = planner.send(Server.planning.cancel(seen))
       "Admin canceled {load} for Wed 3 Mar."
     }
     :book_or_cancel => {
@@ -110,7 +110,7 @@ test "a crash or a fault while mail is going out skips none, and keeps its order
     set_relay(:down)
     deal = proposed(planner, booked(planner, ann, 3, 111), 5)
     wait(2s)
-    planner.send(Server.planning.cancel(Seen.of(deal)))
+    _ = planner.send(Server.planning.cancel(Seen.of(deal)))
     set_relay(:up)
     simulate(() => wait(10s))
     wait(20m)

@@ -10,6 +10,7 @@ import server/compression
 import server/config
 import server/earlier_pages
 import server/http
+import server/members
 import server/private_rows
 import server/rules
 import server/saved_state
@@ -28,6 +29,10 @@ claim never uses private_rows.read_as except [access.find]
 // Only history.describe, which asks who the reader is, puts an event into words.
 claim never uses event.Event.sentence except [history.describe]
 
+// Only people.set_disabled, which also updates `State.disabled_ids`, disables or enables anyone.
+claim never uses members.disable except [people.set_disabled]
+claim never uses members.enable except [people.set_disabled]
+
 fn main() {
   system.private_file_modes()  // so that this machine's other users can't read what it saves
   host = settings.host("HOST") else "127.0.0.1"
@@ -38,7 +43,10 @@ fn main() {
     // After a deploy, a returning visitor then downloads only what has changed in the scripts.
     earlier_pages.remember(edit page, database.upload_folder().path)
     people.add_first_admin()
-    database.change(rules.no_caller(), (db, tx) => load_mail.carry_over(edit db.outbox, edit tx))
+    database.change(rules.no_caller(), (db, tx) => {
+      people.copy_disabled_ids(edit db, tx)
+      load_mail.carry_over(edit db.outbox, edit tx)
+    })
 
     // Up to four cores serve requests. They share what's provided above, and each has its own
     // copy of anything that's created inside this call (stet doc SERVICE.cores).

@@ -3,6 +3,7 @@ import calls { Seen }
 import time { Date }
 import server/backend { Now, Staff, Tx, User }
 import ../share/outlook { Outlook }
+import ./account
 import ./checks { check_room, existing_plant, offer_to }
 import ./deal { Deal }
 import ./history
@@ -18,6 +19,10 @@ export query outlook_without(_: Staff, db: State, now: Now, id: Text) -> Outlook
 export mutation propose(_: Staff, edit db: State, edit tx: Tx, seen: Seen<Deal>, day: Date) {
   id = seen.value.id
   offer = offer_to(:propose, db, tx, seen)
+  if tx.members.get(offer.hauler_id)?.disabled == true {
+    fail calls.invalid("{account.name_of(db, offer.hauler_id)} is disabled, and can't answer.")
+  }
+
   if day == offer.day {
     fail calls.invalid("The load already has that date.", field: "day")
   }

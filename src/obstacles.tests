@@ -52,7 +52,7 @@ test "a load whose canceling wouldn't be enough isn't listed" {
     tab = planner.open_tab("/")
     expect findings(tab) == ["Spills 25,000 L from Fri 5 Mar", heading, p_line]
 
-    planner.send(Server.planning.cancel(Seen.of(p)))
+    _ = planner.send(Server.planning.cancel(Seen.of(p)))
     wait(5s)
     expect tab.is_visible("Prevents a shortage") and not tab.is_visible(heading)
     planner.send(accepting(deal))

@@ -73,6 +73,7 @@ Invitation is backend.Change {
 export mutation withdraw(staff: Staff, edit db: State, edit tx: Tx, id: Text) {
   members.withdraw_invitation(edit tx, id, members.as_staff(staff), database)
   db.names.remove(id)
+  db.disabled_ids.remove(id)
 }
 
 export mutation set_role(staff: Staff, edit _db: State, edit tx: Tx, id: Text, role: Role) {
@@ -90,8 +91,19 @@ export mutation set_disabled(
 ) {
   if is_disabled {
     members.disable(edit tx, id, members.as_staff(staff), database)
+    db.disabled_ids.put(id, ())
     planning.decline_all_from(edit db, edit tx, id)
   } else {
     members.enable(edit tx, id, members.as_staff(staff), database)
+    db.disabled_ids.remove(id)
+  }
+}
+
+// This finds those who were disabled by an earlier release, which kept no copy.
+pub fn copy_disabled_ids(edit db: State, tx: Tx) {
+  for member in tx.members.list().items {
+    if member.disabled and not db.disabled_ids.has(member.id) {
+      db.disabled_ids.insert(member.id, ())
+    }
   }
 }

@@ -1,4 +1,5 @@
 import test_tabs { open_tab }
+import server/saved_state
 import server/scenarios { TestClient, anonymous, checkpoint }
 import ./account { mailed_code, signed_in }
 import ./main { play }
@@ -14,7 +15,7 @@ pub fn invited(name: Str, role: Role = :hauler) -> (TestClient, Text) {
   (signed_in(name), id_of(admin, name))
 }
 
-fn id_of(staff: TestClient, name: Str) -> Text {
+pub fn id_of(staff: TestClient, name: Str) -> Text {
   everyone = staff.send(Server.people.list())
   copy (everyone.first_where(it => it.email == "{name}@example.com") else panic("not listed")).id
 }
@@ -57,4 +58,15 @@ test "an admin can disable another, even the first, but not themselves" with sce
     expect first.send(Server.people.list()) fails e and e.kind is :signed_out
     expect ann.send(Server.people.set_disabled(ann_id, true)) fails e and e.kind is :forbidden
   })
+}
+
+test "those whom an earlier release disabled are found" {
+  var db = State {}, tx = saved_state.fake_tx("", Moment.epoch(), 0)
+  ann = members.add_account(edit tx, "ann@example.com", members.no_password(), database).id
+  _ = members.add_account(edit tx, "bo@example.com", members.no_password(), database)
+  members.disable(edit tx, ann, members.allowed_by_app(), database)
+  for _ in 0..2 {
+    copy_disabled_ids(edit db, tx)
+    expect db.disabled_ids.all().keys() == [ann]
+  }
 }

@@ -43,9 +43,11 @@ export mutation confirm_delivery(_: Staff, edit db: State, edit tx: Tx, seen: Se
   history.save(edit db, edit tx, :confirm_delivery, seen.value.id, offer.decided(:delivered))
 }
 
-export mutation cancel(_: Staff, edit db: State, edit tx: Tx, seen: Seen<Deal>) {
+// Returns whether the hauler is disabled, which the planner's screen may not have known.
+export mutation cancel(_: Staff, edit db: State, edit tx: Tx, seen: Seen<Deal>) -> Bool {
   offer = offer_to(:cancel, db, tx, seen)
   history.save(edit db, edit tx, :cancel, seen.value.id, offer.decided(:canceled))
+  db.disabled_ids.has(offer.hauler_id)
 }
 
 // A hauler who can't sign in would never learn that one of their offers had been accepted.

@@ -123,7 +123,7 @@ fn verdict_of(added_shortages: [Int]) -> Verdict {
 }
 
 fn Run.cancel(edit self, load: PlainLoad) {
-  @planner.send(Server.planning.cancel(Seen.of(@deal(load.id))))
+  _ = @planner.send(Server.planning.cancel(Seen.of(@deal(load.id))))
   @model.drop(load.id)
 }
 

@@ -33,6 +33,10 @@ pub type State {
   // oldest first
   pub events: store.Table<Text, Event, store.InMemory, EventIndexes> = store.Table(),
   pub outbox: Outbox = store.Table(),
+
+  // The ids of the members who are disabled, copied here since a query of this data can't see the
+  // members. people.stet keeps it up to date.
+  pub disabled_ids: store.Table<Text, ()> = store.Table(),
 }
 
 // The mail that's still to be sent, by the ids of its recipient, its offer and its event. Later
@@ -103,7 +107,18 @@ pub State is saved_state.Stored {
   // This runs after every change, whichever mutation, job or sign-up made it. If a rule is broken,
   // nothing is saved. state.tests breaks each one on purpose.
   fn rules(before: State, after: State, edit tx: saved_state.Tx) {
-    State { names, plant: _, routines, special_days, offers, quotes, events: _, outbox: _ } = after
+    State {
+      names,
+      plant: _,
+      routines,
+      special_days,
+      offers,
+      quotes,
+      events: _,
+      outbox: _,
+      disabled_ids: _,
+    } = after
+
     is_planner = tx.role >= Role.planner.rank()
 
     only_own_name = names.all_changes(before.names, (member_id, _, _) => member_id == tx.user_id)

@@ -231,3 +231,19 @@ test "no load is accepted if it would overflow the tank" {
   expect may_save("large", Offer { ..large_offer.decided(:accepted), day: march(3) }).is_empty()
   expect may_save("booked", Offer { ..booked_load.decided(:accepted), day: march(1) }).is_empty()
 }
+
+test "no date is proposed to a disabled hauler, though an earlier proposal can stay or go" {
+  var tx = saved_state.fake_tx("pia", monday.start_of_day(), Role.planner.rank())
+  cy = members.add_account(edit tx, "cy@example.com", members.no_password(), database).id
+  members.disable(edit tx, cy, members.allowed_by_app(), database)
+  var before = sample_state()
+  before.offers.put("booked", Offer { ..booked_load, hauler_id: cy })
+
+  proposed_day = each(booked_load.proposed_day, none, some(march(5)))
+  var after = copy before
+  after.offers.put("booked", Offer { ..booked_load, hauler_id: cy, proposed_day })
+  saved_state.run_rules(before, after, edit tx)
+  broken = tx.broken_rule.map(rule => "{rule.text()}") else ""
+  expect broken
+    == if proposed_day == march(5) { "no date is proposed to a disabled hauler" } else { "" }
+}

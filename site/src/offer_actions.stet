@@ -26,7 +26,7 @@ pub view OfferActions(card: Card, today: Date, is_planner: Bool) {
         on.yes={await Server.planning.confirm_delivery(value)}
       />
     }
-    if card.actions.has(:propose) { <ProposeButton card={card}/> }
+    if is_planner { <ProposeButton card={card}/> }
     if card.actions.has(:decline) {
       <AskingButton
         deal={card.deal}
@@ -35,14 +35,7 @@ pub view OfferActions(card: Card, today: Date, is_planner: Bool) {
         on.yes={await Server.planning.decline(value)}
       />
     }
-    if card.actions.has(:cancel) {
-      <AskingButton
-        deal={card.deal}
-        verb="Cancel"
-        detail="It will no longer count toward the level, and {card.hauler} will see that it's off."
-        on.yes={await Server.planning.cancel(value)}
-      />
-    }
+    if card.actions.has(:cancel) { <CancelButton card={card}/> }
     if card.actions.has(:withdraw) {
       <AskingButton
         deal={card.deal}
@@ -85,12 +78,37 @@ view AcceptButton(card: Card) {
   }
 }
 
+// The hauler may be disabled while the question is open, and the planner is then warned afterward.
+view CancelButton(card: Card) {
+  var was_warned = false
+  live warning = "{card.hauler} is disabled and won't be told, so let them know yourself."
+
+  <AskingButton
+    deal={card.deal}
+    verb="Cancel"
+    detail={
+      if card.is_hauler_disabled {
+        "It will no longer count toward the level. {@warning}"
+      } else {
+        "It will no longer count toward the level, and {card.hauler} will see that it's off."
+      }
+    }
+    on.ask={@was_warned = card.is_hauler_disabled}
+    on.yes={
+      (needs_warning, late_warning) = (not @was_warned, @warning)
+      is_disabled = await Server.planning.cancel(value)
+      if is_disabled and needs_warning { toasts.show(late_warning, kind: :warning, duration: 0s) }
+    }
+  />
+}
+
 // For a step that can't be undone.
 view AskingButton(
   deal: Deal,
   verb: Str,
   detail: Str,
   is_destructive: Bool = true,
+  on.ask,
   on.yes: Seen<Deal>,
 ) {
   live decision = calls.deciding_on(deal)
@@ -100,6 +118,7 @@ view AskingButton(
     class="small {if is_destructive { "ghost" } else { "primary" }}"
     aria-label={@label}
     on.click={
+      on.ask()
       is_sure = await dialog.confirm(
         "{@label}?",
         detail: detail,

@@ -27,6 +27,7 @@ pub view OfferCard(card: Card, board: Board, is_planner: Bool) {
     if @deal.stage is :booked {
       <p><BookedBadge day={@deal.day} today={board.outlook.today} read_on={board.read_on}/></p>
     }
+    if card.is_hauler_disabled { <p><span class="badge danger">"Hauler disabled"</span></p> }
     <Proposal card={card} outlook={board.outlook}/>
     <OfferActions card={card} today={board.outlook.today} is_planner={is_planner}/>
   </li>

@@ -10,17 +10,20 @@ import ./day_picker { DayPicker }
 import ./marks { VerdictLine }
 import ./offer_card { load_text }
 
+// A form that's open stays so if its button goes, and sending it then gets the server's reason.
 pub view ProposeButton(card: Card) {
   live decision = calls.deciding_on(card.deal)
   var is_open = false
 
-  <button
-    class="small"
-    aria-label="Propose a date for {load_text(card.deal)}"
-    on.click={@is_open = true}
-  >
-    "Propose a date"
-  </button>
+  if card.actions.has(:propose) {
+    <button
+      class="small"
+      aria-label="Propose a date for {load_text(card.deal)}"
+      on.click={@is_open = true}
+    >
+      "Propose a date"
+    </button>
+  }
   if @is_open {
     <dialog.Dialog aria-label="Propose another date" on.close={@is_open = false}>
       <form

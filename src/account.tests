@@ -184,3 +184,38 @@ test "a name is checked in the same way on joining, being invited and renaming" 
       and e.field == "name"
   })
 }
+
+const taken = "Someone else has that name."
+const has_no_letter = "A name needs a letter or a digit."
+
+// Returns what the user is told, or none if they get the name.
+fn answer_to(user: TestClient, name: UserName) -> Text? {
+  renaming = Server.account.rename(Edit.of(user.send(Server.account.my_name()), name))
+  _ = user.send(renaming) catch refusal { return refusal.message }
+  none
+}
+
+test "names are compared by their letters and digits alone" with scenarios {
+  play(() => {
+    (ann, bo) = (joined("ann"), joined("bo"))
+    expect answer_to(ann, "Desert Water") is none
+    for name in [
+      "Desert Water\u{fffc}",
+      "Desert Water\u{fff9}",
+      "Desert Water\u{2800}",
+      "Desert Wa\u{fffc}ter",
+      "Desert\u{2800}Water",
+      "desert-water",
+      "DesertWater",
+    ] {
+      expect answer_to(bo, name) == taken
+    }
+
+    for name in ["\u{200e}", "\u{2800}", "\u{3164}", "🚚"] {
+      expect answer_to(bo, name) == has_no_letter
+    }
+
+    for name in ["Desert Water 2", "Désert Water", "李安"] { expect answer_to(bo, name) is none }
+    expect answer_to(ann, "Desert-Water") is none
+  })
+}

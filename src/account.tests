@@ -165,8 +165,7 @@ test "no mix of disguises gets someone another's name" (disguises: [Disguise; 3]
 
 test "a name that looks different is free, in any script" {
   var db = with_ann("Ann Lee")
-  name: UserName =
-    each("AnnLee", "Ann Lée", "Ann Lee & Sons", "Ann Lee 2", "آب\u{200c}رسان", "李安")
+  name: UserName = each("Ann Lée", "Ann Lee & Sons", "Ann Lee 2", "آب\u{200c}رسان", "李安")
   expect save_name(edit db, "bo", name) succeeds and name_of(db, "bo") == name
   expect save_name(edit db, "ann", "Ann  Lee") succeeds
 }
@@ -174,7 +173,7 @@ test "a name that looks different is free, in any script" {
 test "a name is checked in the same way on joining, being invited and renaming" with scenarios {
   play(() => {
     (admin, since) = (signed_in("admin"), checkpoint())
-    name: UserName = each("Ad\u{200b}min", "\u{202e}nimdA")
+    name: UserName = each("Ad\u{200b}min", "\u{202e}nimdA", "Ad-min\u{2800}", "\u{200e}")
     _ = post_join("bo", none)
     code = if anyone_may_join { mailed_code("bo", since) } else { "" }
     expect anonymous().send(Server.account.join(name, "bo@example.com", "a-password", code)) fails _
@@ -218,4 +217,65 @@ test "names are compared by their letters and digits alone" with scenarios {
     for name in ["Desert Water 2", "Désert Water", "李安"] { expect answer_to(bo, name) is none }
     expect answer_to(ann, "Desert-Water") is none
   })
+}
+
+fn refusal_of(db: State, name: Str) -> Text? {
+  name_refusal(db, "bo", name).map(it => "{it.text()}")
+}
+
+// Every character in one of Unicode's general categories.
+fn all_in(category: Str) -> List<Char> {
+  ranges = unicode.category_ranges(category) else panic("there's no such category")
+  var chars = List<Char>()
+  for at in 0..ranges.size by 2 {
+    for code in ranges[at]..=ranges[at + 1] { chars.push(Char.of(code) else panic("it's listed")) }
+  }
+
+  chars
+}
+
+// Some symbols are only another form of letters or digits, as ™ is of TM.
+fn spells_something(char: Char) -> Bool {
+  for part in unicode.nfkd("{char}").chars {
+    if unicode.is_letter(part) or unicode.is_digit(part) { return true }
+  }
+
+  false
+}
+
+test "no space, punctuation mark, symbol or format character makes a name, or another name" {
+  set_time_limit(2m)
+  db = with_ann("Ann Lee")
+  for char in all_in(each("Z", "P", "S", "Cf", "No")) {
+    if spells_something(char) { continue }
+    expect (char, refusal_of(db, "{char}")) == (char, some(Text(has_no_letter)))
+    for name in ["{char}Ann Lee", "An{char}n Lee", "Ann{char}Lee", "Ann Lee{char}"] {
+      expect (name, refusal_of(db, name) is none) == (name, false)
+    }
+  }
+}
+
+test "an accent counts only if it's on a letter" {
+  set_time_limit(2m)
+  db = with_ann("Ann Lee 2")
+  for mark in all_in(each("Mn", "Mc")) {
+    expect (mark, refusal_of(db, "{mark}")) == (mark, some(Text(has_no_letter)))
+    for name in ["Ann {mark}Lee 2", "Ann Lee 2{mark}", "Ann Lee\u{2800}{mark}2"] {
+      expect (name, refusal_of(db, name)) == (name, some(Text(taken)))
+    }
+
+    expect (refusal_of(db, "Ann Lee{mark} 2") is none) == not unicode.is_default_ignorable(mark)
+  }
+}
+
+test "each letter or digit is a name, and makes another name, unless it's invisible" {
+  set_time_limit(2m)
+  db = with_ann("Ann Lee")
+  for char in all_in(each("Lu", "Ll", "Lo", "Nd")) {
+    if not spells_something(char) { continue }  // A few, such as U+FE70, are just an accent.
+    is_shown = not unicode.is_default_ignorable(char)
+    for name in ["{char}", "Ann Lee {char}"] {
+      expect (name, refusal_of(db, name) is none) == (name, is_shown)
+    }
+  }
 }

@@ -77,4 +77,6 @@ What people are told:
 - Disabling a hauler declines their waiting offers, and leaves their booked loads, which still count and can be signed for. They get no mail while they're disabled, even about an earlier decision.
 - A planner's card for a disabled hauler's load says "Hauler disabled", and has no "Propose a date". A proposal is refused with "ann is disabled, and can't answer.", and an earlier one can still be taken back. Enabling them puts this back as it was.
 - Canceling a disabled hauler's load works, and its question says "ann is disabled and won't be told, so let them know yourself." If they were disabled after the question was asked, that's said afterward, and stays until it's dismissed.
-- Nobody can choose a name that someone else has, so anyone can find out that a name is in use. Case, extra spaces and invisible characters don't make it another name, and it can't have a control character, such as a line break or one that reverses text. A look-alike letter, such as a Cyrillic А, does make it another name.
+- Nobody can choose a name that someone else has, so anyone can find out that a name is in use. That goes for joining, inviting and renaming. A name can't have a control character, such as a line break or one that reverses text.
+- Names are compared by their letters, with any accents, and their digits alone, so "AnnLee" clashes with "Ann Lee". Case, width and invisible letters are ignored. An accent counts only on a letter, and a sign that's a form of letters or digits, such as ™ or ², counts as those. A name with nothing left to compare is refused with "A name needs a letter or a digit."
+- A saved name stays, and can be saved again unchanged, even if it couldn't be chosen today.

@@ -14,6 +14,10 @@ Open the address that it prints, sign in, and set up the plant. Anyone else who 
 
 `stet test` runs the tests, and `stet prove` the proofs. Run `stet accept` after changing a saved type. The tests and `--watch` need Node 22.15 or later, and the tests of layout need Chromium.
 
+## Telling haulers apart
+
+Planners know haulers by name, so nobody can choose a name that has the same letters, accents and digits as another's. A look-alike letter still makes another name: "Desert Water" with a Cyrillic "а" is accepted. The People screen has each person's email address.
+
 ## How many offers a suggestion can compare
 
 Any 150 offers with a tank of up to 250,000 L, and any 18 offers with any tank. The largest of those take about a second, and test/largest_search.mjs holds the built server to five.

@@ -16,13 +16,15 @@ pub fn name_of(db: State, user_id: Str) -> Text { db.names.get(user_id) else "" 
 // Planners know haulers by name alone, so nobody may pass for someone else. Returns why the user
 // can't have this name, or none if they can.
 fn name_refusal(db: State, user_id: Str, name: Str) -> error.Sentence? {
+  if db.names.get(user_id) == name { return none }  // An earlier release may have allowed it.
+  wanted = spelling_of(name)
+  if wanted.is_empty() { return "A name needs a letter or a digit." }
   for char in name.chars {
     if is_control(char) { return "Type the name again, without hidden characters." }
   }
 
-  wanted = look_of(name)
   is_taken =
-    db.names.all().to_list().any(((id, other)) => id != user_id and look_of(other) == wanted)
+    db.names.all().to_list().any(((id, other)) => id != user_id and spelling_of(other) == wanted)
   if is_taken { "Someone else has that name." } else { none }
 }
 
@@ -31,15 +33,18 @@ fn is_control(char: Char) -> Bool {
   unicode.category(char) is :control or char is '\u{202a}'..='\u{202e}' | '\u{2066}'..='\u{2069}'
 }
 
-// This is the same for names that differ only in case, in the width of their letters, in how much
-// space is between their words, or by characters that aren't drawn.
-fn look_of(name: Str) -> Text {
-  var drawn = ""
-  for char in name.chars {
-    if not unicode.is_default_ignorable(char) { drawn.push_char(char) }
+// A name's letters, with their accents, and its digits. It's the same for names that differ only in
+// case, in the width of their letters, or by letters that aren't drawn.
+fn spelling_of(name: Str) -> Text {
+  var spelling = "", is_on_letter = false
+  for char in unicode.nfkc(name).chars {
+    if unicode.is_default_ignorable(char) { continue }
+    is_accent = unicode.category(char) is :nonspacing_mark | :spacing_mark
+    if not is_accent { is_on_letter = unicode.is_letter(char) }
+    if is_on_letter or unicode.is_digit(char) { spelling.push_char(char) }
   }
 
-  unicode.name_key(unicode.words(unicode.nfkc(drawn)).join(" "))
+  unicode.name_key(spelling)
 }
 
 pub fn save_name(edit db: State, user_id: Str, name: UserName) {

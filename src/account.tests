@@ -279,3 +279,38 @@ test "each letter or digit is a name, and makes another name, unless it's invisi
     }
   }
 }
+
+test "a saved name stays, and can be saved again, even if it couldn't be chosen now" {
+  var db = with_ann("Ann Lee")
+  name: UserName = each("AnnLee", "🚚")
+  expect save_name(edit db, "bo", name) fails _
+  db.names.put("bo", name)
+  expect save_name(edit db, "bo", name) succeeds and name_of(db, "bo") == name
+}
+
+test "each form says that a name needs a letter or a digit" with scenarios, test_tabs {
+  play(() => {
+    (tab, name) = (signed_in("admin").open_tab("/account"), each("🚚", "  ", "\u{a0}"))
+    tab.type("Your name, or your firm's", name)
+    tab.click("Change name")
+    expect tab.screen().contains(has_no_letter)
+    tab.click("People")
+    tab.type("Their name", name)
+    tab.type("Their email", "bo@example.com")
+    tab.click("Invite")
+    expect tab.screen().contains(has_no_letter)
+
+    (visitor, since) = (open_tab("/"), checkpoint())
+    visitor.click("Create an account")
+    visitor.type("Email", "cy@example.com")
+    visitor.type("Name", name)
+    visitor.type("Password", "a-password")
+    visitor.click("Join")
+    if not name.is_blank() {
+      visitor.type("Code", mailed_code("cy", since))
+      visitor.click("Join")
+    }
+
+    expect visitor.screen().contains(has_no_letter)
+  })
+}

@@ -13,8 +13,8 @@ import ./plant_rules
 import ./roles { Role }
 
 // A form shows the message that follows each `where`.
-pub type UserName = Text
-  where not it.is_blank() and it.char_count() <= 100, "Enter a name of up to 100 characters."
+pub type UserName = NotBlank where it.char_count() <= 100, "Enter a name of up to 100 characters."
+pub type NotBlank = Text where not it.is_blank(), "A name needs a letter or a digit."
 
 pub type State {
   // By user id. Show these to others, and not email addresses.

@@ -1,6 +1,6 @@
 import calls { Seen }
-import test_tabs { css }
-import server/scenarios { wait }
+import test_tabs { BrowserTab, css }
+import server/scenarios { TestClient, wait }
 import ./account { joined }
 import ./board { figures }
 import ./hauling { offered }
@@ -40,5 +40,36 @@ test "a month's totals leave out what fell through, and a hauler's have only the
     cab.click("Next month")
     expect cab.is_visible("Loads in April 2027")
       and cab.is_visible("No loads are dated in this month.")
+  })
+}
+
+// Returns the planner and bo.
+fn with_four_loads() -> (TestClient, TestClient) {
+  (planner, ann, bo) = (open_plant(), joined("ann"), joined("bo"))
+  _ = (booked(planner, bo, 10, 2_000, 80), booked(planner, bo, 11, 3_000, 90))
+  _ = (booked(planner, ann, 17, 1_000, 260), booked(planner, ann, 18, 4_000, 1_260))
+  (planner, bo)
+}
+
+// Returns the day of each row that the search lists.
+fn found(tab: BrowserTab, search: Str) -> List<Text> {
+  tab.type(css("input[type=search]"), search)
+  wait(1s)
+  tab.texts(css("tbody [data-label=Day]"))
+}
+
+test "the search finds a row by what it shows, and the totals follow" {
+  play(() => {
+    (planner, bo) = with_four_loads()
+    tab = planner.open_tab("/loads")
+    for search in ["Wed 17 Mar", "$260.00", "1,000 L", "1000", "ANN 17 mar", "7 Mar"] {
+      expect (search, found(tab, search)) == (search, ["Wed 17 Mar"])
+      expect figures(tab)[2] == "$260.00"
+    }
+
+    for search in ["$1,260.00", "1260"] { expect found(tab, search) == ["Thu 18 Mar"] }
+    expect found(tab, "Wed") == ["Wed 10 Mar", "Wed 17 Mar"] and figures(tab)[2] == "$340.00"
+    expect found(tab, "2027").is_empty()
+    expect found(bo.open_tab("/loads"), "$260.00").is_empty()
   })
 }

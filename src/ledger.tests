@@ -73,3 +73,49 @@ test "the search finds a row by what it shows, and the totals follow" {
     expect found(bo.open_tab("/loads"), "$260.00").is_empty()
   })
 }
+
+type Cell = day | hauler | status | size | price | rate
+type Spelling = as_shown | capitals | no_commas | marks_swapped
+
+// A word to search for, which is cut from what one of the table's cells shows.
+data Word { row: u8, cell: Cell, from: u8, length: u8, spelling: Spelling }
+
+fn Word.text(self, rows: [[Text]]) -> Text {
+  shown = rows[Int(@row) % rows.size][Int(@cell)]
+  from = Int(@from) % shown.size
+  piece = shown[from..min(shown.size, from + 1 + Int(@length) % 9)]
+  match @spelling {
+    :as_shown => piece
+    :capitals => piece.upper_ascii()
+    :no_commas => piece.replace(",", "")
+    :marks_swapped => if piece.has(',') { piece.replace(",", ".") } else { piece.replace(".", ",") }
+  }
+}
+
+fn shows(row: [Text], word: Str) -> Bool {
+  [Cell.day, :hauler, :size, :price].any(cell => {
+    shown = row[Int(cell)].lower_ascii()
+    shown.contains(word) or shown.replace(",", "").contains(word)
+  })
+}
+
+test "a row is listed just if each word is in its day, hauler, size or price" (
+  searches: [[Word; 2]; 12],
+) {
+  set_time_limit(2m)
+  play(() => {
+    (planner, bo) = with_four_loads()
+    _ = (offered(bo, 1, 10_000, 1_000), offered(bo, 2, 100_000, 12.60), offered(bo, 27, 260, 7))
+    tab = planner.open_tab("/loads")
+    cells = tab.texts(css("tbody tr > *"))
+    rows = cells.chunks(Cell.all.size).list()
+    expect rows.size == 7
+    for words in searches {
+      for search in [words[0].text(rows), words.map(word => word.text(rows)).join(" ")] {
+        wanted =
+          rows.filter(row => search.lower_ascii().words().list().all(word => shows(row, word)))
+        expect (search, found(tab, search)) == (search, wanted.map(row => row[0]))
+      }
+    }
+  })
+}

@@ -80,3 +80,4 @@ What people are told:
 - Nobody can choose a name that someone else has, so anyone can find out that a name is in use. That goes for joining, inviting and renaming. A name can't have a control character, such as a line break or one that reverses text.
 - Names are compared by their letters, with any accents, and their digits alone, so "AnnLee" clashes with "Ann Lee". Case, width and invisible letters are ignored. An accent counts only on a letter, and a sign that's a form of letters or digits, such as ™ or ², counts as those. A name with nothing left to compare is refused with "A name needs a letter or a digit."
 - A saved name stays, and can be saved again unchanged, even if it couldn't be chosen today.
+- The Loads search lists a row when each word is somewhere in its day, hauler, size or price as shown, ignoring case and accents. An amount can also be typed without its commas. It doesn't match the status, the rate or a column that's hidden. The totals follow it.

@@ -121,7 +121,8 @@ fn card_for(db: State, visible: Visible, booked: [Booking], outlook: Outlook, no
     booked_for: offer.booked_for(outlook.today),
     proposal_verdict: judge_proposal(db, visible, now),
     actions: Action.all.filter(action => {
-      action.party == party and offer.refusal(action, outlook.today) is none
+      action.party == party
+        and offer.refusal(action, outlook.today) is none
         and not (action is :propose and is_hauler_disabled)
     }),
   }

@@ -1,5 +1,4 @@
 // Every load that's dated in one month, whatever became of it.
-import fields
 import time { YearMonth }
 import server/backend { Now, User }
 import ./access
@@ -9,8 +8,6 @@ import ./deal { Deal }
 import ./state { State }
 
 pub data Entry { deal: Deal, hauler: Text }
-
-pub Entry is fields.Fields
 
 pub data Ledger { month: YearMonth, currency: Text, entries: List<Entry> }
 

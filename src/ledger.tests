@@ -1,7 +1,7 @@
 import calls { Seen }
-import test_tabs { BrowserTab, css }
+import test_tabs { BrowserTab, css, open_blank_tab }
 import server/scenarios { TestClient, wait }
-import ./account { joined }
+import ./account { joined, sign_in_by_form }
 import ./board { figures }
 import ./hauling { offered }
 import ./main { play }
@@ -117,5 +117,35 @@ test "a row is listed just if each word is in its day, hauler, size or price" (
         expect (search, found(tab, search)) == (search, wanted.map(row => row[0]))
       }
     }
+  })
+}
+
+test "the search finds nothing that a row doesn't show, even in a column that's hidden" {
+  play(() => {
+    (planner, bo) = with_four_loads()
+    _ = offered(bo, 2, 10_000, 5)
+    tab = planner.open_tab("/loads")
+    expect found(tab, "1,000 L") == ["Wed 17 Mar"] and found(tab, "$1260.00") == ["Thu 18 Mar"]
+    for search in ["1.000", "260,00", "03-17", "March"] { expect found(tab, search).is_empty() }
+
+    expect found(tab, "ann") == ["Wed 17 Mar", "Thu 18 Mar"]
+    tab.click("Columns")
+    tab.click(css("[aria-label=Columns] label", text: "Hauler"))
+    expect tab.is_visible("No results") and found(tab, "wed") == ["Wed 10 Mar", "Wed 17 Mar"]
+  })
+}
+
+test "a price is found as the reader's region writes it" {
+  play(() => {
+    _ = with_four_loads()
+    tab = open_blank_tab()
+    tab.set_language(each("en-DE", "en-FI"))
+    tab.visit("/loads")
+    sign_in_by_form(tab, "admin", "a-password")
+    for search in [tab.texts(css("[data-label=Price]"))[3], "1260", "1260,00"] {
+      expect found(tab, search) == ["Thu 18 Mar"]
+    }
+
+    expect found(tab, "26000").is_empty()
   })
 }

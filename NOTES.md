@@ -1,7 +1,7 @@
 # Notes
 
 ## Open questions
-- Should a hauler be told of other haulers' loads that are in the way? The ticket gives a hauler the same list as a planner, with each load's size, hauler and price. But the brief says that haulers see only their own prices, and a rule below keeps another's offer from them, and whose load is booked. Those rules are kept. So a hauler's list has only their own loads, "and 2 more" counts only their own, and they get no list if only other people's loads are in the way. Even a size or a count with no name would tell them more than each day's total does.
+None.
 
 ## Rules that must always hold
 Who may do what:

@@ -3,8 +3,8 @@
 A solar plant's delivery board. Haulers offer loads of washing water, and each offer is marked as preventing a shortage, merely fitting, or overflowing the tank. Moving a booked load can also be marked as causing a shortage. An offer that overflows lists the booked loads that are in its way: everyone's for a planner, and only their own for a hauler.
 
 - **Planners** record the tank's level and plan the washing. They try offers on the chart, and accept one, decline it or propose another date. "Suggest loads" picks the cheapest set that best covers the washing and the plant's reserve, and "Accept all" books a pick together. They sign for a load when it arrives, and for an earlier day's load as they record the level.
-- **Haulers** see which days have room, offer loads at their own prices, and answer proposals. They hear of the plant's decisions by mail.
-- Both have a list of each month's loads, with totals.
+- **Haulers** see which days have room, offer loads at their own prices, and answer proposals. They hear of the plant's decisions by mail, in order for each load. A disabled hauler gets none, and the planner is told so.
+- Both have a list of each month's loads, with totals and a search.
 
 ## Starting it
 
@@ -64,6 +64,7 @@ Proved about the loads that are "In the way" (src/board.stet and src/obstacles.s
 Proved about every change that's saved, and checked again on each save (src/state.stet):
 - Only its hauler moves a load's date, and only to the date that was proposed, which books it. That's the one way for a hauler to book a load.
 - Only a hauler makes an offer, and only they can withdraw it. Only a planner decides on one or proposes a date, and never for their own.
+- No date is proposed to a hauler who is disabled.
 - No load is offered, proposed or booked for a day that has passed. An expired offer isn't changed, and a booked load isn't withdrawn after its day.
 - A booked load isn't reopened or declined. Only a booked load is canceled or signed for, and it isn't signed for before its day.
 - A load from an earlier day is signed for only with a reading of today's that names it.
@@ -95,13 +96,16 @@ Everything else is only tested. That includes:
 - that a level, an amount or a date is saved as it was entered, and that a decision is refused if the offer has changed since it was shown
 - that nothing is missing from a board or a list, and that a fair request isn't refused for some other reason
 - that visitors and haulers are kept from a planner's screens
-- the month's totals, the mail, and that names are told apart
+- the month's totals and search, and that names are told apart
+- the mail, and that each person's mails about a load go out in order through outages and crashes (src/mail_order.tests). That's the order in which the relay takes them, and a mail system may still deliver them in another.
+- that a planner is told when a hauler is disabled, and is never promised that they'll hear (src/disabled_haulers.tests)
+- that no note or name hides a price or a button, with seven kinds of text on three sizes of screen (src/long_text.tests)
 
 The server is also tested against a plain model of the tank, over random runs of readings, washing plans, new sizes and time zones, and loads that are booked, moved, canceled, withdrawn or signed for (src/plant_days.tests). That includes the loads in the way of each waiting offer. Its suggestions are compared with trying every set (src/search.tests and src/suggestions.tests).
 
 ## Reading the code
 
-Start with share/forecast.stet and share/verdict.stet, which the server and the page both use. In src/, state.stet has the data and its rules, offer.stet an offer's stages, access.stet who may see what, obstacles.stet which loads are in an offer's way, and search.stet how the best set is found. records.stet, privacy.stet and the folders called proofs/ are only for the prover. The screens are in site/src/. NOTES.md has the rules in a user's words.
+Start with share/forecast.stet and share/verdict.stet, which the server and the page both use. In src/, state.stet has the data and its rules, offer.stet an offer's stages, access.stet who may see what, obstacles.stet which loads are in an offer's way, search.stet how the best set is found, and load_mail.stet how mail is kept in order. records.stet, privacy.stet and the folders called proofs/ are only for the prover. The screens are in site/src/. NOTES.md has the rules in a user's words.
 
 The page uses Stet's look, data table, dialogs, tabs, menus, toasts, tooltips, combobox and icons. The chart and the marked calendar are drawn by hand, since there's no part for either. The pick's summary isn't a sheet from widgets/dialog, since the offers behind it have to stay in use. The news has plain timestamps and not widgets/relative_time, since it's a record of when things were agreed.
 

@@ -11,6 +11,7 @@
 .typed, .toast > span, #confirm-detail, form > [role=alert], .table-choices span {
   display: inline-grid; grid-template-columns: minmax(0, auto); max-width: 100%; overflow: clip; overflow-wrap: anywhere;
 }
+.toast > span { max-height: 8lh; overflow-y: auto }
 .table-choices span { max-width: 14rem }
 .avatar { overflow: clip }
 .own-name { max-width: 12vw; overflow: clip; text-overflow: ellipsis; white-space: nowrap }

@@ -24,7 +24,14 @@ export mutation accept(_: Staff, edit db: State, edit tx: Tx, seen: Seen<Deal>, 
   }
 
   history.save(edit db, edit tx, :accept, id, offer.decided(:accepted))
-  prove can_book(db, id, offer.day, offer.liters, tx.now)  // for the proof of `State.rules`
+
+  // These steps are for the proof of `State.rules`.
+  prove can_book(db, id, offer.day, offer.liters, tx.now)
+  prove every other: Text {
+    if db.offers.row(other) is some(load) and (old db).offers.row(other) != load {
+      can_book(db, other, load.day, load.liters, tx.now)
+    }
+  }
 }
 
 export mutation decline(_: Staff, edit db: State, edit tx: Tx, seen: Seen<Deal>) {

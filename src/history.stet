@@ -21,7 +21,9 @@ pub fn save(edit db: State, edit tx: Tx, action: Action, id: Str, offer: Offer) 
   }
 
   claim db.offers.row(id) == offer
-  claim every other: Text { other == id or db.offers.row(other) == (old db).offers.row(other) }
+  claim every other: Text {
+    other == id or db.offers.row(other) == (old db).offers.row(other)
+  }
 
   // The harm: whatever is done to a load, no more spills on any day than was already set to.
   claim spills_no_more(db, old db)

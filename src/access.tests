@@ -2,16 +2,16 @@ import calls { Seen }
 import server/access_test { Customer }
 import server/scenarios { TestClient, anonymous }
 import server/two_worlds
-import ./account { joined, signed_in }
 import ./deal { Deal }
 import ./hauling { cards, offered, offering }
+import ./helpers/users { invited, joined, signed_in }
 import ./ledger
 import ./main { play }
 import ./moving { agreeing, proposed }
-import ./people { invited }
 import ./planning { accepting, booked, latest }
 import ./tank { march, open_plant }
 import ./picking { accepting_all }
+import ./people
 
 // This fails if a user can see or change what's another's, or use what's only for planners. It
 // finds each export by itself. What the app is meant to share is listed here.

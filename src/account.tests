@@ -1,61 +1,11 @@
-// Scenes get their users from `joined`, `signed_in` and `join_by_form`, and from people.tests.
 import test_tabs { BrowserTab, open_tab }
 import server/scenarios {
   Checkpoint, Reply, TestClient, anonymous, as_user, becomes_true, checkpoint, last_as_reply,
 }
+import ./helpers/mailbox { mailed_code }
+import ./helpers/users { joined, post_join, rename, sign_in_by_form, signed_in }
 import ./main { play }
 import ./people
-import ./people { invited }
-
-// `Server.FILE.NAME(…)` makes the call that the page would. A client's `send` sends it and returns
-// the result, or fails as it would on the page. `post_call` returns the whole reply.
-pub fn joined(name: Str) -> TestClient {
-  if not anyone_may_join { return invited(name).0 }
-  since = checkpoint()
-  _ = post_join(name, none)
-  as_user(name).with_login(post_join(name, mailed_code(name, since)))
-}
-
-fn post_join(name: Str, code: Text?) -> Reply {
-  anonymous().post_call(Server.account.join(name, "{name}@example.com", "a-password", code))
-}
-
-// Returns the code in the newest mail to them, which starts with that or with a link that ends in
-// it.
-pub fn mailed_code(name: Str, since: Checkpoint) -> Text {
-  to_them: Text = "MAIL {name.lower_ascii()}@example.com"
-  expect becomes_true(20s, () => not since.outgoing_calls(to_them).is_empty())
-  line = copy last_as_reply(since.outgoing_calls(to_them)).body.lines()[0]
-  Text(line.cut('#').1 else line)
-}
-
-// The settings in `play` add an admin, who is `signed_in("admin")`.
-pub fn signed_in(name: Str) -> TestClient {
-  signing_in = Server.account.sign_in("{name}@example.com", "a-password")
-  as_user(name).with_login(anonymous().post_call(signing_in))
-}
-
-pub fn join_by_form(tab: BrowserTab, name: Str) {
-  if not anyone_may_join {
-    _ = invited(name)
-    return sign_in_by_form(tab, name, "a-password")
-  }
-
-  tab.click("Create an account")
-  tab.type("Email", "{name}@example.com")
-  tab.type("Name", name)
-  tab.type("Password", "a-password")
-  since = checkpoint()
-  tab.click("Join")
-  tab.type("Code", mailed_code(name, since))
-  tab.click("Join")
-}
-
-pub fn sign_in_by_form(tab: BrowserTab, name: Str, password: Str) {
-  tab.type("Email", "{name}@example.com")
-  tab.type("Password", password)
-  tab.click("Sign in")
-}
 
 test "signing in takes the right password, which its owner can change" with scenarios, test_tabs {
   play(() => {
@@ -103,9 +53,8 @@ test "a hauler can't pass for another by doubling a space, which a screen doesn'
     with scenarios {
   play(() => {
     (ann, bo) = (joined("ann"), joined("bo"))
-    _ = ann.send(Server.account.rename(Edit.of("ann", "Ann Lee")))
-    expect bo.send(Server.account.rename(Edit.of("bo", "Ann  Lee"))) fails e
-      and e.message == "Someone else has that name."
+    rename(ann, "Ann Lee")
+    expect rename(bo, "Ann  Lee") fails e and e.message == "Someone else has that name."
   })
 }
 
@@ -179,25 +128,17 @@ test "a name is checked in the same way on joining, being invited and renaming" 
     expect anonymous().send(Server.account.join(name, "bo@example.com", "a-password", code)) fails _
     expect admin.send(Server.people.invite(name, "cy@example.com", :hauler)) fails e
       and e.field == "name"
-    expect joined("dee").send(Server.account.rename(Edit.of("dee", name))) fails e
-      and e.field == "name"
+    expect rename(joined("dee"), name) fails e and e.field == "name"
   })
 }
 
 const taken = "Someone else has that name."
 const has_no_letter = "A name needs a letter or a digit."
 
-// Returns what the user is told, or none if they get the name.
-fn answer_to(user: TestClient, name: UserName) -> Text? {
-  renaming = Server.account.rename(Edit.of(user.send(Server.account.my_name()), name))
-  _ = user.send(renaming) catch refusal { return refusal.message }
-  none
-}
-
 test "names are compared by their letters and digits alone" with scenarios {
   play(() => {
     (ann, bo) = (joined("ann"), joined("bo"))
-    expect answer_to(ann, "Desert Water") is none
+    expect rename(ann, "Desert Water") succeeds
     for name in [
       "Desert Water\u{fffc}",
       "Desert Water\u{fff9}",
@@ -207,15 +148,15 @@ test "names are compared by their letters and digits alone" with scenarios {
       "desert-water",
       "DesertWater",
     ] {
-      expect answer_to(bo, name) == taken
+      expect rename(bo, name) fails e and e.message == taken
     }
 
     for name in ["\u{200e}", "\u{2800}", "\u{3164}", "🚚"] {
-      expect answer_to(bo, name) == has_no_letter
+      expect rename(bo, name) fails e and e.message == has_no_letter
     }
 
-    for name in ["Desert Water 2", "Désert Water", "李安"] { expect answer_to(bo, name) is none }
-    expect answer_to(ann, "Desert-Water") is none
+    for name in ["Desert Water 2", "Désert Water", "李安"] { expect rename(bo, name) succeeds }
+    expect rename(ann, "Desert-Water") succeeds
   })
 }
 

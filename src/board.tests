@@ -1,7 +1,7 @@
 import test_tabs { BrowserTab, css }
 import server/scenarios { wait }
-import ./account { joined }
 import ./hauling { offered }
+import ./helpers/users { joined }
 import ./main { play }
 import ./tank { Setup, open_plant, sample_setup }
 

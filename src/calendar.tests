@@ -2,8 +2,8 @@
 import test_tabs { BrowserTab, css }
 import server/scenarios { TestClient, wait }
 import ../share/wording { day_text }
-import ./account { joined }
 import ./hauling { cards, offered }
+import ./helpers/users { joined }
 import ./main { play }
 import ./tank { change_settings, march, open_plant }
 

@@ -2,14 +2,14 @@
 import calls { Seen }
 import test_tabs { css }
 import server/scenarios { wait }
-import ./account { joined }
 import ./board { figures }
 import ./hauling { cards, offered }
+import ./helpers/users { invited, joined }
 import ./main { play }
 import ./moving { deliveries }
-import ./people { invited }
 import ./planning { accepting, booked }
 import ./tank { open_plant }
+import ./people
 
 with scenarios
 

@@ -4,11 +4,11 @@ import test_tabs { BrowserTab, css }
 import server/scenarios { checkpoint, wait }
 import ./board { figures }
 import ./hauling { cards }
-import ./load_mail { mails }
+import ./helpers/mailbox { mails }
+import ./helpers/users { invited }
 import ./main { play }
 import ./moving { proposed }
 import ./people
-import ./people { invited }
 import ./planning { booked, latest }
 import ./tank { open_plant }
 

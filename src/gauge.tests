@@ -1,8 +1,8 @@
 import test_tabs { css }
 import server/scenarios { TestClient, wait }
-import ./account { joined }
 import ./board { charted, figures }
 import ./hauling { cards, offered }
+import ./helpers/users { joined }
 import ./main { play }
 import ./moving { deliveries }
 import ./planning { accepting, booked }

@@ -1,8 +1,8 @@
 import calls { ExportCall }
 import test_tabs { css }
 import server/scenarios { TestClient, anonymous, kill, start, wait }
-import ./account { joined }
 import ./board { Card }
+import ./helpers/users { joined }
 import ./main { play }
 import ./planning { booked }
 import ./tank { march, open_plant }

@@ -1,8 +1,8 @@
 import calls { Seen }
 import test_tabs { css }
 import server/scenarios { TestClient }
-import ./account { joined }
 import ./hauling { offered }
+import ./helpers/users { joined }
 import ./main { play }
 import ./moving { agreeing, proposed }
 import ./planning { booked }

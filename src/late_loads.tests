@@ -4,16 +4,16 @@ import tasks
 import test_tabs { css }
 import server/scenarios { wait }
 import ../share/wording { day_text }
-import ./account { joined }
 import ./board { charted, figures }
 import ./gauge { NewReading, read_gauge }
 import ./hauling { cards, offered }
+import ./helpers/users { invited, joined }
 import ./main { play }
 import ./moving { proposed }
-import ./people { invited }
 import ./planning { accepting, booked, latest }
 import ./tank { march, open_plant }
 import ./ledger
+import ./people
 
 with scenarios, test_tabs
 

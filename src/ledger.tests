@@ -1,9 +1,9 @@
 import calls { Seen }
 import test_tabs { BrowserTab, css, open_blank_tab }
 import server/scenarios { TestClient, wait }
-import ./account { joined, sign_in_by_form }
 import ./board { figures }
 import ./hauling { offered }
+import ./helpers/users { joined, sign_in_by_form }
 import ./main { play }
 import ./planning { booked }
 import ./tank { open_plant }

@@ -6,43 +6,23 @@ import server/scenarios {
   Behavior, Checkpoint, checkpoint, kill, last_as_reply, set_peer, set_peer_behavior, start, wait,
 }
 import ../share/stages { Action }
-import ./account { joined }
 import ./hauling { cards, offered, offering }
+import ./helpers/mailbox { answer_mail_to, mails, no_such_mailbox, put_off }
+import ./helpers/users { invited, joined }
 import ./main { play }
 import ./moving { proposed }
 import ./people
-import ./people { invited }
 import ./planning { accepting, booked }
 import ./tank { march, open_plant }
 
 with scenarios
-
-fn last_mail(name: Str, since: Checkpoint) -> Text {
-  copy last_as_reply(since.outgoing_calls("MAIL {name}@example.com")).body.lines()[0]
-}
-
-// The first line of each mail that the relay has taken for them, oldest first.
-pub fn mails(name: Str, since: Checkpoint) -> List<Text> {
-  since.outgoing_calls("MAIL {name}@example.com")
-    .map(message => Text(message.body.cut('\n').0.trim()))
-}
-
-// Has the relay answer mail to one person with an SMTP code, and take everyone else's.
-pub fn answer_mail_to(name: Str, code: Int) {
-  set_peer("smtp", :ok, optional: true)
-  to_them = Behavior { response: :status(code), path: "{name}@example.com" }
-  set_peer_behavior("smtp", to_them, optional: true)
-}
-
-pub const put_off = 452
-const no_such_mailbox = 550
 
 test "a proposal is mailed to the load's hauler, and to nobody else" {
   play(() => {
     (planner, ann, _, since) = (open_plant(), joined("ann"), joined("bo"), checkpoint())
     _ = proposed(planner, offered(ann, 1, 20_000), 3)
     wait(1m)
-    expect last_mail("ann", since) == "Admin proposed Wed 3 Mar for 20,000 L from ann."
+    expect mails("ann", since).last() == "Admin proposed Wed 3 Mar for 20,000 L from ann."
     expect since.outgoing_calls("MAIL").size == 1
   })
 }
@@ -53,8 +33,8 @@ test "planners are mailed when a booked load is withdrawn, but not a mere offer"
     ann.send(Server.hauling.withdraw(Seen.of(booked(planner, ann, 2, 20_000))))
     ann.send(Server.hauling.withdraw(Seen.of(offered(ann, 3, 9_000))))
     wait(1m)
-    expect last_mail("ann", since) == "Admin booked 20,000 L from ann for Tue 2 Mar."
-    expect last_mail("admin", since) == "ann pulled out of bringing 20,000 L on Tue 2 Mar."
+    expect mails("ann", since).last() == "Admin booked 20,000 L from ann for Tue 2 Mar."
+    expect mails("admin", since).last() == "ann pulled out of bringing 20,000 L on Tue 2 Mar."
     expect since.outgoing_calls("MAIL").size == 2
   })
 }
@@ -70,7 +50,7 @@ test "mail that was held up isn't sent to a planner who has since been made a ha
     since = checkpoint()
     set_peer("smtp", :ok)
     wait(30m)
-    expect last_mail("admin", since) == "ann pulled out of bringing 20,000 L on Tue 2 Mar."
+    expect mails("admin", since).last() == "ann pulled out of bringing 20,000 L on Tue 2 Mar."
     expect since.outgoing_calls("MAIL pia").is_empty()
   })
 }

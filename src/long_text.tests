@@ -2,12 +2,12 @@
 import calls { Edit }
 import test_tabs { BrowserTab, css }
 import server/scenarios { TestClient, wait }
-import ./account { UserName, joined }
+import ./account { UserName }
 import ./hauling { offered, offering }
+import ./helpers/users { id_of, joined, rename }
 import ./main { play }
 import ./offer { Note }
 import ./people
-import ./people { id_of }
 import ./planning { booked }
 import ./tank { Setup, open_plant, sample_setup }
 
@@ -21,10 +21,6 @@ table Screen | width: Int | height: Int {
 
 // A browser draws these as one character, and so never breaks a line inside them.
 fn joined_trucks(count: Size) -> Text { List.filled(count, Text("🚚")).join("\u{200d}") }
-
-fn rename(user: TestClient, name: UserName) {
-  _ = user.send(Server.account.rename(Edit.of(user.send(Server.account.my_name()), name)))
-}
 
 fn is_within(tab: BrowserTab, screen: Screen, target: Str) -> Bool {
   not tab.overflows_horizontally(css("html")) and tab.bounding_boxes(target)

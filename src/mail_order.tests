@@ -4,10 +4,10 @@ import calls { Seen }
 import tasks
 import server/scenarios { Checkpoint, TestClient, checkpoint, kill, set_peer, start, wait }
 import ../share/wording { day_text }
-import ./account { joined }
 import ./board { Card }
 import ./hauling { cards, offered }
-import ./load_mail { answer_mail_to, mails, put_off }
+import ./helpers/mailbox { answer_mail_to, mails, put_off }
+import ./helpers/users { joined }
 import ./main { play }
 import ./moving { proposed }
 import ./planning { accepting, booked }

@@ -2,8 +2,8 @@
 import test_tabs { BrowserTab, css }
 import server/scenarios { TestClient, wait }
 import ../share/verdict { Mark }
-import ./account { joined }
 import ./hauling { offered }
+import ./helpers/users { joined }
 import ./main { play }
 import ./moving { proposed }
 import ./planning { booked, latest }

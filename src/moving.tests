@@ -2,9 +2,9 @@ import calls { ExportCall }
 import tasks
 import test_tabs { css }
 import server/scenarios { TestClient, wait }
-import ./account { joined }
 import ./board
 import ./hauling { cards, offered }
+import ./helpers/users { joined }
 import ./main { play }
 import ./planning { accepting, booked, latest, marks }
 import ./tank { march, open_plant }

@@ -2,14 +2,14 @@
 import calls { Seen }
 import test_tabs { BrowserTab, css }
 import server/scenarios { TestClient, wait }
-import ./account { joined }
 import ./gauge { read_gauge }
 import ./hauling { offered }
+import ./helpers/users { invited, joined }
 import ./main { play }
 import ./moving { agreeing, proposed }
-import ./people { invited }
 import ./planning { accepting, booked }
 import ./tank { open_plant }
+import ./people
 
 with scenarios, test_tabs
 

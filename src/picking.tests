@@ -2,14 +2,15 @@ import calls { ExportCall }
 import tasks
 import test_tabs { BrowserTab, css }
 import server/scenarios { Checkpoint, TestClient, checkpoint, wait }
-import ./account { joined }
 import ./board { charted, figures }
 import ./hauling { cards, offered }
+import ./helpers/mailbox { mails }
+import ./helpers/users { invited, joined }
 import ./main { play }
 import ./moving { proposed }
-import ./people { invited }
 import ./planning { accepting, booked }
 import ./tank { open_plant, set_reserve }
+import ./people
 
 with scenarios, test_tabs
 
@@ -167,11 +168,6 @@ pub fn accepting_all(deals: List<Deal>, shown_cover: Int = 0) -> ExportCall<()> 
 
 pub fn waiting(user: TestClient) -> List<Deal> {
   cards(user).map(card => card.deal).filter(deal => deal.stage is :offered)
-}
-
-// The first line of each mail to that person.
-pub fn mails(name: Str, since: Checkpoint) -> List<Text> {
-  since.outgoing_calls("MAIL {name}@example.com").map(message => Text(message.body.lines()[0]))
 }
 
 test "accepting all books each load with its own news and mail, and leaves the other offers" {

@@ -3,12 +3,12 @@ import tasks
 import test_tabs { BrowserTab, css }
 import server/scenarios { TestClient, wait }
 import ../share/units { Price, Volume }
-import ./account { joined }
 import ./board { charted, figures }
 import ./hauling { cards, offered }
+import ./helpers/users { invited, joined }
 import ./main { play }
-import ./people { invited }
 import ./tank { Setup, open_plant, sample_setup }
+import ./people
 
 with scenarios
 

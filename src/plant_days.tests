@@ -4,11 +4,11 @@ import calls { Edit, Seen }
 import time { Date }
 import server/scenarios { TestClient, wait }
 import ../share/verdict { Verdict }
-import ./account { joined, signed_in }
 import ./board { Card }
 import ./deal { Deal }
 import ./gauge { NewReading }
 import ./hauling { NewOffer, cards }
+import ./helpers/users { joined, signed_in }
 import ./main { play }
 import ./moving { agreeing }
 import ./plain_tank { PlainDay, PlainLoad, PlainTank }

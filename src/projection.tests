@@ -1,10 +1,10 @@
 // Compares the server with a plain model of the tank, over any run of bookings and days.
 import server/scenarios { TestClient, wait }
-import ./account { joined }
 import ./board
 import ./checks { check_room }
 import ./deal { Deal }
 import ./hauling { offered }
+import ./helpers/users { joined }
 import ./main { play }
 import ./moving { agreeing, proposed }
 import ./planning { accepting }

@@ -4,17 +4,18 @@ import random
 import test_tabs { BrowserTab, css }
 import server/scenarios { anonymous, checkpoint, kill, start, wait }
 import ../share/units { Money }
-import ./account { joined }
 import ./board { charted, figures }
 import ./hauling { cards, offered }
+import ./helpers/mailbox { mails }
+import ./helpers/users { invited, joined }
 import ./main { play }
 import ./moving { proposed }
-import ./people { invited }
-import ./picking { Market, accepting_all, mails, open_market, summary, toggle, tried, waiting }
+import ./picking { Market, accepting_all, open_market, summary, toggle, tried, waiting }
 import ./plain_tank { PlainLoad, PlainOffer, PlainTank }
 import ./planning { accepting, booked }
 import ./tank { Setup, change_settings, open_plant, sample_setup, set_reserve }
 import ./history
+import ./people
 
 with scenarios, test_tabs
 

@@ -1,9 +1,9 @@
 import test_tabs { css, role }
 import server/scenarios { TestClient, wait }
-import ./account { joined, signed_in }
 import ./board { figures }
 import ./gauge { read_gauge }
 import ./hauling { cards, offered }
+import ./helpers/users { joined, signed_in }
 import ./main { play }
 import ./planning { accepting }
 

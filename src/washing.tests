@@ -1,9 +1,9 @@
 import calls { ExportCall }
 import test_tabs { BrowserTab, css }
 import server/scenarios { wait }
-import ./account { joined }
 import ./board { figures }
 import ./hauling { offered }
+import ./helpers/users { joined }
 import ./main { play }
 import ./planning { accepting, booked }
 import ./tank { Setup, march, open_plant, sample_setup }

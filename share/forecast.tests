@@ -1,8 +1,4 @@
-// A tank of 100 liters. Each day is what's delivered, and then what's needed.
-pub fn plan_of(opening: Liters, days: [(Int, Int)]) -> Plan {
-  flows = days.map(((delivered, needed)) => Flow { delivered, needed })
-  Plan { capacity: 100, opening, flows }
-}
+import ./helpers { plan_of }
 
 test "a day's deliveries can be used for that day's washing" {
   expect plan_of(0, [(30, 20)]).levels()

@@ -1,19 +1,6 @@
-import time { Date }
-import ./forecast { plan_of }
-import ./outlook { PlanningDays, booking_days }
+import ./helpers { outlook_of }
 import ./units { Liters }
 import ./verdict { judge }
-
-// A tank of 100 liters. After the days that are given, nothing comes and 10 liters are washed.
-pub fn outlook_of(
-  opening: Liters,
-  days: [(Int, Int)],
-  window: PlanningDays,
-  reserve: Liters = 0,
-) -> Outlook {
-  plan = plan_of(opening, days + List.filled(booking_days, (0, 10)))
-  Outlook { today: Date { year: 2027, month: 3, day: 1 }, plan, window, reserve }
-}
 
 fn on(day: Int, liters: Liters) -> Load { Load { day, liters } }
 

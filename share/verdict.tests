@@ -1,4 +1,4 @@
-import ./forecast { plan_of }
+import ./helpers { plan_of }
 
 test "a load may fill the tank to the brim, and not a liter more" {
   plan = plan_of(80, [(0, 10), (0, 10)])

@@ -3,15 +3,18 @@ import server/access_test { Customer }
 import server/scenarios { TestClient, anonymous }
 import server/two_worlds
 import ./deal { Deal }
-import ./hauling { cards, offered, offering }
+import ./hauling
+import ./helpers/loads {
+  accepting, accepting_all, agreeing, booked, cards, latest, offered, offering, proposed,
+}
+import ./helpers/sample_plant { march, open_plant }
 import ./helpers/users { invited, joined, signed_in }
 import ./ledger
 import ./main { play }
-import ./moving { agreeing, proposed }
-import ./planning { accepting, booked, latest }
-import ./tank { march, open_plant }
-import ./picking { accepting_all }
+import ./moving
 import ./people
+import ./picking
+import ./planning
 
 // This fails if a user can see or change what's another's, or use what's only for planners. It
 // finds each export by itself. What the app is meant to share is listed here.

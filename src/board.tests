@@ -1,13 +1,13 @@
 import test_tabs { BrowserTab, css }
 import server/scenarios { wait }
-import ./hauling { offered }
+import ./helpers/loads { offered }
+import ./helpers/sample_plant { open_plant, sample_setup }
+import ./helpers/screens { charted, figures }
 import ./helpers/users { joined }
 import ./main { play }
-import ./tank { Setup, open_plant, sample_setup }
+import ./tank { Setup }
 
 with scenarios, test_tabs
-
-pub fn figures(tab: BrowserTab) -> List<Text> { tab.texts(css(".stats dd")) }
 
 test "the board says when the tank runs short, and by how much" {
   play(() => {
@@ -48,12 +48,7 @@ test "a plant that washes nothing never runs short" {
   })
 }
 
-// What the chart says of its nth day.
-pub fn charted(tab: BrowserTab, nth: Int) -> Text? {
-  tab.attribute(css(".plot li:nth-child({nth})"), "aria-label")
-}
-
-pub fn drawn(tab: BrowserTab, nth: Int, shape: Str) -> Text? {
+fn drawn(tab: BrowserTab, nth: Int, shape: Str) -> Text? {
   tab.attribute(css(".plot li:nth-child({nth}) .{shape}"), "points")
 }
 

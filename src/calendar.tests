@@ -2,10 +2,10 @@
 import test_tabs { BrowserTab, css }
 import server/scenarios { TestClient, wait }
 import ../share/wording { day_text }
-import ./hauling { cards, offered }
+import ./helpers/loads { cards, offered }
+import ./helpers/sample_plant { change_settings, march, open_plant }
 import ./helpers/users { joined }
 import ./main { play }
-import ./tank { change_settings, march, open_plant }
 
 with scenarios, test_tabs
 

@@ -2,14 +2,14 @@
 import calls { Seen }
 import test_tabs { css }
 import server/scenarios { wait }
-import ./board { figures }
-import ./hauling { cards, offered }
+import ./hauling
+import ./helpers/loads { accepting, booked, cards, deliveries, offered }
+import ./helpers/sample_plant { open_plant }
+import ./helpers/screens { figures }
 import ./helpers/users { invited, joined }
 import ./main { play }
-import ./moving { deliveries }
-import ./planning { accepting, booked }
-import ./tank { open_plant }
 import ./people
+import ./planning
 
 with scenarios
 

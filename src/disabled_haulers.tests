@@ -1,16 +1,13 @@
 // A disabled hauler gets no mail and can't sign in, and the planner has to know that.
-import calls { Seen }
 import test_tabs { BrowserTab, css }
 import server/scenarios { checkpoint, wait }
-import ./board { figures }
-import ./hauling { cards }
+import ./helpers/loads { booked, cards, latest, proposed }
 import ./helpers/mailbox { mails }
+import ./helpers/sample_plant { open_plant }
+import ./helpers/screens { figures }
 import ./helpers/users { invited }
 import ./main { play }
-import ./moving { proposed }
 import ./people
-import ./planning { booked, latest }
-import ./tank { open_plant }
 
 with scenarios, test_tabs
 

@@ -1,23 +1,15 @@
 import test_tabs { css }
-import server/scenarios { TestClient, wait }
-import ./board { charted, figures }
-import ./hauling { cards, offered }
+import server/scenarios { wait }
+import ./helpers/loads { accepting, booked, cards, deliveries, offered }
+import ./helpers/sample_plant { board_of, open_plant, read_gauge, sample_setup }
+import ./helpers/screens { charted, figures }
 import ./helpers/users { joined }
 import ./main { play }
-import ./moving { deliveries }
-import ./planning { accepting, booked }
-import ./tank { Setup, open_plant, sample_setup }
+import ./moving
+import ./planning
+import ./tank { Setup }
 
 with scenarios
-
-fn at_dawn(level: Liters) -> NewReading {
-  NewReading { level, arrived: [], is_after_washing: false }
-}
-
-pub fn read_gauge(planner: TestClient, level: Liters, arrived: [Text] = []) {
-  reading = NewReading { ..at_dawn(level), arrived }
-  planner.send(Server.gauge.record(Seen.of(planner.send(Server.gauge.today())), reading))
-}
 
 test "an afternoon's reading counts only the load that's still to come" with test_tabs {
   play(() => {
@@ -64,7 +56,8 @@ test "a reading is refused if it's too high, a hauler's, or overtaken by another
   play(() => {
     planner = open_plant()
     expect read_gauge(planner, 100_001) fails e and e.message == "The tank only holds 100,000 L."
-    late = Server.gauge.record(Seen.of(planner.send(Server.gauge.today())), at_dawn(1))
+    reading = NewReading { level: 1, arrived: [], is_after_washing: false }
+    late = Server.gauge.record(Seen.of(planner.send(Server.gauge.today())), reading)
     expect joined("ann").send(late) fails e and e.kind is :forbidden
     if each(true, false) { read_gauge(planner, 2) } else { wait(15h) }
     expect planner.send(late) fails e and e.code == "changed_elsewhere"
@@ -90,17 +83,16 @@ test "entering the level that the board shows, and nothing else, changes no day"
     (planner, ann) = (open_plant(), joined("ann"))
     var arrived = List.filled_by(2, _ => booked(planner, ann, 1, 7_000).id)
     arrived.truncate(each(0, 1, 2))
-    earlier = NewReading { level: 50_000, arrived, is_after_washing: each(false, true) }
-    planner.send(Server.gauge.record(Seen.of(planner.send(Server.gauge.today())), earlier))
+    read_gauge(planner, 50_000, arrived, is_after_washing: each(false, true))
     wait(each(1h, 24h))
 
-    before = planner.send(Server.board.current())?.outlook else panic("there's no plant")
+    before = board_of(planner).outlook
     tab = planner.open_tab("/")
     tab.click("Record the level")
     tab.type("Level now", "{before.plan.opening}")
     tab.click("Save level")
     expect not tab.is_visible("Save level")
-    expect planner.send(Server.board.current())?.outlook == before
+    expect board_of(planner).outlook == before
   })
 }
 

@@ -1,25 +1,12 @@
-import calls { ExportCall }
 import test_tabs { css }
-import server/scenarios { TestClient, anonymous, kill, start, wait }
-import ./board { Card }
+import server/scenarios { anonymous, kill, start, wait }
+import ./board
+import ./helpers/loads { booked, cards, offering }
+import ./helpers/sample_plant { march, open_plant }
 import ./helpers/users { joined }
 import ./main { play }
-import ./planning { booked }
-import ./tank { march, open_plant }
 
 with scenarios
-
-pub fn offering(day: Int, liters: Volume, price: Price = 100, note: Note = "") -> ExportCall<()> {
-  Server.hauling.offer_load("USD", NewOffer { day: march(day), liters, price, note })
-}
-
-pub fn cards(user: TestClient) -> List<Card> { user.send(Server.board.current())?.cards else [] }
-
-// Offers a load for a day in March, and returns it as it's then shown.
-pub fn offered(hauler: TestClient, day: Int, liters: Volume, price: Price = 100) -> Deal {
-  hauler.send(offering(day, liters, price))
-  (cards(hauler).max_by(card => card.deal.id) else panic("it isn't listed")).deal
-}
 
 test "each offer is marked, and a hauler sees only their own" {
   play(() => {

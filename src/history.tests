@@ -1,12 +1,12 @@
 import calls { Seen }
 import test_tabs { css }
 import server/scenarios { TestClient }
-import ./hauling { offered }
+import ./hauling
+import ./helpers/loads { agreeing, booked, offered, proposed }
+import ./helpers/sample_plant { open_plant }
 import ./helpers/users { joined }
 import ./main { play }
-import ./moving { agreeing, proposed }
-import ./planning { booked }
-import ./tank { open_plant }
+import ./planning
 
 with scenarios, test_tabs
 

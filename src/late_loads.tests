@@ -4,16 +4,15 @@ import tasks
 import test_tabs { css }
 import server/scenarios { wait }
 import ../share/wording { day_text }
-import ./board { charted, figures }
-import ./gauge { NewReading, read_gauge }
-import ./hauling { cards, offered }
+import ./gauge { NewReading }
+import ./helpers/loads { accepting, booked, cards, latest, offered, proposed }
+import ./helpers/sample_plant { march, open_plant, read_gauge }
+import ./helpers/screens { charted, figures }
 import ./helpers/users { invited, joined }
-import ./main { play }
-import ./moving { proposed }
-import ./planning { accepting, booked, latest }
-import ./tank { march, open_plant }
 import ./ledger
+import ./main { play }
 import ./people
+import ./planning
 
 with scenarios, test_tabs
 

@@ -1,12 +1,12 @@
 import calls { Seen }
 import test_tabs { BrowserTab, css, open_blank_tab }
 import server/scenarios { TestClient, wait }
-import ./board { figures }
-import ./hauling { offered }
+import ./helpers/loads { booked, offered }
+import ./helpers/sample_plant { open_plant }
+import ./helpers/screens { figures }
 import ./helpers/users { joined, sign_in_by_form }
 import ./main { play }
-import ./planning { booked }
-import ./tank { open_plant }
+import ./planning
 
 with scenarios, test_tabs
 

@@ -1,19 +1,18 @@
 import calls { Seen }
 import server/members
 import server/saved_state
+import server/scenarios { checkpoint, kill, set_peer, start, wait }
 import server/store
-import server/scenarios {
-  Behavior, Checkpoint, checkpoint, kill, last_as_reply, set_peer, set_peer_behavior, start, wait,
-}
 import ../share/stages { Action }
-import ./hauling { cards, offered, offering }
+import ./hauling
+import ./helpers/loads { accepting, booked, cards, offered, offering, proposed }
 import ./helpers/mailbox { answer_mail_to, mails, no_such_mailbox, put_off }
+import ./helpers/sample_plant { march, open_plant }
 import ./helpers/users { invited, joined }
 import ./main { play }
-import ./moving { proposed }
+import ./moving
 import ./people
-import ./planning { accepting, booked }
-import ./tank { march, open_plant }
+import ./planning
 
 with scenarios
 

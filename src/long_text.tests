@@ -1,15 +1,14 @@
 // No note or name may hide a price or a button, or make a page scroll sideways.
-import calls { Edit }
 import test_tabs { BrowserTab, css }
-import server/scenarios { TestClient, wait }
+import server/scenarios { wait }
 import ./account { UserName }
-import ./hauling { offered, offering }
+import ./helpers/loads { booked, offered, offering }
+import ./helpers/sample_plant { open_plant, sample_setup }
 import ./helpers/users { id_of, joined, rename }
 import ./main { play }
 import ./offer { Note }
 import ./people
-import ./planning { booked }
-import ./tank { Setup, open_plant, sample_setup }
+import ./tank { Setup }
 
 with scenarios, test_tabs
 

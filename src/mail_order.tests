@@ -5,13 +5,13 @@ import tasks
 import server/scenarios { Checkpoint, TestClient, checkpoint, kill, set_peer, start, wait }
 import ../share/wording { day_text }
 import ./board { Card }
-import ./hauling { cards, offered }
+import ./helpers/loads { accepting, booked, cards, offered, proposed }
 import ./helpers/mailbox { answer_mail_to, mails, put_off }
+import ./helpers/sample_plant { march, open_plant }
 import ./helpers/users { joined }
 import ./main { play }
-import ./moving { proposed }
-import ./planning { accepting, booked }
-import ./tank { march, open_plant }
+import ./moving
+import ./planning
 
 with scenarios
 

@@ -2,12 +2,10 @@
 import test_tabs { BrowserTab, css }
 import server/scenarios { TestClient, wait }
 import ../share/verdict { Mark }
-import ./hauling { offered }
+import ./helpers/loads { booked, latest, offered, proposed }
+import ./helpers/sample_plant { march, open_plant }
 import ./helpers/users { joined }
 import ./main { play }
-import ./moving { proposed }
-import ./planning { booked, latest }
-import ./tank { march, open_plant }
 
 with scenarios, test_tabs
 

@@ -1,28 +1,13 @@
-import calls { ExportCall }
 import tasks
 import test_tabs { css }
-import server/scenarios { TestClient, wait }
-import ./board
-import ./hauling { cards, offered }
+import server/scenarios { wait }
+import ./helpers/loads { accepting, agreeing, booked, cards, deliveries, latest, offered, proposed }
+import ./helpers/sample_plant { march, open_plant }
+import ./helpers/screens { marks }
 import ./helpers/users { joined }
 import ./main { play }
-import ./planning { accepting, booked, latest, marks }
-import ./tank { march, open_plant }
 
 with scenarios
-
-pub fn proposed(planner: TestClient, deal: Deal, day: Int) -> Deal {
-  planner.send(Server.moving.propose(Seen.of(deal), march(day)))
-  latest(planner, deal)
-}
-
-pub fn agreeing(deal: Deal) -> ExportCall<()> { Server.moving.agree(Seen.of(deal)) }
-
-// The liters that are due on each of the next four days.
-pub fn deliveries(user: TestClient) -> List<Int> {
-  current = user.send(Server.board.current()) else panic("there's no plant")
-  current.outlook.plan.flows[..4].map(flow => Int(flow.delivered))
-}
 
 test "a proposal books nothing, and agreeing books the load on the new date at the same price" {
   play(() => {

@@ -2,14 +2,13 @@
 import calls { Seen }
 import test_tabs { BrowserTab, css }
 import server/scenarios { TestClient, wait }
-import ./gauge { read_gauge }
-import ./hauling { offered }
+import ./hauling
+import ./helpers/loads { accepting, agreeing, booked, offered, proposed }
+import ./helpers/sample_plant { open_plant, read_gauge }
 import ./helpers/users { invited, joined }
 import ./main { play }
-import ./moving { agreeing, proposed }
-import ./planning { accepting, booked }
-import ./tank { open_plant }
 import ./people
+import ./planning
 
 with scenarios, test_tabs
 

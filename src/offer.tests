@@ -1,4 +1,4 @@
-import ./tank { march }
+import ./helpers/sample_plant { march }
 
 const on_the_fifth = Offer { hauler_id: "ann", day: march(5), liters: 20 }
 

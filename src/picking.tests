@@ -1,59 +1,18 @@
-import calls { ExportCall }
 import tasks
-import test_tabs { BrowserTab, css }
-import server/scenarios { Checkpoint, TestClient, checkpoint, wait }
-import ./board { charted, figures }
-import ./hauling { cards, offered }
+import test_tabs { css }
+import server/scenarios { checkpoint, wait }
+import ./hauling
+import ./helpers/loads { accepting, accepting_all, booked, offered, proposed, waiting }
 import ./helpers/mailbox { mails }
-import ./helpers/users { invited, joined }
+import ./helpers/market { Market, open_market, summary, toggle, tried }
+import ./helpers/sample_plant { set_reserve }
+import ./helpers/screens { charted, figures }
+import ./helpers/users { invited }
 import ./main { play }
-import ./moving { proposed }
-import ./planning { accepting, booked }
-import ./tank { open_plant, set_reserve }
 import ./people
+import ./planning
 
 with scenarios, test_tabs
-
-// The sample plant, with five offers waiting.
-pub data Market {
-  planner: TestClient,
-  ann: TestClient,
-  bo: TestClient,
-  a: Deal,
-  b: Deal,
-  c: Deal,
-  d: Deal,
-  e: Deal,
-}
-
-pub fn open_market() -> Market {
-  (planner, ann, bo) = (open_plant(), joined("ann"), joined("bo"))
-  (a, b) = (offered(ann, 4, 60_000, 300), offered(bo, 5, 50_000, 270))
-  (c, d) = (offered(ann, 9, 45_000, 250), offered(bo, 10, 30_000, 140))
-  e = offered(bo, 11, 60_000, 330)
-  Market { planner, ann, bo, a, b, c, d, e }
-}
-
-fn try_label(deal: Deal) -> Text { "Try {liters_text(deal.liters)} on {day_text(deal.day)}" }
-
-pub fn toggle(tab: BrowserTab, deals: [Deal]) {
-  for deal in deals { tab.click(try_label(deal)) }
-}
-
-// The lines of the pick's summary.
-pub fn summary(tab: BrowserTab) -> List<Text> { tab.texts(css(".pick summary, .pick .status")) }
-
-// The cards that have "Try" on, by their letters.
-pub fn tried(tab: BrowserTab) -> Text {
-  letters = Map.of(
-    [("Thu 4", "A"), ("Fri 5", "B"), ("Tue 9", "C"), ("Wed 10", "D"), ("Thu 11", "E")],
-    ((day, letter)) => ("{day} Mar", letter),
-  )
-
-  tab.texts(css(".offer:has([aria-pressed=true]) h3"))
-    .map(title => letters.get(title.cut_text(" on ").1 else "") else "?")
-    .join("")
-}
 
 test "a planner tries several offers at once, and sees what they come to" {
   play(() => {
@@ -160,14 +119,6 @@ test "on a phone, the summary stays in view, clear of the nav, the chart and a r
     refusal = tab.bounding_box(css("#notices"))
     expect refusal.y >= 0.0 and refusal.y + refusal.height <= tab.bounding_box(css(".pick")).y
   })
-}
-
-pub fn accepting_all(deals: List<Deal>, shown_cover: Int = 0) -> ExportCall<()> {
-  Server.picking.accept_all(Seen.of(deals), shown_cover)
-}
-
-pub fn waiting(user: TestClient) -> List<Deal> {
-  cards(user).map(card => card.deal).filter(deal => deal.stage is :offered)
 }
 
 test "accepting all books each load with its own news and mail, and leaves the other offers" {

@@ -1,37 +1,15 @@
-import calls { ExportCall }
 import tasks
-import test_tabs { BrowserTab, css }
-import server/scenarios { TestClient, wait }
-import ../share/units { Price, Volume }
-import ./board { charted, figures }
-import ./hauling { cards, offered }
+import test_tabs { css }
+import server/scenarios { wait }
+import ./helpers/loads { accepting, booked, cards, latest, offered }
+import ./helpers/sample_plant { open_plant, sample_setup }
+import ./helpers/screens { charted, figures, marks }
 import ./helpers/users { invited, joined }
 import ./main { play }
-import ./tank { Setup, open_plant, sample_setup }
 import ./people
+import ./tank { Setup }
 
 with scenarios
-
-pub fn accepting(deal: Deal) -> ExportCall<()> { Server.planning.accept(Seen.of(deal), :fits) }
-
-// Returns the deal as it stands now.
-pub fn latest(user: TestClient, deal: Deal) -> Deal {
-  (cards(user).first_where(card => card.deal.id == deal.id) else panic("it isn't listed")).deal
-}
-
-pub fn booked(
-  planner: TestClient,
-  hauler: TestClient,
-  day: Int,
-  liters: Volume,
-  price: Price = 100,
-) -> Deal {
-  deal = offered(hauler, day, liters, price)
-  planner.send(accepting(deal))
-  latest(planner, deal)
-}
-
-pub fn marks(tab: BrowserTab) -> List<Text> { tab.texts(css(".verdict .badge")) }
 
 test "accepting a load raises the level, and marks the other offers afresh" with test_tabs {
   play(() => {

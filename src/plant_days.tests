@@ -4,16 +4,15 @@ import calls { Edit, Seen }
 import time { Date }
 import server/scenarios { TestClient, wait }
 import ../share/verdict { Verdict }
-import ./board { Card }
 import ./deal { Deal }
-import ./gauge { NewReading }
-import ./hauling { NewOffer, cards }
+import ./hauling { NewOffer }
+import ./helpers/loads { accepting, agreeing, card_of, cards }
+import ./helpers/sample_plant { board_of, change_settings, march, open_plant, read_gauge }
 import ./helpers/users { joined, signed_in }
 import ./main { play }
-import ./moving { agreeing }
+import ./moving
 import ./plain_tank { PlainDay, PlainLoad, PlainTank }
-import ./planning { accepting }
-import ./tank { change_settings, march, open_plant }
+import ./planning
 import ./washing { Need }
 
 // With few days and round amounts, loads often meet, and often fill the tank just to the brim.
@@ -79,11 +78,7 @@ type Run {
 
 fn date(day: Int) -> Date { march(1).plus_days(day) else panic("that's too far ahead") }
 
-fn Run.card(self, id: Str) -> Card {
-  cards(@hauler).first_where(card => card.deal.id == id) else panic("it isn't listed")
-}
-
-fn Run.deal(self, id: Str) -> Deal { @card(id).deal }
+fn Run.deal(self, id: Str) -> Deal { card_of(@hauler, id).deal }
 
 fn Run.offer(self, day: Int, liters: Int) -> Text {
   load = NewOffer { day: date(day), liters, price: 1, note: "" }
@@ -108,7 +103,7 @@ fn Run.move(edit self, load: PlainLoad, day: Int) {
   expect is_proposed == (day != load.day and @model.book(PlainLoad { ..load, day }))
   if not is_proposed { return }
 
-  card = @card(load.id)
+  card = card_of(@hauler, load.id)
   if before.loads.has(load) and load.day >= @model.today {
     expect card.proposal_verdict == verdict_of(@model.shorter_than(before, load.day, day))
   }
@@ -146,9 +141,7 @@ fn Run.read_gauge(edit self, level: Int, count: Int, late_count: Int, is_after_w
   var late = @model.loads.filter(load => load.day < @model.today and not load.is_signed_for)
   late.truncate(late_count)
   arrived += late.map(load => load.id)
-  seen = Seen.of(@planner.send(Server.gauge.today()))
-  reading = NewReading { level, arrived, is_after_washing }
-  is_saved = @planner.send(Server.gauge.record(seen, reading)) succeeds
+  is_saved = read_gauge(@planner, level, arrived, is_after_washing: is_after_washing) succeeds
   expect is_saved == (level <= @model.capacity)
   if not is_saved { return }
   for id in arrived { @model.sign_for(id) }
@@ -215,7 +208,7 @@ fn Run.take_step(edit self, step: Step) {
 }
 
 fn Run.compare(self) {
-  shown = (@hauler.send(Server.board.current()) else panic("there's no plant")).outlook
+  shown = board_of(@hauler).outlook
   expect shown.today == date(@model.today)
   days = shown.plan.levels().map(level => PlainDay {
     filled: level.filled,

@@ -1,15 +1,12 @@
 // Compares the server with a plain model of the tank, over any run of bookings and days.
 import server/scenarios { TestClient, wait }
-import ./board
 import ./checks { check_room }
 import ./deal { Deal }
-import ./hauling { offered }
+import ./helpers/loads { accepting, agreeing, offered, proposed }
+import ./helpers/sample_plant { board_of, march, open_plant }
 import ./helpers/users { joined }
 import ./main { play }
-import ./moving { agreeing, proposed }
-import ./planning { accepting }
 import ./plant { Reading }
-import ./tank { march, open_plant }
 
 type DaysAhead = Int where 0 <= it <= 6
 type Truckloads = Int where 1 <= it <= 16
@@ -55,8 +52,7 @@ test "a load is booked just when the tank would never be over its brim" (steps: 
       if is_refused { deliveries[index] -= liters }
     }
 
-    shown = planner.send(Server.board.current()) else panic("there's no plant")
-    expect shown.outlook.plan.levels()[..10].map(level => Int(level.filled))
+    expect board_of(planner).outlook.plan.levels()[..10].map(level => Int(level.filled))
       == peaks(deliveries)[today..today + 10]
   })
 }

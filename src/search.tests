@@ -1,5 +1,5 @@
 import random
-import ../share/pick { outlook_of }
+import ../share/helpers { outlook_of }
 import ../share/units { Money }
 import ./plain_tank { PlainLoad, PlainOffer, PlainTank }
 

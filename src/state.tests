@@ -1,12 +1,12 @@
 // These tests break each rule in `State.rules` on purpose. The mutations never do, so nothing else
 // would notice if a rule were weakened or removed.
+import ./helpers/sample_plant { march }
 import ./offer { Status }
 import ./plant { Reading }
-import ./tank { march }
 
 const monday = march(1)
 
-const sample_plant = Plant {
+const small_plant = Plant {
   name: "Dry Lake Solar",
   capacity: 100,
   zone: "UTC",
@@ -28,7 +28,7 @@ const booked_load = Offer {
 
 // The tank holds 100 liters and has 50, and washing takes 10 a day. Bo's load takes it to 80.
 fn sample_state() -> State {
-  var sample = State { plant: sample_plant }
+  var sample = State { plant: small_plant }
   sample.routines.put(monday, List.filled(7, 10))
   sample.offers.put("open", open_offer)
   sample.offers.put("small", small_offer)
@@ -61,28 +61,28 @@ test "only a planner can set someone else's name" {
 }
 
 test "only a planner changes the tank or the washing" {
-  expect allowed(db => { db.plant = Plant { ..sample_plant, capacity: 200 } }) == ["pia"]
+  expect allowed(db => { db.plant = Plant { ..small_plant, capacity: 200 } }) == ["pia"]
   expect allowed(db => db.routines.put(march(2), List.filled(7, 0))) == ["pia"]
   expect allowed(db => db.special_days.put(monday, SpecialDay { liters: 0, reason: "" })) == ["pia"]
 }
 
 fn with_reading(day: Int, delivered_so_far: Size = 0) -> Plant {
   reading = Reading { day: march(day), liters: 5, delivered_so_far, is_after_washing: false }
-  Plant { ..sample_plant, reading }
+  Plant { ..small_plant, reading }
 }
 
 test "a new reading is today's, and a new size needs today's reading" {
   expect allowed(db => { db.plant = with_reading(2) }, today: 2) == ["pia"]
   expect allowed(db => { db.plant = with_reading(2) }, today: each(1, 3)).is_empty()
-  expect allowed(db => { db.plant = Plant { ..sample_plant, capacity: 200 } }, today: 2).is_empty()
+  expect allowed(db => { db.plant = Plant { ..small_plant, capacity: 200 } }, today: 2).is_empty()
 }
 
 // These edits are made at midnight in UTC, when it's still the day before in Hawaii.
 test "the plant's date never goes back" {
-  in_hawaii = Plant { ..sample_plant, zone: "Pacific/Honolulu" }
+  in_hawaii = Plant { ..small_plant, zone: "Pacific/Honolulu" }
   expect allowed(db => { db.plant = in_hawaii }, today: 2).is_empty()
   expect allowed(db => { db.plant = in_hawaii }, today: 1) == ["pia"]
-  expect allowed(db => { db.plant = Plant { ..sample_plant, zone: "Asia/Tokyo" } }, today: 2)
+  expect allowed(db => { db.plant = Plant { ..small_plant, zone: "Asia/Tokyo" } }, today: 2)
     == ["pia"]
 }
 
@@ -165,7 +165,7 @@ fn may_sign_on_the_fifth(read_on: Int, late_ids: List<Text>) -> List<Text> {
   allowed(db => {
     db.offers.put("booked", booked_load.decided(:delivered))
     db.plant = Plant {
-      ..sample_plant,
+      ..small_plant,
       reading: Reading { ..with_reading(read_on).reading, late_ids },
     }
   }, today: 5)
@@ -223,7 +223,7 @@ test "a hauler can't pile up offers for a day" {
 }
 
 test "the currency doesn't change once there's an offer" {
-  expect allowed(db => { db.plant = Plant { ..sample_plant, currency: "EUR" } }).is_empty()
+  expect allowed(db => { db.plant = Plant { ..small_plant, currency: "EUR" } }).is_empty()
 }
 
 test "no load is accepted if it would overflow the tank" {

@@ -4,18 +4,21 @@ import random
 import test_tabs { BrowserTab, css }
 import server/scenarios { anonymous, checkpoint, kill, start, wait }
 import ../share/units { Money }
-import ./board { charted, figures }
-import ./hauling { cards, offered }
+import ./board
+import ./helpers/loads { accepting, accepting_all, booked, offered, proposed, waiting }
 import ./helpers/mailbox { mails }
+import ./helpers/market { Market, open_market, summary, toggle, tried }
+import ./helpers/sample_plant { change_settings, open_plant, sample_setup, set_reserve }
+import ./helpers/screens { charted, figures }
 import ./helpers/users { invited, joined }
-import ./main { play }
-import ./moving { proposed }
-import ./picking { Market, accepting_all, open_market, summary, toggle, tried, waiting }
-import ./plain_tank { PlainLoad, PlainOffer, PlainTank }
-import ./planning { accepting, booked }
-import ./tank { Setup, change_settings, open_plant, sample_setup, set_reserve }
 import ./history
+import ./main { play }
+import ./moving
 import ./people
+import ./picking
+import ./plain_tank { PlainLoad, PlainOffer, PlainTank }
+import ./planning
+import ./tank { Setup }
 
 with scenarios, test_tabs
 

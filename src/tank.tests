@@ -1,36 +1,14 @@
 import test_tabs { css, role }
-import server/scenarios { TestClient, wait }
-import ./board { figures }
-import ./gauge { read_gauge }
-import ./hauling { cards, offered }
+import server/scenarios { wait }
+import ./helpers/loads { accepting, cards, offered }
+import ./helpers/sample_plant {
+  board_of, change_settings, march, open_plant, read_gauge, sample_setup, set_reserve,
+}
+import ./helpers/screens { figures }
 import ./helpers/users { joined, signed_in }
 import ./main { play }
-import ./planning { accepting }
 
 with scenarios
-
-// Scenes start on Monday 1 March. With no deliveries, this tank has 5,000 L left after Thursday's
-// washing, and is 5,000 L short on Friday.
-pub const sample_setup = Setup {
-  name: "Dry Lake Solar",
-  capacity: 100_000,
-  level: 45_000,
-  is_after_washing: false,
-  daily_need: 10_000,
-  zone: "UTC",
-  currency: "USD",
-}
-
-pub fn march(day: Int) -> Date {
-  Date.of(2027, 3, day) else panic("that's not a day in March")
-}
-
-// Sets up the plant, and returns the planner who did.
-pub fn open_plant(setup: Setup = sample_setup) -> TestClient {
-  planner = signed_in("admin")
-  planner.send(Server.tank.set_up(setup))
-  planner
-}
 
 test "a planner sets up the plant, while a hauler waits" with test_tabs {
   play(() => {
@@ -62,17 +40,10 @@ test "the plant is set up once, by a planner, in a real time zone" {
 test "the day is the plant's own, and not the server's" {
   play(() => {
     planner = open_plant(Setup { ..sample_setup, zone: "Pacific/Honolulu" })
-    expect planner.send(Server.board.current())?.outlook.today == Date.of(2027, 2, 28)
+    expect board_of(planner).outlook.today == Date.of(2027, 2, 28)
     wait(1h)
-    expect planner.send(Server.board.current())?.outlook.today == march(1)
+    expect board_of(planner).outlook.today == march(1)
   })
-}
-
-pub fn change_settings(planner: TestClient, make_edit: fn(edit Settings)) {
-  seen = planner.send(Server.tank.settings())
-  var wanted = copy seen
-  make_edit(edit wanted)
-  _ = planner.send(Server.tank.change(Edit.of(seen, wanted)))
 }
 
 test "a planner changes the tank's size and how far ahead to plan" with test_tabs {
@@ -110,7 +81,7 @@ test "a new time zone doesn't take the plant back before its last reading" {
   play(() => {
     planner = open_plant()
     change_settings(planner, it => { it.zone = "Pacific/Honolulu" })
-    expect planner.send(Server.board.current())?.outlook.today == march(1)
+    expect board_of(planner).outlook.today == march(1)
   })
 }
 
@@ -140,15 +111,11 @@ test "a time zone that keeps the date or puts it forward needs no reading" {
     planner = open_plant()
     wait(26h)
     change_settings(planner, it => { it.zone = "Pacific/Honolulu" })
-    expect planner.send(Server.board.current())?.outlook.today == march(2)
+    expect board_of(planner).outlook.today == march(2)
     change_settings(planner, it => { it.zone = "Pacific/Kiritimati" })
-    expect planner.send(Server.board.current())?.outlook.today == march(3)
+    expect board_of(planner).outlook.today == march(3)
     expect change_settings(planner, it => { it.zone = "UTC" }) fails e and e.field == "zone"
   })
-}
-
-pub fn set_reserve(planner: TestClient, liters: Liters) {
-  change_settings(planner, it => { it.reserve = liters })
 }
 
 test "the reserve starts at 0, and is never more than the tank's size" {

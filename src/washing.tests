@@ -1,12 +1,12 @@
 import calls { ExportCall }
 import test_tabs { BrowserTab, css }
 import server/scenarios { wait }
-import ./board { figures }
-import ./hauling { offered }
+import ./helpers/loads { accepting, booked, offered }
+import ./helpers/sample_plant { march, open_plant, sample_setup }
+import ./helpers/screens { figures }
 import ./helpers/users { joined }
 import ./main { play }
-import ./planning { accepting, booked }
-import ./tank { Setup, march, open_plant, sample_setup }
+import ./tank { Setup }
 
 with scenarios
 

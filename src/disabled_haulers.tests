@@ -1,6 +1,7 @@
 // A disabled hauler gets no mail and can't sign in, and the planner has to know that.
+import calls { Seen }
 import test_tabs { BrowserTab, css }
-import server/scenarios { checkpoint, wait }
+import server/scenarios { checkpoint, kill, set_peer, start, wait }
 import ./helpers/loads { booked, cards, latest, proposed }
 import ./helpers/mailbox { mails }
 import ./helpers/sample_plant { open_plant }
@@ -8,6 +9,7 @@ import ./helpers/screens { figures }
 import ./helpers/users { invited }
 import ./main { play }
 import ./people
+import ./planning
 
 with scenarios, test_tabs
 
@@ -128,4 +130,27 @@ test "after any change, either the hauler is mailed or the planner is told that 
 
 fn promises(screen: Str) -> Bool {
   screen.contains("will see") or screen.contains("has been asked")
+}
+
+test "mail that was held up when a hauler was disabled is never sent, even after a restart" {
+  play(() => {
+    (planner, (ann, ann_id)) = (open_plant(), invited("ann"))
+    since = checkpoint()
+    set_peer("smtp", :down)
+    deal = booked(planner, ann, 4, 50_000)
+    wait(1m)
+    planner.send(Server.people.set_disabled(ann_id, true))
+    set_peer("smtp", :ok)
+    wait(1h)
+    kill()
+    start([])
+    tab = planner.open_tab("/")
+    tab.click("Booked (1)")
+    expect tab.is_visible("Hauler disabled") and mails("ann", since).is_empty()
+
+    planner.send(Server.people.set_disabled(ann_id, false))
+    _ = planner.send(Server.planning.cancel(Seen.of(deal)))
+    wait(15m)
+    expect mails("ann", since) == ["Admin canceled 50,000 L from ann for Thu 4 Mar."]
+  })
 }

@@ -1,4 +1,4 @@
-import test_tabs { css }
+import test_tabs { BrowserTab, css }
 import server/scenarios { anonymous, kill, start, wait }
 import ./board
 import ./helpers/loads { booked, cards, offering }
@@ -133,4 +133,34 @@ test "a hauler can replace a full list of offers three times, but can't go on fo
     ann.send(offering(5, 10))
     joined("bo").send(offering(4, 10))
   })
+}
+
+test "the form refuses a size, a price or a note that's out of range, and takes a free load"
+    with test_tabs {
+  play(() => {
+    (_, ann) = (open_plant(), joined("ann"))
+    tab = ann.open_tab("/")
+    tab.click("Offer a load")
+    tab.click("Thu 4 Mar")
+    for (size, price, letters, refusal) in [
+      ("0", "0", 200, "Enter from 1 to a billion liters."),
+      ("1000", "-1", 200, "Enter a price from 0 to a billion."),
+      ("1000", "0", 201, "Keep the note to 200 characters."),
+    ] {
+      send_offer(tab, size, price, "a".repeat(letters))
+      expect tab.is_visible(refusal) and cards(ann).is_empty()
+    }
+
+    send_offer(tab, "1000", "0", "a".repeat(200))
+    expect tab.texts(css(".terms > *"))
+      == ["1,000 L on Thu 4 Mar", "$0.00", "ann", "$0.00 per 1,000 L"]
+    expect cards(ann)[0].note == "a".repeat(200)
+  })
+}
+
+fn send_offer(tab: BrowserTab, size: Str, price: Str, note: Str) {
+  tab.type("Load size", size)
+  tab.type("Price of the load (USD)", price)
+  tab.type("Note for the plant (optional)", note)
+  tab.click("Send offer")
 }

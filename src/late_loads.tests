@@ -161,6 +161,28 @@ test "the alert counts a late load while another date is proposed for it" {
   })
 }
 
+test "a hauler on a phone is told to answer for a late load, and agreeing ends the alert" {
+  play(() => {
+    (planner, ann) = (open_plant(), joined("ann"))
+    _ = proposed(planner, booked(planner, ann, 1, 50_000), 3)
+    wait(24h)
+    cab = ann.open_tab("/")
+    cab.resize(390, 800)
+    notice = "The plant has proposed another date. Answer it below the chart."
+    expect cab.is_visible(notice)
+    expect cab.texts(css(".loads > h2, .offer h3"))[..3]
+      == ["Needs your answer", "50,000 L on Mon 1 Mar", "Waiting for the plant"]
+    expect cab.is_visible("Not signed for yet")
+    cab.click("Agree to Wed 3 Mar")
+    expect not cab.is_visible(notice)
+
+    office = planner.open_tab("/")
+    expect office.count(css(".alert")) == 0
+    expect office.texts(css("[role=tab]")) == ["To decide (0)", "With haulers (0)", "Booked (1)"]
+    expect office.texts(css(".stats dt, .stats dd"))[..2] == ["Dawn estimate", "35,000 L"]
+  })
+}
+
 type Standing = waiting | booked | canceled
 
 // A load's day in March and any other that's proposed, as they're left on Monday the 1st.

@@ -4,7 +4,7 @@ import server/scenarios { TestClient, wait }
 import ./helpers/loads { booked, offered }
 import ./helpers/sample_plant { open_plant }
 import ./helpers/screens { figures }
-import ./helpers/users { joined, sign_in_by_form }
+import ./helpers/users { joined, rename, sign_in_by_form }
 import ./main { play }
 import ./planning
 
@@ -71,6 +71,20 @@ test "the search finds a row by what it shows, and the totals follow" {
     expect found(tab, "Wed") == ["Wed 10 Mar", "Wed 17 Mar"] and figures(tab)[2] == "$340.00"
     expect found(tab, "2027").is_empty()
     expect found(bo.open_tab("/loads"), "$260.00").is_empty()
+  })
+}
+
+test "the search ignores case and accents, and one of just spaces lists every row" {
+  play(() => {
+    (planner, ann, bo) = (open_plant(), joined("ann"), joined("bo"))
+    rename(ann, "Désert Water")
+    _ = (booked(planner, ann, 10, 2_000, 80), offered(ann, 11, 3_000, 90))
+    _ = booked(planner, bo, 17, 1_000, 260)
+    tab = planner.open_tab("/loads")
+    expect found(tab, "desert") == ["Wed 10 Mar", "Thu 11 Mar"]
+    expect (figures(tab)[2], figures(tab)[4]) == ("$80.00", "$90.00")
+    expect found(tab, "DÉSERT 11") == ["Thu 11 Mar"]
+    expect found(tab, "  ") == ["Wed 10 Mar", "Thu 11 Mar", "Wed 17 Mar"]
   })
 }
 

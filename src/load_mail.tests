@@ -38,6 +38,25 @@ test "planners are mailed when a booked load is withdrawn, but not a mere offer"
   })
 }
 
+test "a withdrawal is mailed to each planner who can sign in, and to nobody else" {
+  play(() => {
+    (admin, ann) = (open_plant(), joined("ann"))
+    (_, (_, raj_id)) = (invited("pia", :planner), invited("raj", :planner))
+    admin.send(Server.people.set_disabled(raj_id, true))
+    admin.send(Server.people.invite("sam", "sam@example.com", :planner))
+    deal = booked(admin, ann, 4, 50_000)
+    wait(1m)
+    since = checkpoint()
+    ann.send(Server.hauling.withdraw(Seen.of(deal)))
+    wait(15m)
+    for name in ["admin", "pia"] {
+      expect mails(name, since) == ["ann pulled out of bringing 50,000 L on Thu 4 Mar."]
+    }
+
+    for name in ["raj", "sam", "ann"] { expect mails(name, since).is_empty() }
+  })
+}
+
 test "mail that was held up isn't sent to a planner who has since been made a hauler" {
   play(() => {
     (admin, ann, (_, pia_id)) = (open_plant(), joined("ann"), invited("pia", :planner))

@@ -3,7 +3,7 @@ import test_tabs { css }
 import server/scenarios { wait }
 import ./helpers/loads { accepting, agreeing, booked, cards, deliveries, latest, offered, proposed }
 import ./helpers/sample_plant { march, open_plant }
-import ./helpers/screens { marks }
+import ./helpers/screens { figures, marks }
 import ./helpers/users { joined }
 import ./main { play }
 
@@ -150,5 +150,31 @@ test "a hauler isn't asked to keep an offer's date once it has passed" with test
     expect ann.open_tab("/").texts(css(".offer button")) == ["Agree to Thu 4 Mar", "Withdraw"]
     expect ann.send(Server.moving.keep_date(Seen.of(deal))) fails e
       and e.message == "That offer's date has passed."
+  })
+}
+
+test "an offer that overflows is moved to where it's needed, and both loads are totaled"
+    with test_tabs {
+  play(() => {
+    (planner, ann, bo) = (open_plant(), joined("ann"), joined("bo"))
+    _ = (offered(ann, 4, 30_000, 210), offered(bo, 2, 70_000, 400))
+    office = planner.open_tab("/")
+    expect office.texts(css(".reason"))
+      == ["Spills 5,000 L from Tue 2 Mar", "Covers 30,000 L from Fri 5 Mar"]
+    office.click("Accept 30,000 L on Thu 4 Mar")
+    expect office.texts(css(".reason")) == ["Spills 15,000 L from Tue 2 Mar"]
+    expect not office.is_visible("In the way")
+
+    office.click("Propose a date for 70,000 L on Tue 2 Mar")
+    office.click("Mon 8 Mar")
+    office.click("Send proposal")
+    cab = bo.open_tab("/")
+    expect cab.texts(css(".proposal .reason")) == ["Covers 65,000 L from Mon 8 Mar"]
+    cab.click("Agree to Mon 8 Mar")
+    wait(15s)
+    expect figures(office)[2..5] == ["Mon 15 Mar", "In 14 days", "0 L"]
+
+    for tab in [office, cab] { tab.click("Loads") }
+    expect (figures(office)[2], figures(cab)[2]) == ("$610.00", "$400.00")
   })
 }

@@ -1,8 +1,8 @@
-import test_tabs { open_tab }
+import test_tabs { css }
 import server/saved_state
-import server/scenarios { TestClient, anonymous, checkpoint }
+import server/scenarios { anonymous, checkpoint }
 import ./helpers/mailbox { mailed_code }
-import ./helpers/users { id_of, invited, signed_in }
+import ./helpers/users { id_of, invited, joined, rename, signed_in }
 import ./main { play }
 import ./people
 import ./reset
@@ -24,6 +24,22 @@ test "an admin invites someone as a planner, demotes them, and disables them"
     expect ann.send(Server.people.list()) fails e and e.kind is :forbidden
     office.click("Disable ann@example.com")
     expect ann.send(Server.people.list()) fails e and e.kind is :signed_out
+  })
+}
+
+test "deleting an invitation ends its link, and frees its name" with scenarios, test_tabs {
+  play(() => {
+    (admin, bo, since) = (signed_in("admin"), joined("bo"), checkpoint())
+    admin.send(Server.people.invite("Desert Water", "cy@example.com", :hauler))
+    code = mailed_code("cy", since)
+    expect rename(bo, "Desert Water") fails e and e.message == "Someone else has that name."
+
+    tab = admin.open_tab("/people")
+    tab.click("Delete cy@example.com")
+    expect tab.texts(css("main li .typed")).sorted()
+      == ["Admin (admin@example.com)", "bo (bo@example.com)"]
+    expect anonymous().send(Server.reset.set_password(code, "a-password")) fails _
+    expect rename(bo, "Desert Water") succeeds
   })
 }
 

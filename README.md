@@ -71,6 +71,7 @@ Proved about every change that's saved, and checked again on each save (src/stat
 - A load's size, price and hauler never change, and no offer is erased. One that's delivered, declined, withdrawn or canceled stays so.
 - Only a planner changes the tank or the washing, and the currency doesn't change once there's an offer.
 - No change sets the plant's date back.
+- Only a planner sets someone else's name, and a hauler can't offer for a day on which 200 of theirs are waiting or withdrawn.
 - A new reading is always today's, and the tank's size only changes on a day that has a reading.
 - A past day's washing doesn't change, and a change to the weekly routine starts after today.
 
@@ -90,7 +91,7 @@ Where the proofs stop:
 - "Passed" and "expired" go by the plant's date at that moment, which follows the server's clock.
 - They trust Stet's libraries to keep the data, to say who is signed in and with what role, and to give the date in a time zone. They say nothing of a request that crashes, or of data that another release saved.
 
-Three rules are checked on every save, and aren't proved: that a reading includes just those of its day's loads that are signed for, who may set a name, and the limit on a hauler's offers for one day.
+One rule is checked on every save, and isn't proved: that a reading includes just those of its day's loads that are signed for.
 
 Everything else is only tested. That includes:
 - that a level, an amount or a date is saved as it was entered, and that a decision is refused if the offer has changed since it was shown

@@ -7,9 +7,16 @@ import server/saved_state
 import server/store
 import ./event { Event }
 import ./offer { Offer, Quote }
-import ./offer_rules
+import ./offer_rules {
+  all_fit, can_be_answered, goes_forward, is_due_if_signed_for, is_in_time, is_read_if_late,
+  keeps_terms, leaves_closed_loads, may_make, moves_by_agreement, piles_none_up, sets_no_past_date,
+}
 import ./plant { Plant, SpecialDay, Week }
-import ./plant_rules
+import ./plant_rules {
+  counts_what_arrived, keeps_its_date, keeps_its_past, keeps_past_washing, may_plan,
+  starts_routines_later,
+}
+import ./price_rules { is_the_haulers_price, keeps_currency }
 import ./roles { Role }
 
 // A form shows the message that follows each `where`.
@@ -69,13 +76,6 @@ pub EventIndexes is store.Indexes<Text, Event> {
   fn add_keys(edit self, _id: Text, happened: Event) { @hauler.add(happened.hauler_id) }
 }
 
-// This is none until the plant is set up.
-fn State.today(self, now: Moment) -> Date? { @plant?.today(now) }
-
-fn State.has_passed(self, day: Date, now: Moment) -> Bool {
-  @today(now) is some(today) and day < today
-}
-
 pub fn State.open_offer_ids(self, today: Date) -> List<Text> {
   @offers.all_by(it => it.open_until).from(today).keys()
 }
@@ -106,163 +106,123 @@ pub State is saved_state.Stored {
 
   // This runs after every change, whichever mutation, job or sign-up made it. If a rule is broken,
   // nothing is saved. state.tests breaks each one on purpose.
+  //
+  // Each `proved require` has the rule above it proved as well, so that no change can break it.
   fn rules(before: State, after: State, edit tx: saved_state.Tx) {
+    // A new table won't compile until it's listed here, so that its rules aren't forgotten.
     State {
       names,
       plant: _,
-      routines,
-      special_days,
-      offers,
-      quotes,
+      routines: _,
+      special_days: _,
+      offers: _,
+      quotes: _,
       events: _,
       outbox: _,
       disabled_ids: _,
     } = after
 
     is_planner = tx.role >= Role.planner.rank()
+    change = Change { before, after, user_id: tx.user_id, is_planner, now: tx.now }
+
+    // ## Names
 
     only_own_name = names.all_changes(before.names, (member_id, _, _) => member_id == tx.user_id)
-    tx.guard_rule("only a planner can set someone else's name", only_own_name or is_planner)
+    var kept =
+      tx.keeps_rule("only a planner can set someone else's name", only_own_name or is_planner)
+    proved require kept
 
-    is_same_plan = after.plant == before.plant
-      and routines.all_changes(before.routines, (_, _, _) => false)
-      and special_days.all_changes(before.special_days, (_, _, _) => false)
-    kept_plan =
-      tx.keeps_rule("only a planner changes the tank or the washing", is_same_plan or is_planner)
-    proved require kept_plan
+    // ## The plant and its washing, by the tests in plant_rules.stet
 
-    same_past = plant_rules.keeps_its_past(before.plant, after.plant, tx.now)
-    kept_same_past =
-      tx.keeps_rule("a new reading is today's, and a new size needs today's reading", same_past)
-    proved require kept_same_past
+    kept = tx.keeps_rule("only a planner changes the tank or the washing", may_plan(change))
+    proved require kept
 
-    // Every rule about what has passed or expired depends on this one.
-    same_or_later = plant_rules.keeps_its_date(before.plant, after.plant, tx.now)
-    kept_same_or_later = tx.keeps_rule("the plant's date never goes back", same_or_later)
-    proved require kept_same_or_later
-
-    same_past_washing = special_days.all_changes(
-      before.special_days,
-      (day, _, _) => not before.has_passed(day, tx.now),
+    kept = tx.keeps_rule(
+      "a new reading is today's, and a new size needs today's reading",
+      keeps_its_past(change),
     )
-    kept_same_past_washing = tx.keeps_rule("a past day's washing doesn't change", same_past_washing)
-    proved require kept_same_past_washing
+    proved require kept
 
-    // Today's washing may be over, and only the plant's first routine has nothing to rewrite.
-    starts_later = routines.all_changes(before.routines, (day, _, _) => {
-      today = before.today(tx.now) else return true
-      day > today
-    })
+    kept = tx.keeps_rule("the plant's date never goes back", keeps_its_date(change))
+    proved require kept
 
-    kept_starts_later = tx.keeps_rule("a new routine starts after today", starts_later)
-    proved require kept_starts_later
+    kept = tx.keeps_rule("a past day's washing doesn't change", keeps_past_washing(change))
+    proved require kept
 
-    is_counted = plant_rules.counts_what_arrived(before.plant, after)
-    tx.guard_rule("a reading has just the loads that are signed for", is_counted)
+    kept = tx.keeps_rule("a new routine starts after today", starts_routines_later(change))
+    proved require kept
 
-    only_own_part = offers.all_changes(before.offers, (_, old_offer, new_offer) => {
-      offer_rules.is_theirs_to_make(old_offer, new_offer, tx.user_id, is_planner)
-    })
+    // This one is checked on every save, but isn't proved. The prover can't follow the day's total
+    // through the loop in `gauge.record`, or tell that no load is older than the plant's set-up.
+    tx.guard_rule("a reading has just the loads that are signed for", counts_what_arrived(change))
 
-    kept_only_own_part =
-      tx.keeps_rule("haulers offer and withdraw, and planners decide", only_own_part)
-    proved require kept_only_own_part
+    // ## Offers, by the tests in offer_rules.stet
 
-    is_agreed = offers.all_changes(before.offers, (_, old_offer, new_offer) => {
-      offer_rules.moves_by_agreement(old_offer, new_offer, tx.user_id)
-    })
+    kept = tx.keeps_rule("haulers offer and withdraw, and planners decide", may_make(change))
+    proved require kept
 
-    kept_is_agreed = tx.keeps_rule("a date only moves when the hauler agrees to it", is_agreed)
-    proved require kept_is_agreed
+    kept =
+      tx.keeps_rule("a date only moves when the hauler agrees to it", moves_by_agreement(change))
+    proved require kept
 
-    can_answer = offers.all_changes(before.offers, (_, old_offer, new_offer) => {
-      offer = new_offer else return true
-      offer.proposed_day is none
-        or offer.proposed_day == old_offer?.proposed_day
-        or tx.members.get(offer.hauler_id)?.disabled != true
-    })
+    kept = tx.keeps_rule("no date is proposed to a disabled hauler", can_be_answered(change, tx))
+    proved require kept
 
-    kept_can_answer = tx.keeps_rule("no date is proposed to a disabled hauler", can_answer)
-    proved require kept_can_answer
+    kept = tx.keeps_rule("a load's size, price and hauler never change", keeps_terms(change))
+    proved require kept
 
-    same_terms = quotes.all_old_rows(before.quotes, _ => false)
-      and offers.all_changes(before.offers, (_, old_offer, new_offer) => {
-        offer_rules.keeps_terms(old_offer, new_offer)
-      })
+    kept = tx.keeps_rule("a load that's closed stays that way", leaves_closed_loads(change))
+    proved require kept
 
-    kept_same_terms = tx.keeps_rule("a load's size, price and hauler never change", same_terms)
-    proved require kept_same_terms
+    kept = tx.keeps_rule("a load's stages come in order", goes_forward(change))
+    proved require kept
 
-    were_open = offers.all_old_rows(before.offers, offer => offer.status is :open | :accepted)
-    kept_were_open = tx.keeps_rule("a load that's closed stays that way", were_open)
-    proved require kept_were_open
+    kept = tx.keeps_rule(
+      "no load is offered, proposed or booked for a past day",
+      sets_no_past_date(change),
+    )
+    proved require kept
 
-    go_forward = offers.all_changes(before.offers, (_, old_offer, new_offer) => {
-      offer_rules.goes_forward(old_offer, new_offer)
-    })
+    kept = tx.keeps_rule("a load isn't signed for before its day", is_due_if_signed_for(change))
+    proved require kept
 
-    kept_go_forward = tx.keeps_rule("a load's stages come in order", go_forward)
-    proved require kept_go_forward
+    kept = tx.keeps_rule(
+      "an earlier day's load is only signed for with a reading",
+      is_read_if_late(change),
+    )
+    proved require kept
 
-    no_past_dates = offers.all_changes(before.offers, (_, old_offer, new_offer) => {
-      before.today(tx.now) is some(today)
-        and offer_rules.sets_no_past_date(old_offer, new_offer, today)
-    })
+    kept = tx.keeps_rule(
+      "an expired offer stays so, and a load isn't withdrawn after its day",
+      is_in_time(change),
+    )
+    proved require kept
 
-    kept_no_past_dates =
-      tx.keeps_rule("no load is offered, proposed or booked for a past day", no_past_dates)
-    proved require kept_no_past_dates
+    kept = tx.keeps_rule("no load is accepted if it would overflow the tank", all_fit(change))
+    proved require kept
 
-    were_due = offers.all_changes(before.offers, (_, _, new_offer) => {
-      before.today(tx.now) is some(today) and offer_rules.is_due_if_signed_for(new_offer, today)
-    })
+    kept = tx.keeps_rule("a hauler can't pile up offers for a day", piles_none_up(change))
+    proved require kept
 
-    kept_were_due = tx.keeps_rule("a load isn't signed for before its day", were_due)
-    proved require kept_were_due
+    // ## Prices, by the tests in price_rules.stet
 
-    were_read = offers.all_changes(before.offers, (id, _, new_offer) => {
-      before.today(tx.now) is some(today)
-        and offer_rules.is_read_if_late(after, id, new_offer, today)
-    })
+    kept = tx.keeps_rule("a price belongs to its offer's hauler", is_the_haulers_price(change))
+    proved require kept
 
-    kept_were_read =
-      tx.keeps_rule("an earlier day's load is only signed for with a reading", were_read)
-    proved require kept_were_read
-
-    in_time = offers.all_changes(before.offers, (_, old_offer, new_offer) => {
-      before.today(tx.now) is some(today) and offer_rules.is_in_time(old_offer, new_offer, today)
-    })
-
-    kept_in_time =
-      tx.keeps_rule("an expired offer stays so, and a load isn't withdrawn after its day", in_time)
-    proved require kept_in_time
-
-    own_quotes = quotes.all_changes(before.quotes, (id, _, quote) => {
-      quote?.owner == offers.get(id)?.hauler_id
-    })
-
-    kept_own_quotes = tx.keeps_rule("a price belongs to its offer's hauler", own_quotes)
-    proved require kept_own_quotes
-
-    is_bounded = offers.all_changes(before.offers, (_, old_offer, new_offer) => {
-      (none, some(offer)) = (old_offer, new_offer) else return true
-      after.idle_offer_count(offer.hauler_id, offer.day) <= max_idle_offers
-    })
-
-    tx.guard_rule("a hauler can't pile up offers for a day", is_bounded)
-
-    same_currency = before.plant is none
-      or before.offers.size() == 0
-      or after.plant?.currency == before.plant?.currency
-    kept_same_currency =
-      tx.keeps_rule("the currency doesn't change once there's an offer", same_currency)
-    proved require kept_same_currency
-
-    all_fit = offers.all_changes(before.offers, (id, old_offer, new_offer) => {
-      offer_rules.fits_if_booked(after, id, old_offer, new_offer, tx.now)
-    })
-
-    kept_all_fit = tx.keeps_rule("no load is accepted if it would overflow the tank", all_fit)
-    proved require kept_all_fit
+    kept =
+      tx.keeps_rule("the currency doesn't change once there's an offer", keeps_currency(change))
+    proved require kept
   }
 }
+
+// What a rule's test is given: the data on both sides of a change, and who made it, and when.
+pub data Change {
+  before: read State,
+  after: read State,
+  user_id: Text,
+  is_planner: Bool,
+  now: Moment,
+}
+
+// The plant's date as the change began, which is none until the plant is set up.
+pub fn Change.today(self) -> Date? { @before.plant?.today(@now) }

@@ -13,30 +13,31 @@ import ./history
 import ./mail_settings
 import ./roles { Role }
 import ./state { Outbox, database }
+import ./upgrades
 
 // One person's mail about one load. Jobs run in any order, so a line that has mail waiting has just
 // one job, which sends the oldest and then adds a job for the next.
-data Line { recipient_id: Text, offer_id: Text }
+pub data Line { recipient_id: Text, offer_id: Text }
 Line is Json { is_saved = true }
 
-data Lines {}
+pub data Lines {}
 
-Lines is jobs.Queue {
+pub Lines is jobs.Queue {
   name = "load_mail"
   Value = Line
 }
 
 // Returns the id of the event that's to be mailed next.
-fn Line.first(self, outbox: Outbox) -> Text? {
+pub fn Line.first(self, outbox: Outbox) -> Text? {
   outbox.all().under((@recipient_id, @offer_id)).limit(1).keys().first().map(key => key.2)
 }
 
-fn Line.add(self, edit outbox: Outbox, edit tx: Tx, event_id: Str) {
+pub fn Line.add(self, edit outbox: Outbox, edit tx: Tx, event_id: Str) {
   if @first(outbox) is none { Lines {}.add(edit tx, @recipient_id, self) }
   outbox.insert((@recipient_id, @offer_id, event_id), ())
 }
 
-fn Line.move_past(self, edit outbox: Outbox, edit tx: Tx, event_id: Str) {
+pub fn Line.move_past(self, edit outbox: Outbox, edit tx: Tx, event_id: Str) {
   outbox.remove((@recipient_id, @offer_id, event_id))
   if @first(outbox) is not none { Lines {}.add(edit tx, @recipient_id, self) }
 }
@@ -44,8 +45,7 @@ fn Line.move_past(self, edit outbox: Outbox, edit tx: Tx, event_id: Str) {
 // The mail is queued in the same change as the event, so neither is saved without the other.
 pub fn queue(edit outbox: Outbox, edit tx: Tx, offer_id: Str, event_id: Str, happened: Event) {
   for recipient_id in recipients(tx, happened) {
-    carried = carried_line(recipient_id)
-    line = if carried.first(outbox) is none { Line { recipient_id, offer_id } } else { carried }
+    line = upgrades.unfinished_line(outbox, recipient_id) else Line { recipient_id, offer_id }
     line.add(edit outbox, edit tx, event_id)
   }
 }
@@ -103,32 +103,4 @@ fn send(recipient_id: Str, event_id: Str, key: Str) {
 
 fn log_given_up(event_id: Str, reason: error.Error) {
   logging.error("mail: gave up on a mail about event {event_id}: {reason}")
-}
-
-// ## Mail that an earlier release left waiting
-
-data Notice { event_id: Text, recipient_id: Text }
-Notice is Json { is_saved = true }
-
-data Notices {}
-
-Notices is jobs.Queue {
-  name = "load_notices"
-  Value = Notice
-}
-
-// A Notice doesn't say which load it's about. So all of a person's go in this line, and so does any
-// later mail of theirs until it's empty.
-fn carried_line(recipient_id: Str) -> Line { Line { recipient_id, offer_id: "" } }
-
-// This has to come before any new mail is queued.
-pub fn carry_over(edit outbox: Outbox, edit tx: Tx) {
-  for member in tx.members.list().items {
-    while Notices {}.first_for(tx, member.id) is some(job) {
-      carried_line(member.id).add(edit outbox, edit tx, job.value.event_id)
-      Notices {}.cancel(edit tx, job)
-    }
-
-    Notices {}.remove_for(edit tx, member.id)  // those that were given up on
-  }
 }

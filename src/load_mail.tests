@@ -1,8 +1,5 @@
 import calls { Seen }
-import server/members
-import server/saved_state
 import server/scenarios { checkpoint, kill, set_peer, start, wait }
-import server/store
 import ../share/stages { Action }
 import ./hauling
 import ./helpers/loads { accepting, booked, cards, offered, offering, proposed }
@@ -212,34 +209,4 @@ test "a mail that has failed for three days is given up on, and the next one the
     wait(30m)
     expect mails("ann", since) == ["Admin canceled 5,000 L from ann for Sat 20 Mar."]
   })
-}
-
-test "mail that an earlier release left waiting goes out in order, before any that's new" {
-  var outbox: Outbox = store.Table()
-  var tx = saved_state.fake_tx("pia", march(1).start_of_day(), Role.planner.rank())
-  ann = members.add_account(edit tx, "ann@example.com", members.no_password(), database).id
-  for event_id in ["2", "1"] {
-    Notices {}.add(edit tx, ann, Notice { event_id, recipient_id: ann })
-  }
-
-  carry_over(edit outbox, edit tx)
-  canceled = Event {
-    at: tx.now,
-    actor_id: "pia",
-    hauler_id: ann,
-    action: :cancel,
-    liters: 1,
-    day: march(3),
-    was_booked: true,
-  }
-
-  queue(edit outbox, edit tx, "a load", "3", canceled)
-  expect (Notices {}.count_for(tx, ann), Lines {}.count_for(tx, ann)) == (0, 1)
-  for event_id in ["1", "2", "3"] {
-    expect carried_line(ann).first(outbox) == event_id
-    carried_line(ann).move_past(edit outbox, edit tx, event_id)
-  }
-
-  queue(edit outbox, edit tx, "a load", "4", canceled)
-  expect outbox.all().keys() == [(ann, "a load", "4")]
 }

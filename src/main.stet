@@ -12,16 +12,15 @@ import server/earlier_pages
 import server/http
 import server/members
 import server/private_rows
-import server/rules
 import server/saved_state
 import ./access
 import ./event
 import ./history
-import ./load_mail
 import ./people
 import ./privacy
 import ./routes
 import ./state { database }
+import ./upgrades
 
 // Only access.find can look at a saved price. This doesn't cover a copy of one.
 claim never uses private_rows.read_as except [access.find]
@@ -43,10 +42,7 @@ fn main() {
     // After a deploy, a returning visitor then downloads only what has changed in the scripts.
     earlier_pages.remember(edit page, database.upload_folder().path)
     people.add_first_admin()
-    database.change(rules.no_caller(), (db, tx) => {
-      people.copy_disabled_ids(edit db, tx)
-      load_mail.carry_over(edit db.outbox, edit tx)
-    })
+    upgrades.run()  // in case an earlier release saved the data
 
     // Up to four cores serve requests. They share what's provided above, and each has its own
     // copy of anything that's created inside this call (stet doc SERVICE.cores).

@@ -98,12 +98,3 @@ export mutation set_disabled(
     db.disabled_ids.remove(id)
   }
 }
-
-// This finds those who were disabled by an earlier release, which kept no copy.
-pub fn copy_disabled_ids(edit db: State, tx: Tx) {
-  for member in tx.members.list().items {
-    if member.disabled and not db.disabled_ids.has(member.id) {
-      db.disabled_ids.insert(member.id, ())
-    }
-  }
-}

@@ -1,5 +1,4 @@
 import test_tabs { css }
-import server/saved_state
 import server/scenarios { anonymous, checkpoint }
 import ./helpers/mailbox { mailed_code }
 import ./helpers/users { id_of, invited, joined, rename, signed_in }
@@ -61,15 +60,4 @@ test "an admin can disable another, even the first, but not themselves" with sce
     expect first.send(Server.people.list()) fails e and e.kind is :signed_out
     expect ann.send(Server.people.set_disabled(ann_id, true)) fails e and e.kind is :forbidden
   })
-}
-
-test "those whom an earlier release disabled are found" {
-  var db = State {}, tx = saved_state.fake_tx("", Moment.epoch(), 0)
-  ann = members.add_account(edit tx, "ann@example.com", members.no_password(), database).id
-  _ = members.add_account(edit tx, "bo@example.com", members.no_password(), database)
-  members.disable(edit tx, ann, members.allowed_by_app(), database)
-  for _ in 0..2 {
-    copy_disabled_ids(edit db, tx)
-    expect db.disabled_ids.all().keys() == [ann]
-  }
 }

@@ -7,6 +7,7 @@ import ../share/verdict { Verdict }
 import ./access { Visible }
 import ./account
 import ./deal { Deal }
+import ./disabled_haulers { is_shown_as_disabled }
 import ./obstacles { Booking, InTheWay }
 import ./projection
 import ./records { move_adds_shortage }
@@ -106,7 +107,7 @@ fn cards_for(db: State, offers: [Visible], outlook: Outlook, now: Moment) -> Lis
 fn card_for(db: State, visible: Visible, booked: [Booking], outlook: Outlook, now: Moment) -> Card {
   Visible { offer, quote, party, .. } = visible
   verdict = if offer.fills_tank() { none } else { outlook.verdict(offer.day, offer.liters) }
-  is_hauler_disabled = db.disabled_ids.has(offer.hauler_id)
+  is_hauler_disabled = is_shown_as_disabled(db, offer.hauler_id)
   Card {
     deal: Deal(visible, outlook.today),
     hauler: account.name_of(db, offer.hauler_id),

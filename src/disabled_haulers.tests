@@ -154,3 +154,20 @@ test "mail that was held up when a hauler was disabled is never sent, even after
     expect mails("ann", since) == ["Admin canceled 50,000 L from ann for Thu 4 Mar."]
   })
 }
+
+test "the warning comes after canceling just if the question lacked it, and stays" {
+  play(() => {
+    (planner, (ann, ann_id)) = (open_plant(), invited("ann"))
+    _ = booked(planner, ann, 4, 50_000)
+    (disabling, was_warned) = (Server.people.set_disabled(ann_id, true), each(true, false))
+    if was_warned { planner.send(disabling) }
+    tab = planner.open_tab("/")
+    tab.click("Booked (1)")
+    tab.click("Cancel {load}")
+    if not was_warned { planner.send(disabling) }
+    wait(15s)  // so that the card behind the question has caught up
+    tab.click("Cancel load")
+    wait(5m)
+    expect tab.screen().contains(wont_be_told) == not was_warned
+  })
+}

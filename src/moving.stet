@@ -6,6 +6,7 @@ import ../share/outlook { Outlook }
 import ./account
 import ./checks { check_room, existing_plant, offer_to }
 import ./deal { Deal }
+import ./disabled_haulers { is_disabled }
 import ./history
 import ./offer { Offer }
 import ./projection
@@ -19,7 +20,7 @@ export query outlook_without(_: Staff, db: State, now: Now, id: Text) -> Outlook
 export mutation propose(_: Staff, edit db: State, edit tx: Tx, seen: Seen<Deal>, day: Date) {
   id = seen.value.id
   offer = offer_to(:propose, db, tx, seen)
-  if tx.members.get(offer.hauler_id)?.disabled == true {
+  if is_disabled(tx, offer.hauler_id) {
     fail calls.invalid("{account.name_of(db, offer.hauler_id)} is disabled, and can't answer.")
   }
 

@@ -10,6 +10,7 @@ import server/password_reset
 import ./account
 import ./account { UserName }
 import ./account_mail
+import ./disabled_haulers
 import ./planning
 import ./roles
 import ./roles { Role }
@@ -73,7 +74,7 @@ Invitation is backend.Change {
 export mutation withdraw(staff: Staff, edit db: State, edit tx: Tx, id: Text) {
   members.withdraw_invitation(edit tx, id, members.as_staff(staff), database)
   db.names.remove(id)
-  db.disabled_ids.remove(id)
+  disabled_haulers.update_copy(edit db, tx, id)
 }
 
 export mutation set_role(staff: Staff, edit _db: State, edit tx: Tx, id: Text, role: Role) {
@@ -91,10 +92,10 @@ export mutation set_disabled(
 ) {
   if is_disabled {
     members.disable(edit tx, id, members.as_staff(staff), database)
-    db.disabled_ids.put(id, ())
     planning.decline_all_from(edit db, edit tx, id)
   } else {
     members.enable(edit tx, id, members.as_staff(staff), database)
-    db.disabled_ids.remove(id)
   }
+
+  disabled_haulers.update_copy(edit db, tx, id)
 }

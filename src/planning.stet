@@ -1,10 +1,11 @@
 // What a planner decides about a load.
 import calls { Seen }
 import time { Date }
-import server/backend { Staff, Tx, User }
+import server/backend { Staff, Tx }
 import ../share/verdict { Mark }
 import ./checks { allowed_now, check_room, existing_plant, offer_to }
 import ./deal { Deal }
+import ./disabled_haulers { is_disabled }
 import ./history
 import ./offer { Offer }
 import ./records { can_book }
@@ -50,11 +51,13 @@ export mutation confirm_delivery(_: Staff, edit db: State, edit tx: Tx, seen: Se
   history.save(edit db, edit tx, :confirm_delivery, seen.value.id, offer.decided(:delivered))
 }
 
-// Returns whether the hauler is disabled, which the planner's screen may not have known.
-export mutation cancel(_: Staff, edit db: State, edit tx: Tx, seen: Seen<Deal>) -> Bool {
+// A disabled hauler isn't told, and the planner's screen may not have known that they are one.
+pub data Canceled { is_hauler_disabled: Bool }
+
+export mutation cancel(_: Staff, edit db: State, edit tx: Tx, seen: Seen<Deal>) -> Canceled {
   offer = offer_to(:cancel, db, tx, seen)
   history.save(edit db, edit tx, :cancel, seen.value.id, offer.decided(:canceled))
-  db.disabled_ids.has(offer.hauler_id)
+  Canceled { is_hauler_disabled: is_disabled(tx, offer.hauler_id) }
 }
 
 // A hauler who can't sign in would never learn that one of their offers had been accepted.

@@ -41,8 +41,7 @@ pub type State {
   pub events: store.Table<Text, Event, store.InMemory, EventIndexes> = store.Table(),
   pub outbox: Outbox = store.Table(),
 
-  // The ids of the members who are disabled, copied here since a query of this data can't see the
-  // members. people.stet keeps it up to date.
+  // A copy of which members are disabled. Use it through disabled_haulers.stet.
   pub disabled_ids: store.Table<Text, ()> = store.Table(),
 }
 

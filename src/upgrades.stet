@@ -4,6 +4,7 @@ import json { Json }
 import server/backend { Tx }
 import server/jobs
 import server/rules
+import ./disabled_haulers { is_shown_as_disabled, update_copy }
 import ./load_mail { Line }
 import ./state { Outbox, State, database }
 
@@ -20,8 +21,8 @@ pub fn run() {
 
 fn copy_disabled_ids(edit db: State, tx: Tx) {
   for member in tx.members.list().items {
-    if member.disabled and not db.disabled_ids.has(member.id) {
-      db.disabled_ids.insert(member.id, ())
+    if member.disabled and not is_shown_as_disabled(db, member.id) {
+      update_copy(edit db, tx, member.id)
     }
   }
 }

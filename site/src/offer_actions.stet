@@ -80,26 +80,28 @@ view AcceptButton(card: Card) {
 
 // The hauler may be disabled while the question is open, and the planner is then warned afterward.
 view CancelButton(card: Card) {
-  var was_warned = false
+  live decision = calls.deciding_on(card.deal)
   live warning = "{card.hauler} is disabled and won't be told, so let them know yourself."
+  live detail = if card.is_hauler_disabled {
+    "It will no longer count toward the level. {@warning}"
+  } else {
+    "It will no longer count toward the level, and {card.hauler} will see that it's off."
+  }
 
-  <AskingButton
-    deal={card.deal}
-    verb="Cancel"
-    detail={
-      if card.is_hauler_disabled {
-        "It will no longer count toward the level. {@warning}"
-      } else {
-        "It will no longer count toward the level, and {card.hauler} will see that it's off."
+  <button
+    class="small ghost"
+    aria-label="Cancel {load_text(card.deal)}"
+    on.click={
+      was_warned = card.is_hauler_disabled
+      if not await is_sure("Cancel", card.deal, @detail) { return }
+      canceled = await Server.planning.cancel(@decision.seen)
+      if canceled.is_hauler_disabled and not was_warned {
+        toasts.show(@warning, kind: :warning, duration: 0s)
       }
     }
-    on.ask={@was_warned = card.is_hauler_disabled}
-    on.yes={
-      (needs_warning, late_warning) = (not @was_warned, @warning)
-      is_disabled = await Server.planning.cancel(value)
-      if is_disabled and needs_warning { toasts.show(late_warning, kind: :warning, duration: 0s) }
-    }
-  />
+  >
+    "Cancel"
+  </button>
 }
 
 // For a step that can't be undone.
@@ -108,27 +110,29 @@ view AskingButton(
   verb: Str,
   detail: Str,
   is_destructive: Bool = true,
-  on.ask,
   on.yes: Seen<Deal>,
 ) {
   live decision = calls.deciding_on(deal)
-  live label = "{verb} {load_text(deal)}"
 
   <button
     class="small {if is_destructive { "ghost" } else { "primary" }}"
-    aria-label={@label}
+    aria-label="{verb} {load_text(deal)}"
     on.click={
-      on.ask()
-      is_sure = await dialog.confirm(
-        "{@label}?",
-        detail: detail,
-        accept: "{verb} load",
-        decline: "Go back",
-        is_destructive: is_destructive,
-      )
-      if is_sure { await on.yes(@decision.seen) }
+      if await is_sure(verb, deal, detail, is_destructive: is_destructive) {
+        await on.yes(@decision.seen)
+      }
     }
   >
     {verb}
   </button>
+}
+
+fn is_sure(verb: Text, deal: Deal, detail: Text, is_destructive: Bool = true) -> Bool {
+  await dialog.confirm(
+    "{verb} {load_text(deal)}?",
+    detail: detail,
+    accept: "{verb} load",
+    decline: "Go back",
+    is_destructive: is_destructive,
+  )
 }

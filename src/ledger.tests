@@ -149,6 +149,16 @@ test "the search finds nothing that a row doesn't show, even in a column that's 
   })
 }
 
+test "the search works whichever other column is hidden" {
+  play(() => {
+    tab = with_four_loads().0.open_tab("/loads")
+    tab.click("Columns")
+    label = each("Status", "Size", "Price", "Per 1,000 L")
+    tab.click(css("[aria-label=Columns] label", text: label))
+    expect found(tab, "ann") == ["Wed 17 Mar", "Thu 18 Mar"] and found(tab, "booked").is_empty()
+  })
+}
+
 test "a price is found as the reader's region writes it" {
   play(() => {
     _ = with_four_loads()

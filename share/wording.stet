@@ -16,19 +16,22 @@ pub fn month_text(day: Date) -> Text { time.month_names[day.month - 1].first_byt
 
 pub fn day_text(day: Date) -> Text { "{weekday_text(day)} {day.day} {month_text(day)}" }
 
-pub fn total_text(total: Total, outlook: Outlook) -> Text {
-  "{liters_text(total.liters)} from {day_text(outlook.date(total.from_day))}"
+pub fn load_text(liters: Int, day: Date) -> Text { "{liters_text(liters)} on {day_text(day)}" }
+
+// `suffix` follows the liters.
+pub fn total_text(total: Total, outlook: Outlook, suffix: Str = "") -> Text {
+  "{liters_text(total.liters)}{suffix} from {day_text(outlook.date(total.from_day))}"
 }
 
 pub fn verdict_text(verdict: Verdict, outlook: Outlook) -> Text {
   match verdict {
-    :prevents_shortage(day, liters) =>
-      "Covers {liters_text(liters)} from {day_text(outlook.date(day))}"
+    :prevents_shortage(from_day, liters) =>
+      "Covers " + total_text(Total { from_day, liters }, outlook)
     :fits => "Covers no shortage in the next {outlook.window} days"
-    :causes_shortage(day, liters) =>
-      "Leaves {liters_text(liters)} short from {day_text(outlook.date(day))}"
+    :causes_shortage(from_day, liters) =>
+      "Leaves " + total_text(Total { from_day, liters }, outlook, suffix: " short")
     :makes_no_difference => "Changes no shortage between the two dates"
-    :overflows(day, liters) => "Spills {liters_text(liters)} from {day_text(outlook.date(day))}"
+    :overflows(from_day, liters) => "Spills " + total_text(Total { from_day, liters }, outlook)
   }
 }
 

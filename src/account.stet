@@ -7,7 +7,7 @@ import ../share/joining { anyone_may_join }
 import ./access
 import ./account_mail
 import ./roles { Role }
-import ./state { database, State }
+import ./state { State, database, name_needs_a_letter }
 
 pub type UserName = state.UserName
 
@@ -18,7 +18,7 @@ pub fn name_of(db: State, user_id: Str) -> Text { db.names.get(user_id) else "" 
 fn name_refusal(db: State, user_id: Str, name: Str) -> error.Sentence? {
   if db.names.get(user_id) == name { return none }  // An earlier release may have allowed it.
   wanted = spelling_of(name)
-  if wanted.is_empty() { return "A name needs a letter or a digit." }
+  if wanted.is_empty() { return name_needs_a_letter }
   for char in name.chars {
     if is_control(char) { return "Type the name again, without hidden characters." }
   }

@@ -26,9 +26,10 @@ pub fn check_day(day: Date, today: Date) {
   }
 }
 
-pub fn check_level(level: Liters, capacity: Volume) {
-  if level > capacity {
-    fail calls.invalid("The tank only holds {liters_text(capacity)}.", field: "level")
+// `field` is the one that the liters were typed in.
+pub fn check_tank_holds(liters: Liters, capacity: Volume, field: Str) {
+  if liters > capacity {
+    fail calls.invalid("The tank only holds {liters_text(capacity)}.", field: field)
   }
 }
 

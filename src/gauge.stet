@@ -2,10 +2,10 @@
 // the day had happened. Otherwise a load or the washing would be counted twice.
 import calls { Seen }
 import time { Date }
-import server/backend { Now, Staff, Tx, User }
+import server/backend { Now, Staff, Tx }
 import ../share/units { Liters }
 import ./account
-import ./checks { allowed_now, check_level, existing_plant }
+import ./checks { allowed_now, check_tank_holds, existing_plant }
 import ./history
 import ./offer { Offer }
 import ./plant { Plant, Reading }
@@ -37,7 +37,7 @@ export mutation record(
   plant = existing_plant(db)
   current = Today(db, tx.now)
   seen.check_unchanged(current)
-  check_level(entered.level, plant.capacity)
+  check_tank_holds(entered.level, plant.capacity, "level")
 
   in_tank = current.loads.filter(load => load.is_delivered or entered.arrived.has(load.id))
   var late_ids = List<Text>()

@@ -4,9 +4,8 @@ import time { Date }
 import server/backend { Tx, User }
 import server/private_rows { Private }
 import ../share/units { Price, Volume }
-import ../share/wording { liters_text }
 import ./access
-import ./checks { check_day, existing_plant, offer_to }
+import ./checks { check_day, check_tank_holds, existing_plant, offer_to }
 import ./deal { Deal }
 import ./history
 import ./offer { Note, Offer, Quote }
@@ -30,10 +29,7 @@ export mutation offer_load(
   plant = existing_plant(db)
   today = plant.today(tx.now)
   check_day(day, today)
-  if liters > plant.capacity {
-    fail calls.invalid("The tank only holds {liters_text(plant.capacity)}.", field: "liters")
-  }
-
+  check_tank_holds(liters, plant.capacity, "liters")
   if currency != plant.currency {
     fail calls.invalid("The plant now pays in {plant.currency}. Check your price.", field: "price")
   }

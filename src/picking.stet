@@ -4,7 +4,7 @@ import time { Date, epoch_day }
 import server/backend { Now, Staff, Tx, User }
 import ../share/outlook { Outlook }
 import ../share/pick { effect_of }
-import ../share/wording { day_text, liters_text, total_text }
+import ../share/wording { liters_text, load_text, total_text }
 import ./access
 import ./checks { allowed_now, check_room, existing_plant }
 import ./deal { Deal }
@@ -132,7 +132,7 @@ fn check_together(db: State, tx: Tx, seen: Seen<List<Deal>>, shown_cover: Int) {
 // A refusal says which load it's about, since the pick has several.
 fn as_it_stands(shown: Deal, db: State, tx: Tx, today: Date) -> Deal {
   visible = allowed_now(:accept, db, tx, shown.id, today) catch refusal {
-    load = "{liters_text(shown.liters)} on {day_text(shown.day)}"
+    load = load_text(shown.liters, shown.day)
     fail calls.invalid("Nothing was booked, because of {load}. {refusal.message}")
   }
 

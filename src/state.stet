@@ -23,6 +23,9 @@ import ./roles { Role }
 pub type UserName = NotBlank where it.char_count() <= 100, "Enter a name of up to 100 characters."
 pub type NotBlank = Text where not it.is_blank(), "A name needs a letter or a digit."
 
+// The same message, for a name that's only symbols. The one after a `where` can't be a constant.
+pub const name_needs_a_letter = "A name needs a letter or a digit."
+
 pub type State {
   // By user id. Show these to others, and not email addresses.
   pub names: store.Table<Text, UserName> = store.Table(),

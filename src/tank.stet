@@ -7,7 +7,7 @@ import server/backend { Now, Staff }
 import ../share/outlook { PlanningDays }
 import ../share/units { Liters, Volume }
 import ../share/wording { liters_text }
-import ./checks { check_level, existing_plant }
+import ./checks { check_tank_holds, existing_plant }
 import ./plant { Currency, Plant, PlantName, Reading, local_date }
 import ./state { State }
 
@@ -28,7 +28,7 @@ export mutation set_up(_: Staff, edit db: State, now: Now, setup: Setup) {
 
   Setup { name, capacity, level, is_after_washing, daily_need, zone, currency } = setup
   today = today_in(zone, now)
-  check_level(level, capacity)
+  check_tank_holds(level, capacity, "level")
 
   reading = Reading { day: today, liters: level, is_after_washing }
   db.plant = Plant { name, capacity, zone, currency, reading }

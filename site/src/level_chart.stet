@@ -6,7 +6,7 @@ import ../../share/pick { effect_of }
 import ../../share/wording { day_text, liters_text, weekday_text }
 import ../../src/deal { Deal }
 import ./chart_scale { Scale, gridlines }
-import ./offer_card { load_text }
+import ./deals { deal_text }
 import ./trial { loads_of }
 
 // `trials` are offers to draw on top of the booked loads.
@@ -33,7 +33,7 @@ pub view LevelChart(outlook: Outlook, trials: List<Deal>) {
       <li class="key-spill">"Overflow"</li>
       match trials {
         [] => {}
-        [deal] => <li class="key-trial">"With {load_text(deal)}"</li>
+        [deal] => <li class="key-trial">"With {deal_text(deal)}"</li>
         else => <li class="key-trial">"With {trials.size} loads"</li>
       }
     </ul>

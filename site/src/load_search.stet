@@ -63,7 +63,11 @@ pub fn rows_for(entries: [Findable], search: Str) -> List<Row> {
   words = Query { search }.search_words()
   entries.map(it => {
     is_found = words.all(word => it.text.contains(word))
-    Row { deal: it.entry.deal, hauler: it.entry.hauler, found_by: if is_found { search } else { "" } }
+    Row {
+      deal: it.entry.deal,
+      hauler: it.entry.hauler,
+      found_by: if is_found { search } else { "" },
+    }
   })
 }
 

@@ -1,14 +1,11 @@
 // A month's loads and what they come to, for checking an invoice against.
-import fields
 import icons { Icon }
 import locale
-import text_search
 import time { YearMonth }
 import extra/data_table { DataTable, FilterOption, Query }
 import ../../share/stages { Stage }
 import ../../share/units { Money }
 import ../../share/wording { liters_text }
-import ../../src/deal
 import ../../src/ledger { Ledger }
 import ./layout { Shell }
 import ./load_search { Row, cell_text, findable, rows_for, searched_by_row }

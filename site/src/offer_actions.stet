@@ -7,7 +7,7 @@ import ../../src/board { Card }
 import ../../src/deal { Deal }
 import ../../src/hauling
 import ../../src/planning
-import ./offer_card { load_text }
+import ./deals { deal_text, is_overdue }
 import ./proposals { ProposeButton }
 import ./reading_form { ReadingDialog }
 import ./trial { TryButton }
@@ -15,7 +15,7 @@ import ./trial { TryButton }
 pub view OfferActions(card: Card, today: Date, is_planner: Bool) {
   <div class="row actions">
     if card.actions.has(:accept) { <AcceptButton card={card}/> }
-    if card.actions.has(:confirm_delivery) and card.deal.day < today {
+    if card.actions.has(:confirm_delivery) and is_overdue(card.deal, today) {
       <SignWithReadingButton deal={card.deal}/>
     } else if card.actions.has(:confirm_delivery) {
       <AskingButton
@@ -51,7 +51,7 @@ pub view OfferActions(card: Card, today: Date, is_planner: Bool) {
 view SignWithReadingButton(deal: Deal) {
   var is_open = false
 
-  <button class="small primary" aria-label="Sign for {load_text(deal)}" on.click={@is_open = true}>
+  <button class="small primary" aria-label="Sign for {deal_text(deal)}" on.click={@is_open = true}>
     "Sign for"
   </button>
   if @is_open {
@@ -66,9 +66,9 @@ view AcceptButton(card: Card) {
     <button
       class="small"
       class.primary={mark is :prevents_shortage}
-      aria-label="Accept {load_text(card.deal)}"
+      aria-label="Accept {deal_text(card.deal)}"
       on.click={
-        news = "Booked {load_text(card.deal)}."
+        news = "Booked {deal_text(card.deal)}."
         await Server.planning.accept(@decision.seen, mark)
         toasts.show(news, kind: :success)
       }
@@ -90,7 +90,7 @@ view CancelButton(card: Card) {
 
   <button
     class="small ghost"
-    aria-label="Cancel {load_text(card.deal)}"
+    aria-label="Cancel {deal_text(card.deal)}"
     on.click={
       was_warned = card.is_hauler_disabled
       if not await is_sure("Cancel", card.deal, @detail) { return }
@@ -116,7 +116,7 @@ view AskingButton(
 
   <button
     class="small {if is_destructive { "ghost" } else { "primary" }}"
-    aria-label="{verb} {load_text(deal)}"
+    aria-label="{verb} {deal_text(deal)}"
     on.click={
       if await is_sure(verb, deal, detail, is_destructive: is_destructive) {
         await on.yes(@decision.seen)
@@ -129,7 +129,7 @@ view AskingButton(
 
 fn is_sure(verb: Text, deal: Deal, detail: Text, is_destructive: Bool = true) -> Bool {
   await dialog.confirm(
-    "{verb} {load_text(deal)}?",
+    "{verb} {deal_text(deal)}?",
     detail: detail,
     accept: "{verb} load",
     decline: "Go back",

@@ -1,9 +1,9 @@
 // One load on the board.
 import time { Date }
-import ../../share/wording { day_text, liters_text }
 import ../../src/board { Board, Card }
 import ../../src/deal { Deal }
 import ../../src/obstacles { InTheWay }
+import ./deals { deal_text, is_overdue }
 import ./marks { VerdictLine }
 import ./offer_actions { OfferActions }
 import ./prices { price_text, rate }
@@ -14,7 +14,7 @@ pub view OfferCard(card: Card, board: Board, is_planner: Bool) {
 
   <li class="offer card" tabindex="-1">
     <div class="terms">
-      <h3>{load_text(@deal)}</h3>
+      <h3>{deal_text(@deal)}</h3>
       <strong class="price">{price_text(@deal.price, board.currency)}</strong>
       <small class="hauler typed">{card.hauler}</small>
       <small class="rate">
@@ -25,7 +25,7 @@ pub view OfferCard(card: Card, board: Board, is_planner: Bool) {
     if card.verdict is some(verdict) { <VerdictLine verdict={verdict} outlook={board.outlook}/> }
     <InTheWayList loads={card.in_the_way} currency={board.currency}/>
     if @deal.stage is :booked {
-      <p><BookedBadge day={@deal.day} today={board.outlook.today} read_on={board.read_on}/></p>
+      <p><BookedBadge deal={@deal} today={board.outlook.today} read_on={board.read_on}/></p>
     }
     if card.is_hauler_disabled { <p><span class="badge danger">"Hauler disabled"</span></p> }
     <Proposal card={card} outlook={board.outlook}/>
@@ -41,7 +41,7 @@ view InTheWayList(loads: InTheWay, currency: Str) {
       for load in loads.listed key load.deal.id {
         // A name that reads from right to left would otherwise take the price along with it.
         <li>
-          "{load_text(load.deal)} from "
+          "{deal_text(load.deal)} from "
           <bdi class="typed">{load.hauler}</bdi>
           ", {price_text(load.deal.price, currency)}"
         </li>
@@ -52,16 +52,14 @@ view InTheWayList(loads: InTheWay, currency: Str) {
 }
 
 // A load is taken to have come on its day, until a later day's reading is saved without it.
-view BookedBadge(day: Date, today: Date, read_on: Date) {
-  if day < read_on {
+view BookedBadge(deal: Deal, today: Date, read_on: Date) {
+  if deal.day < read_on {
     <span class="badge warning">"Late, and not counted"</span>
-  } else if day < today {
+  } else if is_overdue(deal, today) {
     <span class="badge warning">"Not signed for yet"</span>
   } else {
     <span class="badge primary">
-      if day == today { "Due today" } else { "Booked" }
+      if deal.day == today { "Due today" } else { "Booked" }
     </span>
   }
 }
-
-pub fn load_text(deal: Deal) -> Text { "{liters_text(deal.liters)} on {day_text(deal.day)}" }

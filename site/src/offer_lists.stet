@@ -1,8 +1,8 @@
 // The loads that are still in play, grouped by whose move it is.
-import time { Date }
 import widgets/tabs
 import ../../src/board { Board, Card }
 import ../../src/deal { Deal }
+import ./deals { is_overdue }
 import ./offer_card { OfferCard }
 import ./pick_summary { PickSummary, SuggestButton }
 
@@ -17,14 +17,13 @@ fn lane_of(deal: Deal) -> Lane {
   if deal.stage is :booked { :booked } else { :undecided }
 }
 
-fn cards_in(lane: Lane, board: Board) -> List<Card> {
+fn cards_in_lane(lane: Lane, board: Board) -> List<Card> {
   board.cards.filter(card => lane_of(card.deal) == lane)
 }
 
-fn is_overdue(deal: Deal, today: Date) -> Bool { deal.stage is :booked and deal.day < today }
-
-// An overdue load stays under Booked while a date is proposed for it, so that one tab has them all.
-fn cards_in_tab(lane: Lane, board: Board) -> List<Card> {
+// The same, but Booked also has the overdue loads that a date is proposed for, so that one of the
+// planner's tabs has them all.
+fn cards_in_lane_or_overdue(lane: Lane, board: Board) -> List<Card> {
   board.cards.filter(card => {
     lane_of(card.deal) == lane or (lane is :booked and is_overdue(card.deal, board.outlook.today))
   })
@@ -50,11 +49,11 @@ pub view PlannerLists(board: Board) {
     selected={@lane}
     on.select={@lane = value}
   >
-    view label(tab) { "{tab.title} ({cards_in_tab(tab, board).size})" }
+    view label(tab) { "{tab.title} ({cards_in_lane_or_overdue(tab, board).size})" }
   </tabs.Tabs>
   <tabs.Panel id="lanes">
     <Cards
-      cards={cards_in_tab(@lane, board)}
+      cards={cards_in_lane_or_overdue(@lane, board)}
       board={board}
       if_empty={@lane.if_empty}
       is_planner={true}
@@ -65,15 +64,19 @@ pub view PlannerLists(board: Board) {
 
 // A hauler has few loads, so none is put behind a tab.
 pub view HaulerLists(board: Board) {
-  if not cards_in(:proposed, board).is_empty() {
+  if not cards_in_lane(:proposed, board).is_empty() {
     <h2>"Needs your answer"</h2>
-    <Cards cards={cards_in(:proposed, board)} board={board}/>
+    <Cards cards={cards_in_lane(:proposed, board)} board={board}/>
   }
   <h2>"Waiting for the plant"</h2>
-  <Cards cards={cards_in(:undecided, board)} board={board} if_empty="You have no offers waiting."/>
+  <Cards
+    cards={cards_in_lane(:undecided, board)}
+    board={board}
+    if_empty="You have no offers waiting."
+  />
   <h2>"Booked"</h2>
   <Cards
-    cards={cards_in(:booked, board)}
+    cards={cards_in_lane(:booked, board)}
     board={board}
     if_empty="You have no settled deliveries coming up."
   />

@@ -9,7 +9,7 @@ import ../../share/wording { day_text, liters_text, total_text }
 import ../../src/board { Board, Card }
 import ../../src/deal { Deal }
 import ../../src/picking
-import ./offer_card { load_text }
+import ./deals { deal_text }
 import ./prices { price_text }
 import ./trial { loads_of, tried_cards }
 
@@ -85,14 +85,14 @@ view PickedLoads(cards: List<Card>, currency: Str) {
     for card in cards key card.deal.id {
       <li>
         <div>
-          {load_text(card.deal)}
+          {deal_text(card.deal)}
           <small class="muted">
             "{price_text(card.deal.price, currency)} from " <bdi class="typed">{card.hauler}</bdi>
           </small>
         </div>
         <button
           class="ghost icon"
-          aria-label="Leave out {load_text(card.deal)}"
+          aria-label="Leave out {deal_text(card.deal)}"
           on.click={trial.stop_trying(card.deal.id)}
         >
           <Icon name={icons.x}/>

@@ -3,12 +3,12 @@ import calls
 import widgets/dialog
 import widgets/toasts
 import ../../share/outlook { Outlook }
-import ../../share/wording { day_text, liters_text }
+import ../../share/wording { day_text, load_text }
 import ../../src/board { Card }
 import ../../src/moving
 import ./day_picker { DayPicker }
+import ./deals { deal_text }
 import ./marks { VerdictLine }
-import ./offer_card { load_text }
 
 // A form that's open stays so if its button goes, and sending it then gets the server's reason.
 pub view ProposeButton(card: Card) {
@@ -18,7 +18,7 @@ pub view ProposeButton(card: Card) {
   if card.actions.has(:propose) {
     <button
       class="small"
-      aria-label="Propose a date for {load_text(card.deal)}"
+      aria-label="Propose a date for {deal_text(card.deal)}"
       on.click={@is_open = true}
     >
       "Propose a date"
@@ -36,7 +36,7 @@ pub view ProposeButton(card: Card) {
       >
         <h2>"Propose another date"</h2>
         <p class="muted typed">
-          "{card.hauler} has {load_text(card.deal)}. If they agree, it's booked for the new day at the same price."
+          "{card.hauler} has {deal_text(card.deal)}. If they agree, it's booked for the new day at the same price."
         </p>
         <OtherDays card={card}/>
         <footer>
@@ -67,7 +67,7 @@ view OtherDays(card: Card) {
 // The date that's been proposed, with this person's buttons for it.
 pub view Proposal(card: Card, outlook: Outlook) {
   live decision = calls.deciding_on(card.deal)
-  live load = load_text(card.deal)
+  live load = deal_text(card.deal)
 
   day = card.deal.proposed_day else return
 
@@ -79,7 +79,7 @@ pub view Proposal(card: Card, outlook: Outlook) {
         <button
           class="small primary"
           on.click={
-            news = "Booked {liters_text(card.deal.liters)} on {day_text(day)}."
+            news = "Booked {load_text(card.deal.liters, day)}."
             await Server.moving.agree(@decision.seen)
             toasts.show(news, kind: :success)
           }

@@ -4,7 +4,7 @@ import ../../share/forecast { Load }
 import ../../share/outlook { Outlook }
 import ../../src/board { Board, Card }
 import ../../src/deal { Deal }
-import ./offer_card { load_text }
+import ./deals { deal_text }
 
 pub var tried_ids = List<Text>()
 
@@ -27,7 +27,7 @@ pub view TryButton(card: Card, is_planner: Bool) {
 
   <button
     class="small ghost end"
-    aria-label="Try {load_text(card.deal)}"
+    aria-label="Try {deal_text(card.deal)}"
     aria-pressed={@is_tried}
     data-tip="See it on the chart"
     on.click={

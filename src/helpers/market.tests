@@ -1,7 +1,7 @@
 // Five offers to choose among, and the planner's pick of them.
 import test_tabs { BrowserTab, css }
 import server/scenarios { TestClient }
-import ../../share/wording { day_text, liters_text }
+import ../../share/wording { load_text }
 import ../deal { Deal }
 import ./loads { offered }
 import ./sample_plant { open_plant }
@@ -27,10 +27,8 @@ pub fn open_market() -> Market {
   Market { planner, ann, bo, a, b, c, d, e }
 }
 
-fn try_label(deal: Deal) -> Text { "Try {liters_text(deal.liters)} on {day_text(deal.day)}" }
-
 pub fn toggle(tab: BrowserTab, deals: [Deal]) {
-  for deal in deals { tab.click(try_label(deal)) }
+  for deal in deals { tab.click("Try {load_text(deal.liters, deal.day)}") }
 }
 
 // The lines of the pick's summary.

@@ -1,7 +1,10 @@
 // What the first screen shows: the tank's coming days, and the loads that are still in play.
-import time { Date }
+part proofs/board
+
+import time { Date, epoch_day }
 import server/backend { Now, User }
-import ../share/outlook { Outlook }
+import ../share/forecast { Load }
+import ../share/outlook { Outlook, booking_days }
 import ../share/stages { Action }
 import ../share/verdict { Verdict }
 import ./access { Visible }
@@ -89,18 +92,7 @@ fn cards_for(db: State, offers: [Visible], outlook: Outlook, now: Moment) -> Lis
   cards = offers.map(visible => card_for(db, visible, booked, outlook, now))
   spec unsorted = cards
   by_day = cards.sorted_by(card => card.deal.day)
-
-  spec (ids, shown_ids) = (offers.map(visible => visible.id), by_day.map(card => card.deal.id))
-  proof permutation_map(by_day, unsorted, card => card.deal.id)
-  prove unsorted.map(card => card.deal.id) == ids
-  proof obstacles.in_any_order(booked, ids, shown_ids, db, outlook.today)
-  prove every card in by_day { lists_its_obstacles(card, shown_ids, db, outlook.today) } by {
-    if card.verdict is some(:overflows(_, _)) {
-      (today, day, liters) = (outlook.today, card.deal.day, card.deal.liters)
-      obstacles.short_list_is_right(card.in_the_way, booked, shown_ids, db, day, liters, today)
-    }
-  }
-
+  proof sorted_cards_list_their_obstacles(by_day, unsorted, offers, booked, db, outlook.today)
   by_day
 }
 

@@ -1,5 +1,7 @@
 // Recording the tank's level. The gauge can be read at any hour, so a reading also says how much of
 // the day had happened. Otherwise a load or the washing would be counted twice.
+part proofs/gauge
+
 import calls { Seen }
 import time { Date }
 import server/backend { Now, Staff, Tx }
@@ -43,18 +45,11 @@ export mutation record(
   var late_ids = List<Text>()
   for load in in_tank {
     // This and the step below are for the proof of `State.rules`.
-    invariant every id: Text {
-      db.offers.row(id) == (old db).offers.row(id)
-        or ((old db).offers.row(id) is some(was)
-          and may_sign_for(was, (old tx).user_id, current.day)
-          and (was.day == current.day or late_ids.has(id))
-          and db.offers.row(id) == was.decided(:delivered))
-    }
+    invariant only_signs_for(db, old db, old tx, current.day, late_ids)
 
     if load.is_delivered { continue }
     visible = allowed_now(:confirm_delivery, db, tx, load.id, current.day)
-    prove (old db).offers.row(load.id) == visible.offer
-      and may_sign_for(visible.offer, (old tx).user_id, current.day)
+    prove was_due(load.id, visible.offer, old db, old tx, current.day)
     history.save(edit db, edit tx, :confirm_delivery, load.id, visible.offer.decided(:delivered))
     if visible.offer.day < current.day { late_ids.push(load.id) }
   }
@@ -68,10 +63,6 @@ export mutation record(
   }
 
   db.plant = Plant { ..plant, reading }
-}
-
-spec fn may_sign_for(load: Offer, user_id: Str, today: Date) -> Bool {
-  load.status is :accepted and load.day <= today and load.hauler_id != user_id
 }
 
 fn Today.new(db: State, now: Moment) -> Today {

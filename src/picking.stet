@@ -1,4 +1,6 @@
 // Choosing several loads at once.
+part proofs/picking
+
 import calls { Seen }
 import time { Date, epoch_day }
 import server/backend { Now, Staff, Tx, User }
@@ -12,7 +14,7 @@ import ./history
 import ./offer { Offer }
 import ./plant { Plant }
 import ./projection
-import ./records { can_book, spills_no_more }
+import ./records { Records, can_book, records_of, spills_no_more }
 import ./roles { Role }
 import ./search { Bid }
 import ./state { State }
@@ -87,27 +89,15 @@ export mutation accept_all(
   plant = existing_plant(db)
   today = plant.today(tx.now)
   for done, deal in seen.value {
-    invariant spills_no_more(db, old db)
-    invariant every at in 0..done { db.offers.row(seen.value[at].id)?.status == :accepted }
-    invariant only_books(seen.value, db, old db, old tx)
+    invariant has_booked_first(done, seen.value, db, old db, old tx)
 
     offer = allowed_now(:accept, db, tx, deal.id, today).offer
-    prove db.offers.row(deal.id) == offer and offer.status is :open
-    prove (old db).offers.row(deal.id) == offer
     _ = check_room(db, deal.id, offer.day, offer.liters, tx.now)
-    prove may_accept(offer, plant, old tx)
+    proof is_untouched(deal.id, offer, seen.value, db, old db, old tx)
     history.save(edit db, edit tx, :accept, deal.id, offer.decided(:accepted))
   }
 
-  prove every id: Text {
-    if db.offers.row(id) is some(load) and (old db).offers.row(id) != load {
-      can_book(db, id, load.day, load.liters, tx.now)
-    }
-  } by {
-    if db.offers.row(id) is some(load) and (old db).offers.row(id) != load {
-      projection.each_fits_if_all_do(db, old db, plant, id, load)
-    }
-  }
+  proof each_load_still_fits(seen.value, db, old db, plant, old tx)
 }
 
 fn check_together(db: State, tx: Tx, seen: Seen<List<Deal>>, shown_cover: Int) {

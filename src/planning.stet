@@ -1,4 +1,6 @@
 // What a planner decides about a load.
+part proofs/planning
+
 import calls { Seen }
 import time { Date }
 import server/backend { Staff, Tx }
@@ -28,11 +30,7 @@ export mutation accept(_: Staff, edit db: State, edit tx: Tx, seen: Seen<Deal>, 
 
   // These steps are for the proof of `State.rules`.
   prove can_book(db, id, offer.day, offer.liters, tx.now)
-  prove every other: Text {
-    if db.offers.row(other) is some(load) and (old db).offers.row(other) != load {
-      can_book(db, other, load.day, load.liters, tx.now)
-    }
-  }
+  prove changed_loads_fit(db, old db, tx.now)
 }
 
 export mutation decline(_: Staff, edit db: State, edit tx: Tx, seen: Seen<Deal>) {
@@ -66,21 +64,11 @@ pub fn decline_all_from(edit db: State, edit tx: Tx, hauler_id: Str) {
   today = plant.today(tx.now)
   for id in db.open_offer_ids(today) {
     // This and the step below are for the proof of `State.rules`.
-    invariant every other: Text {
-      db.offers.row(other) == (old db).offers.row(other)
-        or ((old db).offers.row(other) is some(was)
-          and may_decline(was, (old tx).user_id, (old tx).role, today)
-          and db.offers.row(other) == was.decided(:declined))
-    }
+    invariant only_declines(db, old db, old tx, today)
 
     if db.offers.get(id)?.hauler_id != hauler_id { continue }
     offer = allowed_now(:decline, db, tx, id, today).offer
-    prove (old db).offers.row(id) == offer
-      and may_decline(offer, (old tx).user_id, (old tx).role, today)
+    prove (old db).offers.row(id) == offer and may_decline(offer, old tx, today)
     history.save(edit db, edit tx, :decline, id, offer.decided(:declined))
   }
-}
-
-spec fn may_decline(offer: Offer, user_id: Str, role: Int, today: Date) -> Bool {
-  offer.stage(today) is :offered and offer.hauler_id != user_id and role >= Role.planner.rank()
 }

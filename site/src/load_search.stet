@@ -36,22 +36,22 @@ const searched_fields: List<Text> = ["deal.day", "hauler", "deal.liters", "deal.
 // one keystroke to the next.
 pub data Findable { entry: Entry, text: Text }
 
-// With no `columns`, there's nothing to find, and this is quick.
 pub fn findable(shown: Ledger, columns: [Column]) -> List<Findable> {
   searched = columns.filter(column => not column.hidden and searched_fields.has(column.field))
+  mark = locale.decimal_mark()
   shown.entries.map(entry => {
-    cells = searched.map(column => spellings(entry, column.field, shown.currency))
+    cells = searched.map(column => spellings(entry, column.field, shown.currency, mark))
     Findable { entry, text: text_search.fold(cells.join(" ")) }
   })
 }
 
-// A cell's text, and then any amount in it without the marks between thousands.
-fn spellings(entry: Entry, field: Str, currency: Str) -> Text {
+// A cell's text, and then any amount in it without the marks between thousands. `mark` is the
+// reader's decimal mark.
+fn spellings(entry: Entry, field: Str, currency: Str, mark: Str) -> Text {
   text = cell_text(entry.deal, entry.hauler, field, currency)
   match field {
     "deal.liters" => "{text} {entry.deal.liters}"
     "deal.price" => {
-      mark = locale.decimal_mark()
       digits = "{entry.deal.price}".replace(".", mark)
       if mark == "," { "{text} {digits}" } else { "{text} {digits} {text.replace(",", "")}" }
     }
@@ -59,7 +59,11 @@ fn spellings(entry: Entry, field: Str, currency: Str) -> Text {
   }
 }
 
-pub fn rows_for(entries: [Findable], search: Str) -> List<Row> {
+pub fn unsearched_rows(shown: Ledger) -> List<Row> {
+  shown.entries.map(entry => Row { deal: entry.deal, hauler: entry.hauler, found_by: "" })
+}
+
+pub fn searched_rows(entries: [Findable], search: Str) -> List<Row> {
   words = Query { search }.search_words()
   entries.map(it => {
     is_found = words.all(word => it.text.contains(word))
@@ -73,7 +77,7 @@ pub fn rows_for(entries: [Findable], search: Str) -> List<Row> {
 
 // Has the table search `Row.found_by`, and nothing else. It only searches the fields that a column
 // shows, so the first is said to show that one too. Which column makes no difference.
-pub fn searched_by_row(take columns: List<Column>) -> List<Column> {
+pub fn with_own_search(take columns: List<Column>) -> List<Column> {
   for edit column in columns { column.searchable = false }
   columns[0].also_shows = ["found_by"]
   columns

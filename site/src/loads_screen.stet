@@ -8,7 +8,7 @@ import ../../share/units { Money }
 import ../../share/wording { liters_text }
 import ../../src/ledger { Ledger }
 import ./layout { Shell }
-import ./load_search { Row, cell_text, findable, rows_for, searched_by_row }
+import ./load_search { Row, cell_text, findable, searched_rows, unsearched_rows, with_own_search }
 import ./prices { price_text, rate }
 
 view LoadsScreen(month: YearMonth? = none) at "/loads" in Shell {
@@ -55,7 +55,7 @@ view Total(stage: Stage, rows: List<Row>, currency: Str) {
 view LoadTable(shown: Ledger) {
   var query = Query {}
   live stages = Stage.all.map(stage => FilterOption { value: stage.name, label: stage.label })
-  live columns = searched_by_row([
+  live columns = with_own_search([
     data_table.column("deal.day", "Day"),
     data_table.column("hauler", "Hauler", filter: true, cell_class: "wrap"),
     data_table.column("deal.stage", "Status", options: @stages, cell_class: "card-top"),
@@ -66,8 +66,8 @@ view LoadTable(shown: Ledger) {
   live choices = data_table.column_choices()
   live search = @query.search
   live is_searching = not @search.is_empty()
-  live entries = findable(shown, if @is_searching { @choices.arrange(@columns) } else { [] })
-  live rows = rows_for(@entries, @search)
+  live entries = if @is_searching { findable(shown, @choices.arrange(@columns)) } else { [] }
+  live rows = if @is_searching { searched_rows(@entries, @search) } else { unsearched_rows(shown) }
   live table = data_table.table(
     @rows,
     row => row.deal.id,
